@@ -1,0 +1,108 @@
+// Reads a plan from text. README.md describes the format.
+import ./lengths { Length, Unit }
+import ./plan { Color, Mistake, Plan, Species, Strip, Wood, WoodId }
+import ./words { Words }
+
+type Keyword = units | kerf | length | wood | strip
+
+// A plan as far as it has been read.
+type Draft {
+  unit: Unit? = none,
+  kerf: Length? = none,
+  length: Length? = none,
+  woods: List<Wood> = [],
+  strips: List<Strip> = [],
+  slab_width: Int = 0,
+}
+
+pub fn parse(text: Str) -> Plan {
+  var draft = Draft {}
+  for index, line in text.trim_prefix("\u{feff}").lines() {
+    var words = Words(index + 1, line)
+    if words.is_done() { continue }
+    draft.read_line(edit words)
+    words.finish()
+  }
+
+  unit = draft.unit else fail missing("units")
+  kerf = draft.kerf else fail missing("kerf")
+  length = draft.length else fail missing("length")
+  if draft.strips.is_empty() { fail missing("strip") }
+  Plan { unit, kerf, length, woods: draft.woods, strips: draft.strips }
+}
+
+fn missing(keyword: Str) -> Mistake {
+  Mistake { line: none, message: "the plan has no \"{keyword}\" line" }
+}
+
+fn Draft.read_line(edit self, edit words: Words) {
+  keywords = Keyword.all.map(keyword => keyword.name).join(", ")
+  keyword = words.next("one of {keywords}", word => Keyword.from_name(word))
+  if @already_has(keyword) { fail words.mistake("\"{keyword.name}\" was already given") }
+  match keyword {
+    :units => @unit = words.next("in or mm", word => read_unit(word))
+    :kerf => @kerf = @read_length(edit words)
+    :length => @length = @read_length(edit words)
+    :wood => @read_wood(edit words)
+    :strip => @read_strip(edit words)
+  }
+}
+
+// Whether this is a second line of a kind that can only be given once.
+fn Draft.already_has(self, keyword: Keyword) -> Bool {
+  match keyword {
+    :units => @unit is not none
+    :kerf => @kerf is not none
+    :length => @length is not none
+    :wood | :strip => false
+  }
+}
+
+fn read_unit(word: Str) -> Unit? {
+  for unit in Unit.all {
+    if unit.symbol == word { return unit }
+  }
+
+  none
+}
+
+fn Draft.read_length(self, edit words: Words) -> Length {
+  unit = @unit else fail words.mistake("put \"units in\" or \"units mm\" before the first length")
+  words.length(unit)
+}
+
+fn read_color(word: Str) -> Color? {
+  digits = try word.strip_prefix("#")
+  if digits.size != 6 { return none }
+  Color.of(try digits.parse_digits(16))
+}
+
+fn Draft.read_wood(edit self, edit words: Words) {
+  name = words.word("the name of a wood")
+  if name.chars.any(char => char.is_unsafe_to_print()) {
+    fail words.mistake("a wood's name can't have control characters in it")
+  }
+
+  if @woods.any(wood => wood.name == name) { fail words.mistake("{name} already has a color") }
+  color = words.next("a color like #8f231c", word => read_color(word))
+  @woods.push(Wood { name, color })
+}
+
+// A well-known wood joins the plan when it's first used.
+fn Draft.find_wood(edit self, name: Str) -> WoodId? {
+  if @woods.find_where(wood => wood.name == name) is some(id) { return id }
+  species = try Species.from_name(name)
+  @woods.push(Wood { name, color: species.color })
+  @woods.size - 1
+}
+
+fn Draft.read_strip(edit self, edit words: Words) {
+  name = words.word("the name of a wood")
+  wood = @find_wood(name)
+    else fail words.mistake("{name} has no color yet, so give it one first: wood {name} #a0522d")
+
+  width = @read_length(edit words)
+  @slab_width += width
+  if @slab_width > lengths.longest { fail words.mistake("the strips add up to over a kilometer") }
+  @strips.push(Strip { wood, width })
+}

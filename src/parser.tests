@@ -1,0 +1,45 @@
+const heading = "units mm\nkerf 3\nlength 100\n"
+
+// What's wrong with a plan that has these lines from line 4 on.
+fn complaint(lines: Str) -> Text {
+  _ = parse(heading + lines) catch mistake { return "{mistake.line else 0}: {mistake.message}" }
+  "nothing"
+}
+
+test "strips are read in order, with their woods" {
+  read = parse(
+    "\u{feff}# A plan\r\nunits in\r\nkerf 1/8  # thin\n\nlength 10\n"
+      + "wood teak #A0522d # mine\n strip maple 1 1/2\nstrip teak 1\nstrip maple .5"
+  )
+
+  expect (read.unit, read.kerf, read.length) == (:inch, 3_175_000, 254_000_000)
+  expect read.woods
+    == [Wood { name: "teak", color: 0xa0522d }, Wood { name: "maple", color: 0xf1dfb8 }]
+  expect read.strips.map(strip => (strip.wood, strip.width))
+    == [(1, 38_100_000), (0, 25_400_000), (1, 12_700_000)]
+}
+
+test "a well-known wood can be given another color before it's used" {
+  expect parse(heading + "wood oak #000001\nstrip oak 1").woods == [Wood { name: "oak", color: 1 }]
+  expect complaint("strip oak 1\nwood oak #000001") == "5: oak already has a color"
+}
+
+test "nothing that the result depends on is assumed" {
+  expect parse("") fails Mistake { line: none, message: "the plan has no \"units\" line" }
+  expect parse("units in\nlength 1") fails Mistake { message: "the plan has no \"kerf\" line", .. }
+  expect parse("units in\nkerf 1") fails Mistake { message: "the plan has no \"length\" line", .. }
+  expect complaint("") == "0: the plan has no \"strip\" line"
+  expect parse("kerf 1") fails Mistake { line: some(1), .. }
+}
+
+test "a mistake in the strips is reported with its line" {
+  expect complaint("plank oak 1").starts_with("4: expected one of units, kerf,")
+  expect complaint("kerf 2") == "4: \"kerf\" was already given"
+  expect complaint("strip oak") == "4: expected a length"
+  expect complaint("strip oak 0").starts_with("4: \"0\" isn't a length")
+  expect complaint("strip oak 1 wide") == "4: expected the end of the line, but found \"wide\""
+  expect complaint("strip elm 1").starts_with("4: elm has no color yet")
+  expect complaint("wood elm red") == "4: expected a color like #8f231c, but found \"red\""
+  expect complaint("wood e\u{1b}m #000000").starts_with("4: a wood's name can't")
+  expect complaint("strip oak 1000000\nstrip oak 1") == "5: the strips add up to over a kilometer"
+}

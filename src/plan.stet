@@ -1,0 +1,39 @@
+// What the woodworker asks for. parser.stet reads it from text.
+import ./lengths { Length, Unit }
+
+pub data Plan {
+  unit: Unit,
+  kerf: Length,
+  length: Length,  // of every strip
+  woods: List<Wood>,
+  strips: List<Strip>,
+}
+
+// As 0xRRGGBB.
+pub type Color = Int where 0 <= it <= 0xff_ffff
+
+pub data Wood { name: Text, color: Color }
+
+// A position in the plan's woods.
+pub type WoodId = Size
+
+pub data Strip { wood: WoodId, width: Length }
+
+// Something wrong with how the plan is written. It has no line if something is missing.
+pub data Mistake { line: Int?, message: Text }
+
+// The woods that a plan can use without giving their colors.
+pub table Species | color: Color {
+  ash             | 0xd9c49a
+  beech           | 0xdfb98b
+  bloodwood       | 0x8f231c
+  cherry          | 0xb5683c
+  mahogany        | 0x84402a
+  maple           | 0xf1dfb8
+  oak             | 0xc6a06a
+  padauk          | 0xc2441f
+  purpleheart     | 0x6e3060
+  walnut          | 0x54382a
+  wenge           | 0x2c211c
+  yellowheart     | 0xe9be3c
+}
