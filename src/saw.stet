@@ -1,0 +1,120 @@
+// Where the blade goes. Everything here is measured along one line, square to the cuts.
+import ./lengths { Length }
+
+// The stretch of a panel in which a cut runs through solid wood from one edge to the other. If it's
+// rough, wedges or teeth stick out past both its ends, so those have to be cut clean.
+pub data Stock { length: Size, is_rough: Bool }
+
+pub type Part = kept | cut | scrap
+
+pub data Band { part: Part, start: Int, end: Int }
+
+// What becomes of each part of some stock. The first and last bands include whatever sticks out.
+pub type Layout {
+  pub readonly stock: Stock,
+  pub readonly kerf: Length,
+  pub readonly bands: List<Band>,
+}
+  // The bands cover the stock, with no gap and no overlap.
+  claim @bands.size > 0 and @bands[0].start == 0 and @bands[@bands.size - 1].end == @stock.length
+  claim every i in 1..@bands.size { @bands[i - 1].end == @bands[i].start }
+  claim every band in @bands { band.start <= band.end }
+  // Each cut removes a full blade width, and wood never comes apart without one.
+  claim every band in @bands {
+    if band.part is :cut { band.end - band.start == @kerf }
+  }
+  claim every i in 1..@bands.size { (@bands[i - 1].part is :cut) != (@bands[i].part is :cut) }
+  // A rough end is never kept.
+  claim if @stock.is_rough {
+    @bands[0].part is :scrap and @bands[@bands.size - 1].part is :scrap
+  }
+
+// Whether the layout keeps just `count` pieces, each of which is `width` wide.
+pub spec fn keeps(layout: Layout, count: Int, width: Int) -> Bool {
+  layout.bands.count(band => band.part is :kept) == count and every band in layout.bands {
+    if band.part is :kept { band.end - band.start == width }
+  }
+}
+
+// Whether a kept piece can stop this far from the end of the stock.
+spec fn can_leave(stock: Stock, kerf: Int, margin: Int) -> Bool {
+  margin >= kerf or (margin == 0 and not stock.is_rough)
+}
+
+// How much stock a run of slices takes, with the cuts between them.
+spec fn run_length(count: Int, width: Int, kerf: Int) -> Int { count * (width + kerf) - kerf }
+
+spec fn slices_fit(stock: Stock, kerf: Int, width: Int, count: Int) -> Bool {
+  lead = if stock.is_rough { kerf } else { 0 }
+  can_leave(stock, kerf, stock.length - lead - run_length(count, width, kerf))
+}
+
+fn lay_out(stock: Stock, kerf: Length, start: Int, width: Length, count: Int) -> Layout {
+  proved require count >= 1 and can_leave(stock, kerf, start)
+  proved require can_leave(stock, kerf, stock.length - start - run_length(count, width, kerf))
+  claim keeps(result, count, width) and result.stock == stock and result.kerf == kerf
+
+  var bands = List<Band>()
+  if start > 0 {
+    bands.push(Band { part: :scrap, start: 0, end: start - kerf })
+    bands.push(Band { part: :cut, start: start - kerf, end: start })
+  }
+
+  var end = start + width
+  bands.push(Band { part: :kept, start, end })
+  for done in 1..count {
+    invariant end == start + run_length(done, width, kerf)
+
+    bands.push(Band { part: :cut, start: end, end: end + kerf })
+    bands.push(Band { part: :kept, start: end + kerf, end: end + kerf + width })
+    end += kerf + width
+  }
+
+  if end < stock.length {
+    bands.push(Band { part: :cut, start: end, end: end + kerf })
+    bands.push(Band { part: :scrap, start: end + kerf, end: stock.length })
+  }
+
+  Layout { stock, kerf, bands }
+}
+
+pub fn Stock.most_slices(self, kerf: Length, width: Length) -> Int {
+  claim result >= 0
+  claim every count: Int {
+    if count >= 1 { slices_fit(self, kerf, width, count) == (count <= result) }
+  }
+
+  pitch = width + kerf
+  if @is_rough { return max(@length - kerf, 0) / pitch }
+  ends_flush = @length % pitch == width
+  @length / pitch + (if ends_flush { 1 } else { 0 })
+}
+
+// Saws slices from the start of the stock. Returns none if they don't fit.
+pub fn Stock.slice(self, kerf: Length, width: Length, count: Int) -> Layout? {
+  require count >= 1
+  claim (result is not none) == slices_fit(self, kerf, width, count)
+  claim if result is some(layout) {
+    keeps(layout, count, width) and layout.stock == self and layout.kerf == kerf
+  }
+
+  if count > @most_slices(kerf, width) { return none }
+  lay_out(self, kerf, if @is_rough { kerf } else { 0 }, width, count)
+}
+
+// The most that a trim can keep, which may be nothing or less.
+pub fn Stock.largest_trim(self, kerf: Length) -> Int {
+  if @is_rough { @length - 2 * kerf } else { @length }
+}
+
+// Keeps one piece, from the middle if there's room for a cut on each side. Returns none if it
+// doesn't fit.
+pub fn Stock.trim(self, kerf: Length, width: Length) -> Layout? {
+  claim (result is not none) == slices_fit(self, kerf, width, 1)
+  claim if result is some(layout) {
+    keeps(layout, 1, width) and layout.stock == self and layout.kerf == kerf
+  }
+
+  spare = @length - width
+  if spare >= 2 * kerf { lay_out(self, kerf, spare / 2, width, 1) } else { @slice(kerf, width, 1) }
+}
