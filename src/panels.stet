@@ -16,7 +16,7 @@ pub data Row { width: Length, pieces: List<Piece> }
 
 // Rows glued edge to edge, from the top down. The stretch where all are solid is centered on the
 // origin.
-pub data GlueUp { solid: Stock, width: Length, pieces: List<Piece> }
+pub data GlueUp { solid: Stock, width: Length, row_widths: List<Length>, pieces: List<Piece> }
 
 // Areas, in square nanometers.
 pub data Waste { sawdust: F64 = 0.0, scrap: F64 = 0.0 }
@@ -51,7 +51,7 @@ pub fn glue(rows: [Row], solid: Stock) -> GlueUp {
     top += F64(row.width)
   }
 
-  GlueUp { solid, width, pieces }
+  GlueUp { solid, width, row_widths: rows.map(row => row.width), pieces }
 }
 
 // The wood in one band of a layout.

@@ -1,0 +1,83 @@
+// A picture of each stage, and one of the finished board.
+import markup
+import vectors { vec2 }
+import ./panels { Panel }
+import ./plan { Plan }
+import ./report
+import ./shapes
+import ./svg { Bounds, View }
+import ./workshop { Outcome, Stage }
+
+// In pixels. A stage's figures leave room on their left for the labels of the rows.
+const figure_left = 230.0
+const figure_room = vec2(700.0, 520.0)
+const board_room = vec2(840.0, 720.0)
+const first_line = 76.0
+const line_height = 26.0
+
+pub data Picture { file_name: Text, svg: Text }
+
+const board_file = "board.svg"
+
+fn stage_file(number: Int) -> Text { "stage-{number}.svg" }
+
+// Whether some plan's picture could have this name.
+pub fn is_picture_name(name: Str) -> Bool {
+  digits = name.trim_prefix("stage-").trim_suffix(".svg")
+  name == board_file or (digits.parse_digits(10) is some(number) and name == stage_file(number))
+}
+
+pub fn draw(plan: Plan, outcome: Outcome) -> List<Picture> {
+  var pictures = List<Picture>()
+  for number, stage in outcome.stages {
+    pictures.push(Picture { file_name: stage_file(number), svg: draw_stage(plan, number, stage) })
+  }
+
+  pictures.push(Picture { file_name: board_file, svg: draw_board(plan, outcome.board()) })
+  pictures
+}
+
+// A stage's page, which is filled from the top down. Its figures share one scale.
+type Sheet { scale: F64, parts: List<Html> = [], bottom: F64 = first_line }
+
+fn Sheet.caption(edit self, words: Str) {
+  @parts.push(svg.text(words, vec2(30.0, @bottom), 15.0, :start))
+  @bottom += line_height
+}
+
+fn Sheet.figure(edit self, bounds: Bounds) -> View {
+  view = bounds.view(vec2(figure_left, @bottom), @scale)
+  @bottom += bounds.size().y * @scale + line_height
+  view
+}
+
+fn draw_stage(plan: Plan, number: Int, stage: Stage) -> Text {
+  var sheet = Sheet { scale: Bounds.around(stage.glued.pieces).scale_to_fit(figure_room) }
+  sheet.caption(report.strips_heading(plan))
+  sheet.draw_glue_up(plan, stage)
+  sheet.caption("Panel: {report.panel_size(plan, stage.trimmed.panel)}")
+  svg.page("Stage {number}", sheet.bottom, sheet.parts)
+}
+
+fn Sheet.draw_glue_up(edit self, plan: Plan, stage: Stage) {
+  var top = @bottom
+  view = @figure(Bounds.around(stage.glued.pieces))
+  @parts.push(view.wood(stage.glued.pieces, plan.woods))
+  for row, label in report.row_labels(plan) {
+    height = F64(stage.glued.row_widths[row]) * @scale
+    at = vec2(figure_left - 10.0, top + height / 2.0)
+    @parts.push(svg.text(label.join(" "), at, min(height, 13.0), :end))
+    top += height
+  }
+}
+
+fn draw_board(plan: Plan, board: Panel) -> Text {
+  bounds = Bounds.around(board.pieces)
+  scale = bounds.scale_to_fit(board_room)
+  size = bounds.size().scale(scale)
+  view = bounds.view(vec2((svg.page_width - size.x) / 2.0, first_line), scale)
+  edge = view.trace(shapes.rectangle(board.length, board.width))
+  shadow: Html = "<path d='{edge}' transform='translate(4 6)' fill-opacity='0.18'/>\n"
+  title = "Board: {report.panel_size(plan, board)}"
+  svg.page(title, first_line + size.y + 60.0, [shadow, view.wood(board.pieces, plan.woods)])
+}
