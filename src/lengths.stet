@@ -1,10 +1,12 @@
 // Lengths as a woodworker writes them. They're kept in whole nanometers, which hold both
 // millimeters and sixty-fourths of an inch exactly, so that adding them up never drifts.
 
-// A kilometer. Polygons are floats, which up to here are good to far less than a nanometer.
+// A kilometer, the most that a plan can name. Polygons are floats, which up to here are good to far
+// less than a nanometer.
 pub const longest = 1_000_000_000_000
 
-pub type Length = Int where 1 <= it <= longest
+// An angled slice can be as long as its panel's diagonal, but no round lengthens that diagonal.
+pub type Length = Int where 1 <= it <= 2 * longest
 
 pub table Unit | symbol: Str | nanometers: Int | places: Int {
   inch         | "in"        | 25_400_000      | 4
@@ -36,7 +38,7 @@ fn read_amount(words: [Str]) -> F64? {
 // Reads 1.5, 3/2 or the two words 1 1/2, to the nearest nanometer.
 pub fn Unit.read(self, words: [Str]) -> Length? {
   amount = try read_amount(words)
-  Length.of(try (amount * F64(@nanometers)).round().to_int())
+  (amount * F64(@nanometers)).round().to_int(1, longest)
 }
 
 fn inch_fraction(sixty_fourths: Int) -> Text {

@@ -21,7 +21,9 @@ test "lengths are shown as a ruler has them, and otherwise rounded down" {
   expect Unit.millimeter.show_size(300_000_000, 3_059_000) == "300 x 3.05 mm"
 }
 
-test "a shown length reads back as no more than it was" (unit: Unit, length: Length) {
+type Nameable = Length where it <= longest
+
+test "a shown length reads back as no more than it was" (unit: Unit, length: Nameable) {
   shown = read(unit, unit.number(length)) else 0
   expect length - 10_000 < shown <= length
 }

@@ -19,6 +19,14 @@ pub type WoodId = Size
 
 pub data Strip { wood: WoodId, width: Length }
 
+// Compared with the newest glue lines.
+pub type Direction = across | along
+
+// In degrees, clockwise from the cut's direction.
+pub type Angle = F64 where -90.0 < it < 90.0
+
+pub data Cut { width: Length, direction: Direction = :across, angle: Angle = 0.0 }
+
 // Something wrong with how the plan is written. It has no line if something is missing.
 pub data Mistake { line: Int?, message: Text }
 

@@ -4,7 +4,7 @@ import vectors { Vec2, vec2 }
 pub type Point = Vec2<F64>
 
 // A corner this near a line counts as on it, so that rounding doesn't shave off slivers.
-const slack = 0.01
+pub const slack = 0.01
 
 // The corners may go around either way.
 pub data Polygon { corners: List<Point> } where corners.size >= 3
