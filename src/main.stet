@@ -39,7 +39,8 @@ fn run(options: Options) -> u8 {
   outcome = workshop.follow(plan)
   replace_pictures(options.folder.path(), pictures.draw(plan, outcome), options.plan.path())
   io.write_stdout(report.report(plan, outcome))
-  0
+  shortage = outcome.shortage else return 0
+  complain(1, shortage.line, report.shortage_message(plan, outcome.stages.size, shortage))
 }
 
 fn main() -> u8 {

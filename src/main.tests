@@ -21,6 +21,7 @@ test "strips alone make a board" with scenarios {
       Panel: 100 x 30 mm
 
     Board: 100 x 30 mm
+    Wood: 100.0% board, 0.0% offcuts, 0.0% sawdust
 
     """
   with_plan(stripes, () => { expect run_command("plan out") == CommandResult { stdout } })
@@ -71,5 +72,44 @@ test "a picture never replaces the plan" with scenarios {
     write_file("out/board.svg", stripes)
     expect run_command("out/board.svg out").exit_code == 2
     expect picture("board") == stripes
+  })
+}
+
+test "each round saws the panel that the last one made" with scenarios {
+  with_plan(stripes + "cut 20 into 3\ncut 10", () => {
+    run = run_command("plan out")
+    expect run.exit_code == 0
+    expect run.stdout.ends_with("""
+      Stage 2: Saw 2 slices, each 10 mm wide, across the panel
+        slice 1
+        slice 2
+        Panel: 60 x 20 mm
+
+      Board: 60 x 20 mm
+      Wood: 40.0% board, 46.0% offcuts, 14.0% sawdust
+
+      """)
+  })
+}
+
+test "a plan that runs out of wood stops there, and leaves no later picture" with scenarios {
+  with_plan(stripes + "cut 20\ncut 10 into 2\ncut 5", () => {
+    expect run_command("plan out").exit_code == 0
+    write_file("plan", stripes + "cut 20\ncut 10 into 3\ncut 5")
+    run = run_command("plan out")
+    expect run.exit_code == 1
+    expect run.stderr
+      == "slice-flip-glue: line 7: stage 2 runs out of wood: it needs 3 slices, but has room for 2 "
+        + "in the 30 mm that can be sawn, with 2 mm for each cut\n"
+    expect run.stdout.ends_with("Panel: 30 x 80 mm\n") and not run.stdout.contains("Stage 2")
+    expect picture("stage-1").contains("Saw 4 slices")
+    expect ["stage-2", "stage-3", "board"].all(name => read_file("out/{name}.svg") is none)
+  })
+}
+
+test "slices that are too slanted to square up run out of wood" with scenarios {
+  with_plan(stripes + "cut 40 at 45", () => {
+    run = run_command("plan out")
+    expect run.exit_code == 1 and run.stderr.contains("line 6: stage 1 runs out of wood: nothing")
   })
 }

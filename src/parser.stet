@@ -1,9 +1,9 @@
 // Reads a plan from text. README.md describes the format.
 import ./lengths { Length, Unit }
-import ./plan { Color, Mistake, Plan, Species, Strip, Wood, WoodId }
+import ./plan { Angle, Color, Count, Cut, Mistake, Plan, Round, Species, Strip, Wood, WoodId }
 import ./words { Words }
 
-type Keyword = units | kerf | length | wood | strip
+type Keyword = units | kerf | length | wood | strip | cut
 
 // A plan as far as it has been read.
 type Draft {
@@ -13,6 +13,7 @@ type Draft {
   woods: List<Wood> = [],
   strips: List<Strip> = [],
   slab_width: Int = 0,
+  rounds: List<Round> = [],
 }
 
 pub fn parse(text: Str) -> Plan {
@@ -28,7 +29,7 @@ pub fn parse(text: Str) -> Plan {
   kerf = draft.kerf else fail missing("kerf")
   length = draft.length else fail missing("length")
   if draft.strips.is_empty() { fail missing("strip") }
-  Plan { unit, kerf, length, woods: draft.woods, strips: draft.strips }
+  Plan { unit, kerf, length, woods: draft.woods, strips: draft.strips, rounds: draft.rounds }
 }
 
 fn missing(keyword: Str) -> Mistake {
@@ -45,6 +46,7 @@ fn Draft.read_line(edit self, edit words: Words) {
     :length => @length = @read_length(edit words)
     :wood => @read_wood(edit words)
     :strip => @read_strip(edit words)
+    :cut => @read_cut(edit words)
   }
 }
 
@@ -54,7 +56,7 @@ fn Draft.already_has(self, keyword: Keyword) -> Bool {
     :units => @unit is not none
     :kerf => @kerf is not none
     :length => @length is not none
-    :wood | :strip => false
+    :wood | :strip | :cut => false
   }
 }
 
@@ -97,6 +99,10 @@ fn Draft.find_wood(edit self, name: Str) -> WoodId? {
 }
 
 fn Draft.read_strip(edit self, edit words: Words) {
+  if not @rounds.is_empty() {
+    fail words.mistake("strips have to come before the first cut")
+  }
+
   name = words.word("the name of a wood")
   wood = @find_wood(name)
     else fail words.mistake("{name} has no color yet, so give it one first: wood {name} #a0522d")
@@ -105,4 +111,26 @@ fn Draft.read_strip(edit self, edit words: Words) {
   @slab_width += width
   if @slab_width > lengths.longest { fail words.mistake("the strips add up to over a kilometer") }
   @strips.push(Strip { wood, width })
+}
+
+fn read_angle(word: Str) -> Angle? {
+  degrees = try lengths.read_decimal(word.trim_prefix("-"))
+  Angle.of(if word.starts_with("-") { -degrees } else { degrees })
+}
+
+fn read_count(word: Str) -> Count? { Count.of(try word.parse_digits(10)) }
+
+// cut WIDTH [across | along] [at DEGREES] [into COUNT]
+fn Draft.read_cut(edit self, edit words: Words) {
+  var round = Round { line: words.line, cut: Cut { width: @read_length(edit words) } }
+  if words.skip("along") { round.cut.direction = :along } else { _ = words.skip("across") }
+  if words.skip("at") {
+    round.cut.angle = words.next("an angle between -90 and 90", word => read_angle(word))
+  }
+
+  if words.skip("into") {
+    round.count = words.next("a count from 1", word => read_count(word))
+  }
+
+  @rounds.push(round)
 }

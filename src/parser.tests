@@ -43,3 +43,21 @@ test "a mistake in the strips is reported with its line" {
   expect complaint("wood e\u{1b}m #000000").starts_with("4: a wood's name can't")
   expect complaint("strip oak 1000000\nstrip oak 1") == "5: the strips add up to over a kilometer"
 }
+
+fn last_round(lines: Str) -> Round {
+  parse("{heading}strip oak 1\n{lines}").rounds.last() else panic("there's a cut")
+}
+
+test "a cut is straight across, into as many slices as fit, unless it says otherwise" {
+  expect last_round(each("cut 2", "cut 2 across"))
+    == Round { line: 5, cut: Cut { width: 2_000_000 } }
+  expect last_round("cut 9\ncut 1 1/2 along at -22.5 into 4")
+    == Round { line: 6, cut: Cut { width: 1_500_000, direction: :along, angle: -22.5 }, count: 4 }
+}
+
+test "a mistake in a cut is reported" {
+  expect complaint("cut 1 at {each("90", "-90", "nan", "--1")}").starts_with("4: expected an angle")
+  expect complaint("cut 1 into {each("0", "2.5", "9".repeat(30))}")
+    .starts_with("4: expected a count")
+  expect complaint("cut 1\nstrip oak 1") == "5: strips have to come before the first cut"
+}

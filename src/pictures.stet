@@ -33,7 +33,10 @@ pub fn draw(plan: Plan, outcome: Outcome) -> List<Picture> {
     pictures.push(Picture { file_name: stage_file(number), svg: draw_stage(plan, number, stage) })
   }
 
-  pictures.push(Picture { file_name: board_file, svg: draw_board(plan, outcome.board()) })
+  if outcome.board() is some(board) {
+    pictures.push(Picture { file_name: board_file, svg: draw_board(plan, board) })
+  }
+
   pictures
 }
 
@@ -53,7 +56,7 @@ fn Sheet.figure(edit self, bounds: Bounds) -> View {
 
 fn draw_stage(plan: Plan, number: Int, stage: Stage) -> Text {
   var sheet = Sheet { scale: Bounds.around(stage.glued.pieces).scale_to_fit(figure_room) }
-  sheet.caption(report.strips_heading(plan))
+  sheet.caption(report.heading(plan, stage))
   sheet.draw_glue_up(plan, stage)
   sheet.caption("Panel: {report.panel_size(plan, stage.trimmed.panel)}")
   svg.page("Stage {number}", sheet.bottom, sheet.parts)
@@ -63,7 +66,7 @@ fn Sheet.draw_glue_up(edit self, plan: Plan, stage: Stage) {
   var top = @bottom
   view = @figure(Bounds.around(stage.glued.pieces))
   @parts.push(view.wood(stage.glued.pieces, plan.woods))
-  for row, label in report.row_labels(plan) {
+  for row, label in report.row_labels(plan, stage) {
     height = F64(stage.glued.row_widths[row]) * @scale
     at = vec2(figure_left - 10.0, top + height / 2.0)
     @parts.push(svg.text(label.join(" "), at, min(height, 13.0), :end))

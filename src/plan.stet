@@ -7,6 +7,7 @@ pub data Plan {
   length: Length,  // of every strip
   woods: List<Wood>,
   strips: List<Strip>,
+  rounds: List<Round>,
 }
 
 // As 0xRRGGBB.
@@ -26,6 +27,15 @@ pub type Direction = across | along
 pub type Angle = F64 where -90.0 < it < 90.0
 
 pub data Cut { width: Length, direction: Direction = :across, angle: Angle = 0.0 }
+
+pub type Count = Int where it >= 1
+
+// One sawing, and the glue-up that follows it.
+pub data Round {
+  line: Int,
+  cut: Cut,
+  count: Count? = none,  // or else as many slices as fit
+}
 
 // Something wrong with how the plan is written. It has no line if something is missing.
 pub data Mistake { line: Int?, message: Text }

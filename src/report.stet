@@ -1,13 +1,26 @@
-// The cut list that's printed.
+// The cut list that's printed, and the words that the pictures share with it.
 import unicode
 import ./panels { Panel }
 import ./plan { Plan }
-import ./workshop { Outcome, Stage }
+import ./workshop { Outcome, Sawing, Shortage, Stage }
 
 pub fn report(plan: Plan, outcome: Outcome) -> Text {
-  var sections = outcome.stages.map(stage => stage_section(plan, stage))
-  sections.push(board_section(plan, outcome.board()))
+  var sections = List<Text>()
+  for number, stage in outcome.stages { sections.push(stage_section(plan, number, stage)) }
+  if outcome.board() is some(board) { sections.push(board_section(plan, outcome, board)) }
   sections.join("\n")
+}
+
+pub fn shortage_message(plan: Plan, stage: Int, shortage: Shortage) -> Text {
+  reason = match shortage.lack {
+    :slices(needed, fit, room) => {
+      "it needs {needed.with_noun("slice")}, but has room for {fit} in the {plan.unit.show(room)} "
+        + "that can be sawn, with {plan.unit.show(plan.kerf)} for each cut"
+    }
+    :overlap => "nothing would be left of the glued slices once their ends were squared"
+  }
+
+  "stage {stage} runs out of wood: {reason}"
 }
 
 fn indented_table(rows: [List<Text>]) -> Text {
@@ -18,19 +31,41 @@ pub fn panel_size(plan: Plan, panel: Panel) -> Text {
   plan.unit.show_size(panel.length, panel.width)
 }
 
-pub fn strips_heading(plan: Plan) -> Text {
-  "Glue {plan.strips.size.with_noun("strip")}, each {plan.unit.show(plan.length)} long"
+pub fn heading(plan: Plan, stage: Stage) -> Text {
+  sawing = stage.sawing
+    else return "Glue {plan.strips.size.with_noun("strip")}, each {plan.unit.show(plan.length)} long"
+
+  cut = sawing.round.cut
+  angle = if cut.angle == 0.0 { "" } else { " at {cut.angle.without_exponent()} degrees" }
+  "Saw {sawing.sawn.slices.size.with_noun("slice")}, each {plan.unit.show(cut.width)} wide, "
+    + "{cut.direction.name} the panel{angle}"
 }
 
 // The words for each row of a stage's glue-up, from the top down.
-pub fn row_labels(plan: Plan) -> List<List<Text>> {
-  plan.strips.map(strip => [plan.woods[strip.wood].name, plan.unit.show(strip.width)])
+pub fn row_labels(plan: Plan, stage: Stage) -> List<List<Text>> {
+  match stage.sawing {
+    none => plan.strips.map(strip => [plan.woods[strip.wood].name, plan.unit.show(strip.width)])
+    some(sawing) => slice_labels(sawing)
+  }
 }
 
-fn stage_section(plan: Plan, stage: Stage) -> Text {
-  "Stage 0: {strips_heading(plan)}\n"
-    + indented_table(row_labels(plan))
+fn slice_labels(sawing: Sawing) -> List<List<Text>> {
+  List.filled_by(sawing.sawn.slices.size, at => ["slice {at + 1}"])
+}
+
+fn stage_section(plan: Plan, number: Int, stage: Stage) -> Text {
+  "Stage {number}: {heading(plan, stage)}\n"
+    + indented_table(row_labels(plan, stage))
     + "  Panel: {panel_size(plan, stage.trimmed.panel)}\n"
 }
 
-fn board_section(plan: Plan, board: Panel) -> Text { "Board: {panel_size(plan, board)}\n" }
+fn percent(part: F64, whole: F64) -> Text { "{(100.0 * part / whole).to_fixed(1)}%" }
+
+fn board_section(plan: Plan, outcome: Outcome, board: Panel) -> Text {
+  all = panels.area(outcome.stages[0].glued.pieces)
+  sawdust = outcome.stages.sum(stage => stage.waste().sawdust)
+  scrap = outcome.stages.sum(stage => stage.waste().scrap)
+  "Board: {panel_size(plan, board)}\n"
+    + "Wood: {percent(panels.area(board.pieces), all)} board, {percent(scrap, all)} offcuts, "
+    + "{percent(sawdust, all)} sawdust\n"
+}

@@ -34,6 +34,13 @@ pub fn Words.next<T>(edit self, wanted: Str, read: fn(Str) -> T?) -> T {
   value
 }
 
+// Takes the next word if it's this one.
+pub fn Words.skip(edit self, word: Str) -> Bool {
+  if @is_done() or @words[@at] != word { return false }
+  @at += 1
+  true
+}
+
 pub fn Words.word(edit self, wanted: Str) -> Text { @next<Text>(wanted, word => copy word) }
 
 pub fn Words.length(edit self, unit: Unit) -> Length {
