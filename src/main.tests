@@ -113,3 +113,13 @@ test "slices that are too slanted to square up run out of wood" with scenarios {
     expect run.exit_code == 1 and run.stderr.contains("line 6: stage 1 runs out of wood: nothing")
   })
 }
+
+test "a round's picture shows each cut, each slice's number and the trim" with scenarios {
+  with_plan(stripes + "cut 10 at 30 into 3", () => {
+    expect run_command("plan out").exit_code == 0
+    expect picture("stage-1").count("fill='#1f7ac2'") == 4
+    expect picture("stage-1").count("<circle") == 3
+    expect picture("stage-1").count("stroke='#1f7ac2'") == 1
+    expect not picture("stage-0").contains("#1f7ac2")
+  })
+}

@@ -23,7 +23,8 @@ pub data Waste { sawdust: F64 = 0.0, scrap: F64 = 0.0 }
 
 pub data Trimmed {
   panel: Panel,
-  center: Point,  // where the panel was in the glue-up
+  center: Point,         // where the panel was in the glue-up
+  removed: List<Piece>,  // as they lay in the glue-up
   waste: Waste,
 }
 
@@ -113,6 +114,7 @@ pub fn GlueUp.trim(self, kerf: Length, length: Length, width: Length) -> Trimmed
   by_sides = divide(kept_portion(by_ends).pieces, vec2(0.0, 1.0), sides)
   center = vec2(kept_portion(by_ends).middle, kept_portion(by_sides).middle)
   pieces = moved(kept_portion(by_sides).pieces, point => point - center)
-  waste = waste_in(by_ends).plus(waste_in(by_sides))
-  Trimmed { panel: Panel { length, width, pieces }, center, waste }
+  lost = (by_ends + by_sides).filter(portion => portion.part is not :kept)
+  removed = lost.flat_map(portion => copy portion.pieces)
+  Trimmed { panel: Panel { length, width, pieces }, center, removed, waste: waste_in(lost) }
 }

@@ -6,7 +6,7 @@ import ./plan { Plan }
 import ./report
 import ./shapes
 import ./svg { Bounds, View }
-import ./workshop { Outcome, Stage }
+import ./workshop { Outcome, Sawing, Stage }
 
 // In pixels. A stage's figures leave room on their left for the labels of the rows.
 const figure_left = 230.0
@@ -14,6 +14,10 @@ const figure_room = vec2(700.0, 520.0)
 const board_room = vec2(840.0, 720.0)
 const first_line = 76.0
 const line_height = 26.0
+
+const blade_color = "#1f7ac2"  // No wood is blue.
+const fade_color = "#d5d8db"
+const fade_opacity = 0.7
 
 pub data Picture { file_name: Text, svg: Text }
 
@@ -55,13 +59,42 @@ fn Sheet.figure(edit self, bounds: Bounds) -> View {
 }
 
 fn draw_stage(plan: Plan, number: Int, stage: Stage) -> Text {
-  var sheet = Sheet { scale: Bounds.around(stage.glued.pieces).scale_to_fit(figure_room) }
+  var scale = Bounds.around(stage.glued.pieces).scale_to_fit(figure_room)
+  if stage.sawing is some(sawing) {
+    scale = min(scale, Bounds.around(sawing.panel.pieces).scale_to_fit(figure_room))
+  }
+
+  var sheet = Sheet { scale }
   sheet.caption(report.heading(plan, stage))
+  if stage.sawing is some(sawing) {
+    sheet.draw_sawing(plan, sawing)
+    sheet.caption("Glue the slices in this order")
+  }
+
   sheet.draw_glue_up(plan, stage)
   sheet.caption("Panel: {report.panel_size(plan, stage.trimmed.panel)}")
   svg.page("Stage {number}", sheet.bottom, sheet.parts)
 }
 
+// The panel with its slices numbered, the blade's path marked, and what's left over faded.
+fn Sheet.draw_sawing(edit self, plan: Plan, sawing: Sawing) {
+  view = @figure(Bounds.around(sawing.panel.pieces))
+  @parts.push(view.wood(sawing.panel.pieces, plan.woods))
+  for portion in sawing.sawn.map {
+    match portion.part {
+      :kept => {}
+      :cut => @parts.push(view.fill(portion.pieces, blade_color, 1.0))
+      :scrap => @parts.push(view.fill(portion.pieces, fade_color, fade_opacity))
+    }
+  }
+
+  radius = min(0.48 * F64(sawing.round.cut.width) * @scale, 11.0)
+  for at, center in sawing.sawn.centers {
+    @parts.push(svg.badge("{at + 1}", view.pixel(center), radius))
+  }
+}
+
+// The rows with their labels, and what's trimmed away faded.
 fn Sheet.draw_glue_up(edit self, plan: Plan, stage: Stage) {
   var top = @bottom
   view = @figure(Bounds.around(stage.glued.pieces))
@@ -71,6 +104,15 @@ fn Sheet.draw_glue_up(edit self, plan: Plan, stage: Stage) {
     at = vec2(figure_left - 10.0, top + height / 2.0)
     @parts.push(svg.text(label.join(" "), at, min(height, 13.0), :end))
     top += height
+  }
+
+  panel = stage.trimmed.panel
+  kept = shapes.rectangle(panel.length, panel.width).moved(point => point + stage.trimmed.center)
+  if not stage.trimmed.removed.is_empty() {
+    @parts.push(view.fill(stage.trimmed.removed, fade_color, fade_opacity))
+    @parts.push(
+      "<path d='{view.trace(kept)}' fill='none' stroke='{blade_color}' stroke-width='2'/>\n"
+    )
   }
 }
 

@@ -64,13 +64,25 @@ pub fn View.wood(self, pieces: [Piece], woods: [Wood]) -> Html {
   "<g stroke='#2a1a0e' stroke-opacity='0.3' stroke-width='0.5' stroke-linejoin='round'>\n{paths}</g>\n"
 }
 
+pub fn View.fill(self, pieces: [Piece], color: Str, opacity: F64) -> Html {
+  outline = pieces.map(piece => @trace(piece.shape)).join("")
+  "<path fill='{color}' fill-opacity='{number(opacity)}' d='{outline}'/>\n"
+}
+
+pub fn badge(words: Str, at: Point, radius: F64) -> Html {
+  x = number(at.x)
+  y = number(at.y)
+  circle: Html = "<circle cx='{x}' cy='{y}' r='{number(radius)}' fill='{paper}'/>"
+  "{circle}{text(words, at, radius * 3.4 / F64(max(words.size, 2) + 1), :middle)}"
+}
+
 pub type Anchor = start | middle | end
 
 // The words are centered on `at` from top to bottom.
-pub fn text(words: Str, at: Point, size: F64, anchor: Anchor, color: Str = ink) -> Html {
+pub fn text(words: Str, at: Point, size: F64, anchor: Anchor) -> Html {
   x = number(at.x)
   y = number(at.y + 0.35 * size)
-  "<text x='{x}' y='{y}' font-size='{number(size)}' text-anchor='{anchor.name}' fill='{color}'>{words}</text>\n"
+  "<text x='{x}' y='{y}' font-size='{number(size)}' text-anchor='{anchor.name}' fill='{ink}'>{words}</text>\n"
 }
 
 pub fn page(title: Str, height: F64, body: [Html]) -> Text {

@@ -8,7 +8,7 @@ import ./slicing { Sawn }
 // Each stage ends by gluing rows together and trimming them to a rectangle.
 pub data Stage { sawing: Sawing?, glued: GlueUp, trimmed: Trimmed }
 
-pub data Sawing { round: Round, sawn: Sawn }
+pub data Sawing { round: Round, panel: Panel, sawn: Sawn }
 
 // How the wood ran out, and at which line of the plan.
 pub data Shortage { line: Int, lack: Lack }
@@ -81,5 +81,5 @@ fn work_round(panel: Panel, round: Round, kerf: Length) -> Stage {
   length = glued.solid.largest_trim(kerf)
   if length < 1 { fail Shortage { line: round.line, lack: :overlap } }
   trimmed = glued.trim(kerf, length, glued.width) else panic("the largest trim fits")
-  Stage { sawing: Sawing { round, sawn }, glued, trimmed }
+  Stage { sawing: Sawing { round, panel, sawn }, glued, trimmed }
 }
