@@ -123,3 +123,33 @@ test "a round's picture shows each cut, each slice's number and the trim" with s
     expect not picture("stage-0").contains("#1f7ac2")
   })
 }
+
+test "slices are glued in the plan's order, and the others are listed as offcuts" with scenarios {
+  with_plan(stripes + "cut 20\norder 4 1", () => {
+    expect run_command("plan out").stdout.ends_with("""
+        slice 4
+        slice 1
+        Offcuts: slice 2, slice 3
+        Panel: 30 x 40 mm
+
+      Board: 30 x 40 mm
+      Wood: 40.0% board, 52.0% offcuts, 8.0% sawdust
+
+      """)
+  })
+}
+
+test "a slice can't be used twice" with scenarios {
+  with_plan(stripes + "cut 20\norder odd 3", () => {
+    expect run_command("plan out")
+      == CommandResult { exit_code: 2, stderr: "slice-flip-glue: line 7: slice 3 is used twice\n" }
+    expect read_file("out/stage-0.svg") is none
+  })
+}
+
+test "naming a slice that doesn't fit runs out of wood" with scenarios {
+  with_plan(stripes + "cut 20\norder 1-{each(5, Int.max_value())}", () => {
+    run = run_command("plan out")
+    expect run.exit_code == 1 and run.stderr.contains("but has room for 4")
+  })
+}

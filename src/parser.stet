@@ -1,9 +1,10 @@
 // Reads a plan from text. README.md describes the format.
 import ./lengths { Length, Unit }
-import ./plan { Angle, Color, Count, Cut, Mistake, Plan, Round, Species, Strip, Wood, WoodId }
+import ./plan { Angle, Color, Cut, Mistake, Plan, Round, Species, Strip, Wood, WoodId }
+import ./selection { Selection, read_number }
 import ./words { Words }
 
-type Keyword = units | kerf | length | wood | strip | cut
+type Keyword = units | kerf | length | wood | strip | cut | order
 
 // A plan as far as it has been read.
 type Draft {
@@ -47,6 +48,10 @@ fn Draft.read_line(edit self, edit words: Words) {
     :wood => @read_wood(edit words)
     :strip => @read_strip(edit words)
     :cut => @read_cut(edit words)
+    :order => {
+      order = @read_slices(edit words)
+      @latest_round().order = order
+    }
   }
 }
 
@@ -56,6 +61,7 @@ fn Draft.already_has(self, keyword: Keyword) -> Bool {
     :units => @unit is not none
     :kerf => @kerf is not none
     :length => @length is not none
+    :order => @rounds.last()?.order is not none
     :wood | :strip | :cut => false
   }
 }
@@ -118,8 +124,6 @@ fn read_angle(word: Str) -> Angle? {
   Angle.of(if word.starts_with("-") { -degrees } else { degrees })
 }
 
-fn read_count(word: Str) -> Count? { Count.of(try word.parse_digits(10)) }
-
 // cut WIDTH [across | along] [at DEGREES] [into COUNT]
 fn Draft.read_cut(edit self, edit words: Words) {
   var round = Round { line: words.line, cut: Cut { width: @read_length(edit words) } }
@@ -129,8 +133,21 @@ fn Draft.read_cut(edit self, edit words: Words) {
   }
 
   if words.skip("into") {
-    round.count = words.next("a count from 1", word => read_count(word))
+    round.count = words.next("a count from 1", word => read_number(word))
   }
 
   @rounds.push(round)
+}
+
+fn Draft.latest_round(self) -> edit Round { @rounds[@rounds.size - 1] }
+
+// Reads some slices of the latest round.
+fn Draft.read_slices(self, edit words: Words) -> Selection {
+  round = @rounds.last() else fail words.mistake("there are no slices before the first cut")
+  slices = words.selection()
+  if round.count is some(count) and slices.fewest_slices() > count {
+    fail words.mistake("there's no slice {slices.fewest_slices()}, since the cut makes {count}")
+  }
+
+  slices
 }

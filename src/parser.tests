@@ -61,3 +61,12 @@ test "a mistake in a cut is reported" {
     .starts_with("4: expected a count")
   expect complaint("cut 1\nstrip oak 1") == "5: strips have to come before the first cut"
 }
+
+test "an order belongs to the cut above it" {
+  expect last_round("cut 1\norder 9\ncut 1\norder 2-1 odd").order
+    == Selection { line: 8, groups: [:run(2, 1), :odd] }
+  expect complaint("order 1") == "4: there are no slices before the first cut"
+  expect complaint("cut 1\norder").starts_with("5: expected slices like")
+  expect complaint("cut 1\norder 1\norder 2") == "6: \"order\" was already given"
+  expect complaint("cut 1 into 3\norder 4-1") == "5: there's no slice 4, since the cut makes 3"
+}

@@ -1,6 +1,7 @@
 // A picture of each stage, and one of the finished board.
 import markup
 import vectors { vec2 }
+import unicode/wrapping
 import ./panels { Panel }
 import ./plan { Plan }
 import ./report
@@ -14,6 +15,8 @@ const figure_room = vec2(700.0, 520.0)
 const board_room = vec2(840.0, 720.0)
 const first_line = 76.0
 const line_height = 26.0
+
+const caption_chars = 110.0
 
 const blade_color = "#1f7ac2"  // No wood is blue.
 const fade_color = "#d5d8db"
@@ -48,8 +51,10 @@ pub fn draw(plan: Plan, outcome: Outcome) -> List<Picture> {
 type Sheet { scale: F64, parts: List<Html> = [], bottom: F64 = first_line }
 
 fn Sheet.caption(edit self, words: Str) {
-  @parts.push(svg.text(words, vec2(30.0, @bottom), 15.0, :start))
-  @bottom += line_height
+  for line in wrapping.at_spaces(words, caption_chars, text => F64(text.char_count())) {
+    @parts.push(svg.text(line, vec2(30.0, @bottom), 15.0, :start))
+    @bottom += line_height
+  }
 }
 
 fn Sheet.figure(edit self, bounds: Bounds) -> View {
@@ -72,7 +77,7 @@ fn draw_stage(plan: Plan, number: Int, stage: Stage) -> Text {
   }
 
   sheet.draw_glue_up(plan, stage)
-  sheet.caption("Panel: {report.panel_size(plan, stage.trimmed.panel)}")
+  for line in report.summary(plan, stage) { sheet.caption(line) }
   svg.page("Stage {number}", sheet.bottom, sheet.parts)
 }
 
@@ -86,6 +91,11 @@ fn Sheet.draw_sawing(edit self, plan: Plan, sawing: Sawing) {
       :cut => @parts.push(view.fill(portion.pieces, blade_color, 1.0))
       :scrap => @parts.push(view.fill(portion.pieces, fade_color, fade_opacity))
     }
+  }
+
+  outlines = sawing.sawn.map.filter(portion => portion.part is :kept)
+  for number in sawing.sorting.offcuts {
+    @parts.push(view.fill(outlines[number - 1].pieces, fade_color, fade_opacity))
   }
 
   radius = min(0.48 * F64(sawing.round.cut.width) * @scale, 11.0)

@@ -1,5 +1,6 @@
 // What the woodworker asks for. parser.stet reads it from text.
 import ./lengths { Length, Unit }
+import ./selection { Number, Selection }
 
 pub data Plan {
   unit: Unit,
@@ -28,14 +29,16 @@ pub type Angle = F64 where -90.0 < it < 90.0
 
 pub data Cut { width: Length, direction: Direction = :across, angle: Angle = 0.0 }
 
-pub type Count = Int where it >= 1
-
 // One sawing, and the glue-up that follows it.
 pub data Round {
   line: Int,
   cut: Cut,
-  count: Count? = none,  // or else as many slices as fit
+  count: Number? = none,     // or else as many slices as fit
+  order: Selection? = none,  // or else all of them, as they were sawn
 }
+
+// The round can't be done with fewer slices than this.
+pub fn Round.fewest_slices(self) -> Number { max(@count else 1, @order?.fewest_slices() else 1) }
 
 // Something wrong with how the plan is written. It has no line if something is missing.
 pub data Mistake { line: Int?, message: Text }

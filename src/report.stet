@@ -50,13 +50,24 @@ pub fn row_labels(plan: Plan, stage: Stage) -> List<List<Text>> {
 }
 
 fn slice_labels(sawing: Sawing) -> List<List<Text>> {
-  List.filled_by(sawing.sawn.slices.size, at => ["slice {at + 1}"])
+  sawing.sorting.used.map(number => ["slice {number}"])
+}
+
+// What there is to say of a stage after its rows.
+pub fn summary(plan: Plan, stage: Stage) -> List<Text> {
+  var lines = List<Text>()
+  if stage.sawing is some(sawing) and not sawing.sorting.offcuts.is_empty() {
+    lines.push("Offcuts: {sawing.sorting.offcuts.map(number => "slice {number}").join(", ")}")
+  }
+
+  lines.push("Panel: {panel_size(plan, stage.trimmed.panel)}")
+  lines
 }
 
 fn stage_section(plan: Plan, number: Int, stage: Stage) -> Text {
   "Stage {number}: {heading(plan, stage)}\n"
     + indented_table(row_labels(plan, stage))
-    + "  Panel: {panel_size(plan, stage.trimmed.panel)}\n"
+    + summary(plan, stage).map(line => "  {line}\n").join("")
 }
 
 fn percent(part: F64, whole: F64) -> Text { "{(100.0 * part / whole).to_fixed(1)}%" }

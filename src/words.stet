@@ -1,6 +1,7 @@
 // One line of a plan, read a word at a time.
 import ./lengths { Length, Unit }
 import ./plan { Mistake }
+import ./selection { Group, Selection, read_group }
 
 pub type Words { pub readonly line: Int, words: List<Str>, at: Size = 0 }
 
@@ -54,6 +55,19 @@ pub fn Words.length(edit self, unit: Unit) -> Length {
 
   @at += count
   length
+}
+
+// Takes as many groups of slices as there are, and at least one.
+pub fn Words.selection(edit self) -> Selection {
+  var groups: List<Group> = [
+    @next("slices like 3, 2-5, odd, even or all", word => read_group(word)),
+  ]
+  while not @is_done() and read_group(@words[@at]) is some(group) {
+    groups.push(group)
+    @at += 1
+  }
+
+  Selection { line: @line, groups }
 }
 
 pub fn Words.finish(self) {

@@ -1,14 +1,16 @@
 // Follows a plan, a stage at a time. Stage 0 glues the strips, and each round is a stage after it.
 import ./lengths { Length }
 import ./panels { GlueUp, Panel, Trimmed, Waste }
-import ./plan { Plan, Round }
+import ./plan { Mistake, Plan, Round }
 import ./saw { Stock }
+import ./selection { Selection }
 import ./slicing { Sawn }
+import ./sorting { Sorting }
 
 // Each stage ends by gluing rows together and trimming them to a rectangle.
 pub data Stage { sawing: Sawing?, glued: GlueUp, trimmed: Trimmed }
 
-pub data Sawing { round: Round, panel: Panel, sawn: Sawn }
+pub data Sawing { round: Round, panel: Panel, sawn: Sawn, sorting: Sorting }
 
 // How the wood ran out, and at which line of the plan.
 pub data Shortage { line: Int, lack: Lack }
@@ -27,12 +29,20 @@ pub fn Outcome.board(self) -> read Panel? {
   @stages.last()?.trimmed.panel
 }
 
-pub fn Stage.waste(self) -> Waste { @trimmed.waste.plus(@sawing?.sawn.waste else Waste {}) }
+// Slices that weren't used count as scrap.
+pub fn Stage.waste(self) -> Waste {
+  sawing = @sawing else return @trimmed.waste
+  unused = sawing.sorting.offcuts.sum(number => panels.area(sawing.sawn.slices[number - 1].pieces))
+  @trimmed.waste.plus(sawing.sawn.waste).plus(Waste { scrap: unused })
+}
 
 pub fn follow(plan: Plan) -> Outcome {
   // No round is started once one has failed, and that failure is the one that's reported.
   claim before work_round { not work_round failed _ }
-  claim if succeeds and result.shortage is some(shortage) { work_round failed shortage }
+  claim if succeeds and result.shortage is some(shortage) {
+    any work_round failed failure { failure is Shortage(found) and found == shortage }
+  }
+
   claim if succeeds and result.shortage is none { work_round never failed _ }
 
   // The stages are those that were finished, which is all of them unless the wood ran out.
@@ -70,16 +80,24 @@ fn glue_strips(plan: Plan) -> Stage {
 fn saw_slices(panel: Panel, round: Round, kerf: Length) -> Sawn {
   stock = slicing.sawable(panel, round.cut)
   fit = stock.most_slices(kerf, round.cut.width)
-  needed = round.count else max(fit, 1)
+  needed = round.count else max(fit, round.fewest_slices())
   slicing.slice(panel, round.cut, kerf, needed)
     else fail Shortage { line: round.line, lack: :slices(needed, fit, stock.length) }
 }
 
+fn sort_slices(round: Round, count: Size) -> Sorting {
+  order = round.order else Selection { line: round.line, groups: [:all] }
+  Sorting(count, order.numbers(count)) catch twice {
+    fail Mistake { line: order.line, message: "slice {twice.slice} is used twice" }
+  }
+}
+
 fn work_round(panel: Panel, round: Round, kerf: Length) -> Stage {
   sawn = saw_slices(panel, round, kerf)
-  glued = panels.glue(sawn.slices, sawn.solid)
+  sorting = sort_slices(round, sawn.slices.size)
+  glued = panels.glue(sorting.used.map(number => copy sawn.slices[number - 1]), sawn.solid)
   length = glued.solid.largest_trim(kerf)
   if length < 1 { fail Shortage { line: round.line, lack: :overlap } }
   trimmed = glued.trim(kerf, length, glued.width) else panic("the largest trim fits")
-  Stage { sawing: Sawing { round, panel, sawn }, glued, trimmed }
+  Stage { sawing: Sawing { round, panel, sawn, sorting }, glued, trimmed }
 }
