@@ -81,8 +81,8 @@ test "each round saws the panel that the last one made" with scenarios {
     expect run.exit_code == 0
     expect run.stdout.ends_with("""
       Stage 2: Saw 2 slices, each 10 mm wide, across the panel
-        slice 1
-        slice 2
+        slice 1  as-cut
+        slice 2  as-cut
         Panel: 60 x 20 mm
 
       Board: 60 x 20 mm
@@ -127,8 +127,8 @@ test "a round's picture shows each cut, each slice's number and the trim" with s
 test "slices are glued in the plan's order, and the others are listed as offcuts" with scenarios {
   with_plan(stripes + "cut 20\norder 4 1", () => {
     expect run_command("plan out").stdout.ends_with("""
-        slice 4
-        slice 1
+        slice 4  as-cut
+        slice 1  as-cut
         Offcuts: slice 2, slice 3
         Panel: 30 x 40 mm
 

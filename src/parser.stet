@@ -1,10 +1,11 @@
 // Reads a plan from text. README.md describes the format.
+import ./flips { Flip }
 import ./lengths { Length, Unit }
-import ./plan { Angle, Color, Cut, Mistake, Plan, Round, Species, Strip, Wood, WoodId }
+import ./plan { Angle, Color, Cut, Mistake, Plan, Round, Setting, Species, Strip, Wood, WoodId }
 import ./selection { Selection, read_number }
 import ./words { Words }
 
-type Keyword = units | kerf | length | wood | strip | cut | order
+type Keyword = units | kerf | length | wood | strip | cut | order | pin
 
 // A plan as far as it has been read.
 type Draft {
@@ -52,6 +53,7 @@ fn Draft.read_line(edit self, edit words: Words) {
       order = @read_slices(edit words)
       @latest_round().order = order
     }
+    :pin => @read_pin(edit words)
   }
 }
 
@@ -62,7 +64,7 @@ fn Draft.already_has(self, keyword: Keyword) -> Bool {
     :kerf => @kerf is not none
     :length => @length is not none
     :order => @rounds.last()?.order is not none
-    :wood | :strip | :cut => false
+    :wood | :strip | :cut | :pin => false
   }
 }
 
@@ -150,4 +152,14 @@ fn Draft.read_slices(self, edit words: Words) -> Selection {
   }
 
   slices
+}
+
+// pin SLICES [as-cut | flipped | turned | tumbled]
+fn Draft.read_pin(edit self, edit words: Words) {
+  var pin = Setting { slices: @read_slices(edit words), value: Flip.as_cut }
+  if not words.is_done() {
+    pin.value = words.next("as-cut, flipped, turned or tumbled", word => Flip.from_word(word))
+  }
+
+  @latest_round().pins.push(pin)
 }

@@ -70,3 +70,9 @@ test "an order belongs to the cut above it" {
   expect complaint("cut 1\norder 1\norder 2") == "6: \"order\" was already given"
   expect complaint("cut 1 into 3\norder 4-1") == "5: there's no slice 4, since the cut makes 3"
 }
+
+test "a pin keeps a slice as it was cut, unless it says otherwise" {
+  expect last_round("cut 1\npin 1\npin even 3 tumbled").pins.map(pin => pin.value)
+    == [:as_cut, :tumbled]
+  expect complaint("cut 1\npin 1 over").starts_with("5: expected as-cut, flipped,")
+}

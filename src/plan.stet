@@ -1,4 +1,5 @@
 // What the woodworker asks for. parser.stet reads it from text.
+import ./flips { Flip }
 import ./lengths { Length, Unit }
 import ./selection { Number, Selection }
 
@@ -35,10 +36,18 @@ pub data Round {
   cut: Cut,
   count: Number? = none,     // or else as many slices as fit
   order: Selection? = none,  // or else all of them, as they were sawn
+  pins: List<Setting<Flip>> = [],
 }
 
 // The round can't be done with fewer slices than this.
-pub fn Round.fewest_slices(self) -> Number { max(@count else 1, @order?.fewest_slices() else 1) }
+pub fn Round.fewest_slices(self) -> Number {
+  var fewest = max(@count else 1, @order?.fewest_slices() else 1)
+  for pin in @pins { fewest = max(fewest, pin.slices.fewest_slices()) }
+  fewest
+}
+
+// Something that a line of the plan sets for some slices.
+pub data Setting<T> { slices: Selection, value: T }
 
 // Something wrong with how the plan is written. It has no line if something is missing.
 pub data Mistake { line: Int?, message: Text }

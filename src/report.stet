@@ -50,7 +50,11 @@ pub fn row_labels(plan: Plan, stage: Stage) -> List<List<Text>> {
 }
 
 fn slice_labels(sawing: Sawing) -> List<List<Text>> {
-  sawing.sorting.used.map(number => ["slice {number}"])
+  sawing.placements.map(placement => {
+    var label: List<Text> = ["slice {placement.slice}", placement.flip.word]
+    if placement.is_pinned { label.push("(pinned)") }
+    label
+  })
 }
 
 // What there is to say of a stage after its rows.

@@ -37,6 +37,17 @@ pub fn Selection.fewest_slices(self) -> Number {
   @groups.map(group => group.fewest_slices()).max() else panic("a selection has a group")
 }
 
+fn Group.has(self, number: Number) -> Bool {
+  match self {
+    :run(first, last) => min(first, last) <= number <= max(first, last)
+    :odd => number % 2 == 1
+    :even => number % 2 == 0
+    :all => true
+  }
+}
+
+pub fn Selection.has(self, number: Number) -> Bool { @groups.any(group => group.has(number)) }
+
 // The slices in the order that they're named, when `count` were sawn.
 pub fn Selection.numbers(self, count: Int) -> List<Number> {
   require count >= @fewest_slices()

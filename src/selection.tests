@@ -11,3 +11,10 @@ test "groups name slices in the order that they're written" {
 test "what isn't a group is refused" {
   expect read_group(each("0", "-1", "1-", "1-2-3", "1.5", "1,2", "first")) is none
 }
+
+test "a selection has just the slices that it lists" {
+  group = read_group(each("2", "2-4", "4-2", "odd", "even", "all")) else panic("it's a group")
+  selection = Selection { line: 1, groups: [group, :run(6, 6)] }
+  number = each(1..8)
+  expect selection.has(number) == selection.numbers(7).has(number)
+}

@@ -1,4 +1,5 @@
 // Follows a plan, a stage at a time. Stage 0 glues the strips, and each round is a stage after it.
+import ./arranging { Placement }
 import ./lengths { Length }
 import ./panels { GlueUp, Panel, Trimmed, Waste }
 import ./plan { Mistake, Plan, Round }
@@ -10,7 +11,13 @@ import ./sorting { Sorting }
 // Each stage ends by gluing rows together and trimming them to a rectangle.
 pub data Stage { sawing: Sawing?, glued: GlueUp, trimmed: Trimmed }
 
-pub data Sawing { round: Round, panel: Panel, sawn: Sawn, sorting: Sorting }
+pub data Sawing {
+  round: Round,
+  panel: Panel,
+  sawn: Sawn,
+  sorting: Sorting,
+  placements: List<Placement>,
+}
 
 // How the wood ran out, and at which line of the plan.
 pub data Shortage { line: Int, lack: Lack }
@@ -93,11 +100,20 @@ fn sort_slices(round: Round, count: Size) -> Sorting {
 }
 
 fn work_round(panel: Panel, round: Round, kerf: Length) -> Stage {
+  // The slices that are glued are the ones that were sorted out for it, and the pins hold.
+  claim if succeeds {
+    result.sawing is some(sawing)
+      and sawing.sorting.count == sawing.sawn.slices.size
+      and sawing.placements.map(placement => placement.slice) == sawing.sorting.used
+      and arranging.obeys_pins(sawing.placements, round)
+  }
+
   sawn = saw_slices(panel, round, kerf)
   sorting = sort_slices(round, sawn.slices.size)
-  glued = panels.glue(sorting.used.map(number => copy sawn.slices[number - 1]), sawn.solid)
+  placements = arranging.arrange(round, sorting.used)
+  glued = panels.glue(placements.map(placement => placement.row(sawn)), sawn.solid)
   length = glued.solid.largest_trim(kerf)
   if length < 1 { fail Shortage { line: round.line, lack: :overlap } }
   trimmed = glued.trim(kerf, length, glued.width) else panic("the largest trim fits")
-  Stage { sawing: Sawing { round, panel, sawn, sorting }, glued, trimmed }
+  Stage { sawing: Sawing { round, panel, sawn, sorting, placements }, glued, trimmed }
 }

@@ -1,0 +1,26 @@
+// The four ways that a slice can lie in a glue-up.
+import vectors { vec2 }
+import ./shapes { Point }
+
+pub table Flip | word: Str | swaps_ends: Bool | swaps_sides: Bool {
+  as_cut       | "as-cut"  | false            | false
+  // Rolled onto its other face.
+  flipped      | "flipped" | false            | true
+  // Spun half a turn, with the same face up.
+  turned       | "turned"  | true             | true
+  // End over end, onto its other face.
+  tumbled      | "tumbled" | true             | false
+}
+
+pub fn Flip.from_word(word: Str) -> Flip? {
+  for flip in Flip.all {
+    if flip.word == word { return flip }
+  }
+
+  none
+}
+
+// Where a point of a row goes.
+pub fn Flip.apply(self, point: Point) -> Point {
+  vec2(if @swaps_ends { -point.x } else { point.x }, if @swaps_sides { -point.y } else { point.y })
+}
