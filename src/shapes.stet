@@ -62,3 +62,17 @@ pub fn Polygon.split(take self, direction: Point, distance: F64) -> (Polygon?, P
 
   (Polygon { corners: before }, Polygon { corners: after })
 }
+
+// The x at which a level line enters the polygon, and the x at which it leaves.
+pub fn Polygon.section(self, y: F64) -> (F64, F64)? {
+  var left = F64.infinity(), right = -F64.infinity()
+  for at, corner in @corners {
+    next = @corner_after(at)
+    if (corner.y <= y) == (next.y <= y) { continue }
+    x = corner.x + (next.x - corner.x) * ((y - corner.y) / (next.y - corner.y))
+    left = min(left, x)
+    right = max(right, x)
+  }
+
+  if left <= right { (left, right) } else { none }
+}

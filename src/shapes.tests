@@ -19,3 +19,9 @@ test "a split keeps the area, and each part keeps to its side" (degrees: u8, off
   if before is some(part) { expect part.extent(direction).1 <= distance + slack }
   if after is some(part) { expect part.extent(direction).0 >= distance - slack }
 }
+
+test "a section is as wide as the polygon is at that height" {
+  triangle = Polygon { corners: [vec2(0.0, 0.0), vec2(4.0, 4.0), vec2(-2.0, 4.0)] }
+  expect triangle.section(2.0) == (-1.0, 2.0)
+  expect triangle.section(each(-1.0, 5.0)) is none
+}

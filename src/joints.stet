@@ -1,0 +1,60 @@
+// Measures how well the stripes line up where two slices meet.
+import ./flips { Flip }
+import ./panels { Row }
+import ./plan { WoodId }
+
+// A stretch of one wood along a slice's side, in whole nanometers.
+data Stripe { start: Int, end: Int, wood: WoodId }
+
+// The stripes on a slice's two sides, each from left to right.
+pub type Sides { top: List<Stripe>, bottom: List<Stripe> }
+
+// The sides are read this far into the wood, so that a piece that only touches one doesn't count.
+const depth = 0.25
+
+fn stripes_at(row: Row, y: F64) -> List<Stripe> {
+  var stripes = List<Stripe>()
+  for piece in row.pieces {
+    (start, end) = piece.shape.section(y) else continue
+    stripes.push(Stripe { start: whole(start), end: whole(end), wood: piece.wood })
+  }
+
+  stripes.sorted_by(stripe => (stripe.start, stripe.end))
+}
+
+fn whole(x: F64) -> Int { x.round().to_int() else panic("a piece is within its panel") }
+
+pub fn Sides.of(row: Row) -> Sides {
+  y = F64(row.width) / 2.0 - depth
+  Sides { top: stripes_at(row, -y), bottom: stripes_at(row, y) }
+}
+
+fn mirrored(stripes: [Stripe]) -> List<Stripe> {
+  stripes.reversed().map(stripe => Stripe { ..stripe, start: -stripe.end, end: -stripe.start })
+}
+
+pub fn Sides.lying(self, flip: Flip) -> Sides {
+  var sides = copy self
+  if flip.swaps_sides { swap(edit sides.top, edit sides.bottom) }
+  if flip.swaps_ends {
+    Sides { top: mirrored(sides.top), bottom: mirrored(sides.bottom) }
+  } else {
+    sides
+  }
+}
+
+// How much of a joint has the same wood on both sides. The joint is `length` long, around x = 0.
+pub fn matched_length(above: Sides, below: Sides, length: Size) -> Int {
+  left = -(length / 2)
+  var matched = 0, upper_at = 0, lower_at = 0
+  while upper_at < above.bottom.size and lower_at < below.top.size {
+    upper = above.bottom[upper_at]
+    lower = below.top[lower_at]
+    start = max(max(upper.start, lower.start), left)
+    end = min(min(upper.end, lower.end), left + length)
+    if upper.wood == lower.wood and start < end { matched += end - start }
+    if upper.end < lower.end { upper_at += 1 } else { lower_at += 1 }
+  }
+
+  matched
+}
