@@ -1,11 +1,22 @@
 // Decides how each slice of a round lies in its glue-up.
 import ./flips { Flip }
+import ./joints { Sides }
 import ./panels { Row }
 import ./plan { Mistake, Round, Setting }
 import ./selection { Number }
 import ./slicing { Sawn }
+import ./suggesting { Joint }
 
 pub data Placement { slice: Number, flip: Flip, is_pinned: Bool }
+
+pub data Arrangement {
+  placements: List<Placement>,  // from the top down
+  joint_length: Int,            // of all the joints together
+  matched: Int,                 // how much of that has the same wood on both sides
+  matched_unaided: Int,         // how much would have, without the suggested flips
+}
+
+pub fn Placement.is_suggested(self) -> Bool { not @is_pinned and @flip is not :as_cut }
 
 // Whether every pinned slice lies the way that it was pinned.
 pub spec fn obeys_pins(placements: [Placement], round: Round) -> Bool {
@@ -36,14 +47,44 @@ fn setting_for<T: Equal + Copy>(slice: Number, settings: [Setting<T>], verb: Str
   first.value
 }
 
-pub fn arrange(round: Round, used: [Number]) -> List<Placement> {
-  claim if succeeds { result.map(placement => placement.slice) == used }
-  claim if succeeds { obeys_pins(result, round) }
-
-  used.map(slice => {
-    pin = setting_for(slice, round.pins, "pinned")
-    Placement { slice, flip: pin else :as_cut, is_pinned: pin is not none }
+fn measure_joints(sawn: Sawn, used: [Number]) -> List<Joint> {
+  // For each slice, its sides in each way that it can lie.
+  ways = used.map(slice => {
+    sides = Sides.of(sawn.slices[slice - 1])
+    Flip.all.map(flip => sides.lying(flip))
   })
+
+  List.filled_by(used.size - 1, at => {
+    Joint.measure((above, below) => {
+      joints.matched_length(ways[at][Int(above)], ways[at + 1][Int(below)], sawn.solid.length)
+    })
+  })
+}
+
+pub fn arrange(round: Round, sawn: Sawn, used: [Number]) -> Arrangement {
+  require used.size > 0
+  claim if succeeds { result.placements.map(placement => placement.slice) == used }
+  claim if succeeds { obeys_pins(result.placements, round) }
+
+  pins = used.map(slice => setting_for(slice, round.pins, "pinned"))
+  measured = measure_joints(sawn, used)
+  suggested = suggesting.suggest(pins, measured)
+  placements = List.filled_by(used.size, at => {
+    Placement { slice: used[at], flip: suggested[at], is_pinned: pins[at] is not none }
+  })
+
+  Arrangement {
+    placements,
+    joint_length: measured.size * sawn.solid.length,
+    matched: total_matched(measured, suggested),
+    matched_unaided: total_matched(measured, pins.map(pin => pin else Flip.as_cut)),
+  }
+}
+
+fn total_matched(measured: [Joint], lying: [Flip]) -> Int {
+  var total = 0
+  for at, joint in measured { total += joint.matched(lying[at], lying[at + 1]) }
+  total
 }
 
 pub fn Placement.row(self, sawn: Sawn) -> Row {

@@ -83,6 +83,7 @@ test "each round saws the panel that the last one made" with scenarios {
       Stage 2: Saw 2 slices, each 10 mm wide, across the panel
         slice 1  as-cut
         slice 2  as-cut
+        Joints: 0.0% lined up
         Panel: 60 x 20 mm
 
       Board: 60 x 20 mm
@@ -130,6 +131,7 @@ test "slices are glued in the plan's order, and the others are listed as offcuts
         slice 4  as-cut
         slice 1  as-cut
         Offcuts: slice 2, slice 3
+        Joints: 100.0% lined up
         Panel: 30 x 40 mm
 
       Board: 30 x 40 mm
@@ -151,5 +153,19 @@ test "naming a slice that doesn't fit runs out of wood" with scenarios {
   with_plan(stripes + "cut 20\norder 1-{each(5, Int.max_value())}", () => {
     run = run_command("plan out")
     expect run.exit_code == 1 and run.stderr.contains("but has room for 4")
+  })
+}
+
+test "flips are suggested around a pinned slice, to make a chevron" with scenarios {
+  // A joint is 30 * sqrt(2) - 10 long, and unflipped stripes would miss by 10 of that.
+  with_plan(stripes + "cut 10 at 45\npin 2", () => {
+    expect run_command("plan out").stdout.contains("""
+      Stage 1: Saw 3 slices, each 10 mm wide, across the panel at 45 degrees
+        slice 1  flipped  (suggested)
+        slice 2  as-cut   (pinned)
+        slice 3  flipped  (suggested)
+        Joints: 100.0% lined up, or 69.2% without the suggested flips
+        Panel: 28.42 x 30 mm
+      """)
   })
 }

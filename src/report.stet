@@ -1,5 +1,6 @@
 // The cut list that's printed, and the words that the pictures share with it.
 import unicode
+import ./arranging { Arrangement }
 import ./panels { Panel }
 import ./plan { Plan }
 import ./workshop { Outcome, Sawing, Shortage, Stage }
@@ -50,9 +51,10 @@ pub fn row_labels(plan: Plan, stage: Stage) -> List<List<Text>> {
 }
 
 fn slice_labels(sawing: Sawing) -> List<List<Text>> {
-  sawing.placements.map(placement => {
+  sawing.arrangement.placements.map(placement => {
     var label: List<Text> = ["slice {placement.slice}", placement.flip.word]
     if placement.is_pinned { label.push("(pinned)") }
+    if placement.is_suggested() { label.push("(suggested)") }
     label
   })
 }
@@ -64,8 +66,19 @@ pub fn summary(plan: Plan, stage: Stage) -> List<Text> {
     lines.push("Offcuts: {sawing.sorting.offcuts.map(number => "slice {number}").join(", ")}")
   }
 
+  if stage.sawing is some(sawing) and sawing.arrangement.joint_length > 0 {
+    lines.push(joints_line(sawing.arrangement))
+  }
+
   lines.push("Panel: {panel_size(plan, stage.trimmed.panel)}")
   lines
+}
+
+fn joints_line(arrangement: Arrangement) -> Text {
+  whole = F64(arrangement.joint_length)
+  line = "Joints: {percent(F64(arrangement.matched), whole)} lined up"
+  if not arrangement.placements.any(placement => placement.is_suggested()) { return line }
+  "{line}, or {percent(F64(arrangement.matched_unaided), whole)} without the suggested flips"
 }
 
 fn stage_section(plan: Plan, number: Int, stage: Stage) -> Text {

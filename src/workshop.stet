@@ -1,5 +1,5 @@
 // Follows a plan, a stage at a time. Stage 0 glues the strips, and each round is a stage after it.
-import ./arranging { Placement }
+import ./arranging { Arrangement }
 import ./lengths { Length }
 import ./panels { GlueUp, Panel, Trimmed, Waste }
 import ./plan { Mistake, Plan, Round }
@@ -16,7 +16,7 @@ pub data Sawing {
   panel: Panel,
   sawn: Sawn,
   sorting: Sorting,
-  placements: List<Placement>,
+  arrangement: Arrangement,
 }
 
 // How the wood ran out, and at which line of the plan.
@@ -104,16 +104,16 @@ fn work_round(panel: Panel, round: Round, kerf: Length) -> Stage {
   claim if succeeds {
     result.sawing is some(sawing)
       and sawing.sorting.count == sawing.sawn.slices.size
-      and sawing.placements.map(placement => placement.slice) == sawing.sorting.used
-      and arranging.obeys_pins(sawing.placements, round)
+      and sawing.arrangement.placements.map(placement => placement.slice) == sawing.sorting.used
+      and arranging.obeys_pins(sawing.arrangement.placements, round)
   }
 
   sawn = saw_slices(panel, round, kerf)
   sorting = sort_slices(round, sawn.slices.size)
-  placements = arranging.arrange(round, sorting.used)
-  glued = panels.glue(placements.map(placement => placement.row(sawn)), sawn.solid)
+  arrangement = arranging.arrange(round, sawn, sorting.used)
+  glued = panels.glue(arrangement.placements.map(placement => placement.row(sawn)), sawn.solid)
   length = glued.solid.largest_trim(kerf)
   if length < 1 { fail Shortage { line: round.line, lack: :overlap } }
   trimmed = glued.trim(kerf, length, glued.width) else panic("the largest trim fits")
-  Stage { sawing: Sawing { round, panel, sawn, sorting, placements }, glued, trimmed }
+  Stage { sawing: Sawing { round, panel, sawn, sorting, arrangement }, glued, trimmed }
 }
