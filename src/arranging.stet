@@ -2,7 +2,7 @@
 import ./flips { Flip }
 import ./joints { Sides }
 import ./panels { Row }
-import ./plan { Mistake, Round, Setting }
+import ./plan { Mistake, Pin, Round }
 import ./selection { Number }
 import ./slicing { Sawn }
 import ./suggesting { Joint }
@@ -22,29 +22,28 @@ pub fn Placement.is_suggested(self) -> Bool { not @is_pinned and @flip is not :a
 pub spec fn obeys_pins(placements: [Placement], round: Round) -> Bool {
   every placement in placements {
     every pin in round.pins {
-      if pin.slices.has(placement.slice) { placement.flip == pin.value }
+      if pin.slices.has(placement.slice) { placement.flip == pin.flip }
     }
   }
 }
 
-// What the plan sets for one slice, if anything. It's a mistake for two lines to disagree.
-fn setting_for<T: Equal + Copy>(slice: Number, settings: [Setting<T>], verb: Str) -> T? {
+// How the slice is pinned, if it is. It's a mistake for two pins to disagree.
+fn pinned_flip(slice: Number, pins: [Pin]) -> Flip? {
   claim if succeeds {
-    every setting in settings {
-      if setting.slices.has(slice) { result == setting.value }
+    every pin in pins {
+      if pin.slices.has(slice) { result == pin.flip }
     }
   }
 
-  first = try settings.first_where(setting => setting.slices.has(slice))
-  conflict = settings.first_where(other => other.slices.has(slice) and other.value != first.value)
-  if conflict is some(other) {
+  first = try pins.first_where(pin => pin.slices.has(slice))
+  if pins.first_where(pin => pin.slices.has(slice) and pin.flip != first.flip) is some(other) {
     fail Mistake {
       line: other.slices.line,
-      message: "slice {slice} is {verb} another way on line {first.slices.line}",
+      message: "slice {slice} is pinned another way on line {first.slices.line}",
     }
   }
 
-  first.value
+  first.flip
 }
 
 fn measure_joints(sawn: Sawn, used: [Number]) -> List<Joint> {
@@ -66,7 +65,7 @@ pub fn arrange(round: Round, sawn: Sawn, used: [Number]) -> Arrangement {
   claim if succeeds { result.placements.map(placement => placement.slice) == used }
   claim if succeeds { obeys_pins(result.placements, round) }
 
-  pins = used.map(slice => setting_for(slice, round.pins, "pinned"))
+  pins = used.map(slice => pinned_flip(slice, round.pins))
   measured = measure_joints(sawn, used)
   suggested = suggesting.suggest(pins, measured)
   placements = List.filled_by(used.size, at => {

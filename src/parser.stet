@@ -1,7 +1,7 @@
 // Reads a plan from text. README.md describes the format.
 import ./flips { Flip }
 import ./lengths { Length, Unit }
-import ./plan { Angle, Color, Cut, Mistake, Plan, Round, Setting, Species, Strip, Wood, WoodId }
+import ./plan { Angle, Color, Cut, Mistake, Pin, Plan, Round, Species, Strip, Wood, WoodId }
 import ./selection { Selection, read_number }
 import ./words { Words }
 
@@ -156,9 +156,9 @@ fn Draft.read_slices(self, edit words: Words) -> Selection {
 
 // pin SLICES [as-cut | flipped | turned | tumbled]
 fn Draft.read_pin(edit self, edit words: Words) {
-  var pin = Setting { slices: @read_slices(edit words), value: Flip.as_cut }
+  var pin = Pin { slices: @read_slices(edit words) }
   if not words.is_done() {
-    pin.value = words.next("as-cut, flipped, turned or tumbled", word => Flip.from_word(word))
+    pin.flip = words.next("as-cut, flipped, turned or tumbled", word => Flip.from_word(word))
   }
 
   @latest_round().pins.push(pin)

@@ -72,7 +72,7 @@ test "an order belongs to the cut above it" {
 }
 
 test "a pin keeps a slice as it was cut, unless it says otherwise" {
-  expect last_round("cut 1\npin 1\npin even 3 tumbled").pins.map(pin => pin.value)
+  expect last_round("cut 1\npin 1\npin even 3 tumbled").pins.map(pin => pin.flip)
     == [:as_cut, :tumbled]
   expect complaint("cut 1\npin 1 over").starts_with("5: expected as-cut, flipped,")
 }

@@ -36,7 +36,7 @@ pub data Round {
   cut: Cut,
   count: Number? = none,     // or else as many slices as fit
   order: Selection? = none,  // or else all of them, as they were sawn
-  pins: List<Setting<Flip>> = [],
+  pins: List<Pin> = [],
 }
 
 // The round can't be done with fewer slices than this.
@@ -46,8 +46,7 @@ pub fn Round.fewest_slices(self) -> Number {
   fewest
 }
 
-// Something that a line of the plan sets for some slices.
-pub data Setting<T> { slices: Selection, value: T }
+pub data Pin { slices: Selection, flip: Flip = :as_cut }
 
 // Something wrong with how the plan is written. It has no line if something is missing.
 pub data Mistake { line: Int?, message: Text }
