@@ -1,11 +1,11 @@
 // Reads a plan from text. README.md describes the format.
 import ./flips { Flip }
 import ./lengths { Length, Unit }
-import ./plan { Angle, Color, Cut, Mistake, Pin, Plan, Round, Species, Strip, Wood, WoodId }
+import ./plan { Angle, Color, Cut, Mistake, Pin, Plan, Round, Species, Strip, Trim, Wood, WoodId }
 import ./selection { Selection, read_number }
 import ./words { Words }
 
-type Keyword = units | kerf | length | wood | strip | cut | order | pin
+type Keyword = units | kerf | length | wood | strip | cut | order | pin | trim
 
 // A plan as far as it has been read.
 type Draft {
@@ -15,6 +15,7 @@ type Draft {
   woods: List<Wood> = [],
   strips: List<Strip> = [],
   slab_width: Int = 0,
+  slab_trim: Trim? = none,
   rounds: List<Round> = [],
 }
 
@@ -31,7 +32,8 @@ pub fn parse(text: Str) -> Plan {
   kerf = draft.kerf else fail missing("kerf")
   length = draft.length else fail missing("length")
   if draft.strips.is_empty() { fail missing("strip") }
-  Plan { unit, kerf, length, woods: draft.woods, strips: draft.strips, rounds: draft.rounds }
+  Draft { woods, strips, slab_trim, rounds, .. } = take draft
+  Plan { unit, kerf, length, woods, strips, slab_trim, rounds }
 }
 
 fn missing(keyword: Str) -> Mistake {
@@ -54,6 +56,7 @@ fn Draft.read_line(edit self, edit words: Words) {
       @latest_round().order = order
     }
     :pin => @read_pin(edit words)
+    :trim => @read_trim(edit words)
   }
 }
 
@@ -64,6 +67,11 @@ fn Draft.already_has(self, keyword: Keyword) -> Bool {
     :kerf => @kerf is not none
     :length => @length is not none
     :order => @rounds.last()?.order is not none
+    :trim => if @rounds.last() is some(round) {
+      round.trim is not none
+    } else {
+      @slab_trim is not none
+    }
     :wood | :strip | :cut | :pin => false
   }
 }
@@ -107,8 +115,8 @@ fn Draft.find_wood(edit self, name: Str) -> WoodId? {
 }
 
 fn Draft.read_strip(edit self, edit words: Words) {
-  if not @rounds.is_empty() {
-    fail words.mistake("strips have to come before the first cut")
+  if not @rounds.is_empty() or @slab_trim is not none {
+    fail words.mistake("strips have to come before the first cut or trim")
   }
 
   name = words.word("the name of a wood")
@@ -162,4 +170,12 @@ fn Draft.read_pin(edit self, edit words: Words) {
   }
 
   @latest_round().pins.push(pin)
+}
+
+// trim LENGTH x WIDTH
+fn Draft.read_trim(edit self, edit words: Words) {
+  length = @read_length(edit words)
+  if not words.skip("x") { fail words.expected("an x between the length and the width") }
+  trim = Trim { line: words.line, length, width: @read_length(edit words) }
+  if @rounds.is_empty() { @slab_trim = trim } else { @latest_round().trim = trim }
 }

@@ -59,7 +59,7 @@ test "a mistake in a cut is reported" {
   expect complaint("cut 1 at {each("90", "-90", "nan", "--1")}").starts_with("4: expected an angle")
   expect complaint("cut 1 into {each("0", "2.5", "9".repeat(30))}")
     .starts_with("4: expected a count")
-  expect complaint("cut 1\nstrip oak 1") == "5: strips have to come before the first cut"
+  expect complaint("cut 1\nstrip oak 1") == "5: strips have to come before the first cut or trim"
 }
 
 test "an order belongs to the cut above it" {
@@ -75,4 +75,12 @@ test "a pin keeps a slice as it was cut, unless it says otherwise" {
   expect last_round("cut 1\npin 1\npin even 3 tumbled").pins.map(pin => pin.flip)
     == [:as_cut, :tumbled]
   expect complaint("cut 1\npin 1 over").starts_with("5: expected as-cut, flipped,")
+}
+
+test "a trim belongs to the glue-up above it" {
+  expect last_round("trim 9 x 9\ncut 1\ntrim 1 1/2 x 1/2").trim
+    == Trim { line: 7, length: 1_500_000, width: 500_000 }
+  expect complaint("trim 1 1").starts_with("4: expected an x between")
+  expect complaint("trim 1 x 1\ntrim 1 x 1") == "5: \"trim\" was already given"
+  expect complaint("trim 1 x 1\nstrip oak 1").starts_with("5: strips have to come before")
 }

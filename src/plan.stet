@@ -9,6 +9,7 @@ pub data Plan {
   length: Length,  // of every strip
   woods: List<Wood>,
   strips: List<Strip>,
+  slab_trim: Trim?,
   rounds: List<Round>,
 }
 
@@ -37,6 +38,7 @@ pub data Round {
   count: Number? = none,     // or else as many slices as fit
   order: Selection? = none,  // or else all of them, as they were sawn
   pins: List<Pin> = [],
+  trim: Trim? = none,  // or else the largest rectangle
 }
 
 // The round can't be done with fewer slices than this.
@@ -47,6 +49,9 @@ pub fn Round.fewest_slices(self) -> Number {
 }
 
 pub data Pin { slices: Selection, flip: Flip = :as_cut }
+
+// The size that a glue-up is cut down to. Its length is along the newest glue lines.
+pub data Trim { line: Int, length: Length, width: Length }
 
 // Something wrong with how the plan is written. It has no line if something is missing.
 pub data Mistake { line: Int?, message: Text }

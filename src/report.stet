@@ -18,6 +18,15 @@ pub fn shortage_message(plan: Plan, stage: Int, shortage: Shortage) -> Text {
       "it needs {needed.with_noun("slice")}, but has room for {fit} in the {plan.unit.show(room)} "
         + "that can be sawn, with {plan.unit.show(plan.kerf)} for each cut"
     }
+    :trim(wanted, length, width) => {
+      most = plan.unit.show_size(length, width)
+      if wanted.length > length or wanted.width > width {
+        "the trim is {plan.unit.show_size(wanted.length, wanted.width)}, but there's only {most}"
+      } else {
+        "the panel is {most}, and a trim can't take off less than the blade's "
+          + "{plan.unit.show(plan.kerf)}"
+      }
+    }
     :overlap => "nothing would be left of the glued slices once their ends were squared"
   }
 

@@ -2,7 +2,7 @@
 import ./arranging { Arrangement }
 import ./lengths { Length }
 import ./panels { GlueUp, Panel, Trimmed, Waste }
-import ./plan { Mistake, Plan, Round }
+import ./plan { Mistake, Plan, Round, Trim }
 import ./saw { Stock }
 import ./selection { Selection }
 import ./slicing { Sawn }
@@ -24,6 +24,7 @@ pub data Shortage { line: Int, lack: Lack }
 
 pub type Lack =
   | slices(needed: Int, fit: Int, room: Size)
+  | trim(wanted: Trim, most_length: Length, most_width: Length)
   | overlap  // Too little of the glue-up is solid to square its ends.
 
 // If there's a shortage, it's in the stage that would have come next.
@@ -43,31 +44,33 @@ pub fn Stage.waste(self) -> Waste {
   @trimmed.waste.plus(sawing.sawn.waste).plus(Waste { scrap: unused })
 }
 
+// Whether a stage glued just the slices that were sorted out for it, and kept to the round's pins.
+spec fn carries_out(stage: Stage, round: Round) -> Bool {
+  stage.sawing is some(sawing)
+    and sawing.sorting.count == sawing.sawn.slices.size
+    and sawing.arrangement.placements.map(placement => placement.slice) == sawing.sorting.used
+    and arranging.obeys_pins(sawing.arrangement.placements, round)
+}
+
 pub fn follow(plan: Plan) -> Outcome {
-  // No round is started once one has failed, and that failure is the one that's reported.
-  claim before work_round { not work_round failed _ }
-  claim if succeeds and result.shortage is some(shortage) {
-    any work_round failed failure { failure is Shortage(found) and found == shortage }
-  }
-
-  claim if succeeds and result.shortage is none { work_round never failed _ }
-
-  // The stages are those that were finished, which is all of them unless the wood ran out.
+  // No stage is started once one has failed, and that failure is the one that's reported.
+  claim before next_stage { next_stage never failed _ }
   claim if succeeds {
-    (result.shortage is none) == (result.stages.size == plan.rounds.size + 1)
+    if result.shortage is some(shortage) {
+      result.stages.size == next_stage.calls.size - 1
+        and any next_stage failed failure { failure is Shortage(found) and found == shortage }
+    } else {
+      result.stages.size == plan.rounds.size + 1 and next_stage never failed _
+    }
   }
 
   claim if succeeds {
-    result.shortage is none or result.stages.size == work_round.calls.size
+    every at in 1..result.stages.size { carries_out(result.stages[at], plan.rounds[at - 1]) }
   }
 
-  var stages: List<Stage> = [glue_strips(plan)]
-  for round in plan.rounds {
-    stage = work_round(
-      stages[stages.size - 1].trimmed.panel,
-      round,
-      plan.kerf,
-    ) catch Shortage(shortage) {
+  var stages = List<Stage>()
+  while stages.size <= plan.rounds.size {
+    stage = next_stage(plan, stages) catch Shortage(shortage) {
       return Outcome { stages, shortage }
     }
 
@@ -77,11 +80,27 @@ pub fn follow(plan: Plan) -> Outcome {
   Outcome { stages, shortage: none }
 }
 
+fn next_stage(plan: Plan, done: [Stage]) -> Stage {
+  claim if succeeds and done.size > 0 { carries_out(result, plan.rounds[done.size - 1]) }
+
+  previous = done.last() else return glue_strips(plan)
+  work_round(previous.trimmed.panel, plan.rounds[done.size - 1], plan.kerf)
+}
+
 fn glue_strips(plan: Plan) -> Stage {
   rows = plan.strips.map(strip => panels.strip_row(strip, plan.length))
   glued = panels.glue(rows, Stock { length: plan.length, is_rough: false })
-  trimmed = glued.trim(plan.kerf, plan.length, glued.width) else panic("a slab fits itself")
-  Stage { sawing: none, glued, trimmed }
+  Stage { sawing: none, glued, trimmed: trim(glued, plan.slab_trim, plan.kerf) }
+}
+
+fn trim(glued: GlueUp, wanted: Trim?, kerf: Length) -> Trimmed {
+  length = glued.solid.largest_trim(kerf)
+  if wanted is some(size) {
+    glued.trim(kerf, size.length, size.width)
+      else fail Shortage { line: size.line, lack: :trim(size, length, glued.width) }
+  } else {
+    glued.trim(kerf, length, glued.width) else panic("the largest trim fits")
+  }
 }
 
 fn saw_slices(panel: Panel, round: Round, kerf: Length) -> Sawn {
@@ -100,20 +119,13 @@ fn sort_slices(round: Round, count: Size) -> Sorting {
 }
 
 fn work_round(panel: Panel, round: Round, kerf: Length) -> Stage {
-  // The slices that are glued are the ones that were sorted out for it, and the pins hold.
-  claim if succeeds {
-    result.sawing is some(sawing)
-      and sawing.sorting.count == sawing.sawn.slices.size
-      and sawing.arrangement.placements.map(placement => placement.slice) == sawing.sorting.used
-      and arranging.obeys_pins(sawing.arrangement.placements, round)
-  }
+  claim if succeeds { carries_out(result, round) }
 
   sawn = saw_slices(panel, round, kerf)
   sorting = sort_slices(round, sawn.slices.size)
   arrangement = arranging.arrange(round, sawn, sorting.used)
   glued = panels.glue(arrangement.placements.map(placement => placement.row(sawn)), sawn.solid)
-  length = glued.solid.largest_trim(kerf)
-  if length < 1 { fail Shortage { line: round.line, lack: :overlap } }
-  trimmed = glued.trim(kerf, length, glued.width) else panic("the largest trim fits")
+  if glued.solid.largest_trim(kerf) < 1 { fail Shortage { line: round.line, lack: :overlap } }
+  trimmed = trim(glued, round.trim, kerf)
   Stage { sawing: Sawing { round, panel, sawn, sorting, arrangement }, glued, trimmed }
 }

@@ -46,3 +46,15 @@ test "a slice can't be pinned in two ways" {
     message: "slice 3 is pinned another way on line 7",
   }
 }
+
+test "a trim keeps the middle of its glue-up, and the next round saws what's kept" {
+  stripes = "length 50\nstrip ash 10\nstrip beech 10\nstrip cherry 10\ntrim 22 x 20\n"
+  expect board_of(stripes, 1, 4) == ["0", "1", "1", "2"]
+  expect board_of(stripes + "cut 10", 4, 2) == ["2110", "2110"]
+  expect board_of(stripes + "cut 10\ntrim 10 x 20", 4, 2) == ["1111", "1111"]
+}
+
+test "slanted slices can be trimmed to any size up to the largest" {
+  outcome = outcome_of("length 100\nstrip oak 30\ncut 10 at 45\ntrim {each(28.42, 28.0, 1.0)} x 30")
+  expect outcome.shortage is none
+}
