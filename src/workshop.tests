@@ -1,4 +1,7 @@
-import ./helpers { sketch }
+import random
+import vectors { vec2 }
+import ./helpers { sketch, woods_at }
+import ./model { Sketch }
 import ./parser
 
 // Follows a plan in millimeters, with a blade that's 2 wide.
@@ -57,4 +60,77 @@ test "a trim keeps the middle of its glue-up, and the next round saws what's kep
 test "slanted slices can be trimmed to any size up to the largest" {
   outcome = outcome_of("length 100\nstrip oak 30\ncut 10 at 45\ntrim {each(28.42, 28.0, 1.0)} x 30")
   expect outcome.shortage is none
+}
+
+const millimeter = 1e6
+
+test "random plans stop, use their slices and look as the model says" (seed: u32) {
+  var rng = random.new(seed)
+  drawn = Sketch.random(edit rng)
+  outcome = follow(parser.parse(drawn.plan_text()))
+  expected = drawn.stages()
+  expect outcome.stages.size == expected.size
+  expect (outcome.board() is none) == (expected.size <= drawn.rounds.size)
+
+  var lying = List<List<Text>>()
+  for at in 1..expected.size {
+    sawing = outcome.stages[at].sawing else panic("a round saws")
+    placements = sawing.arrangement.placements
+    expect placements.map(placement => Int(placement.slice)) == expected[at].slices
+    expect sawing.sorting.offcuts.size == expected[at].sawn - placements.size
+    lying.push(placements.map(placement => "{placement.flip.word}"))
+    for (slice, word) in drawn.rounds[at - 1].pins {
+      if expected[at].slices.find(slice) is some(row) { expect lying[at - 1][row] == word }
+    }
+  }
+
+  panel = outcome.stages[expected.size - 1].trimmed.panel
+  made = expected[expected.size - 1]
+  expect (F64(panel.length) / millimeter).is_near(made.length, 1e-4)
+  expect F64(panel.width) / millimeter == made.width
+  for _ in 0..30 {
+    x = (0.001 + 0.998 * rng.float()) * made.length
+    y = rng.float() * made.width
+    strip = drawn.strip_at(lying, (x, y)) else continue
+    point = vec2(x - made.length / 2.0, y - made.width / 2.0).scale(millimeter)
+    expect woods_at(panel.pieces, point) == [strip]
+  }
+}
+
+test "no wood appears or vanishes, and every panel is solid" (seed: u32) {
+  var rng = random.new(seed)
+  drawn = Sketch.random(edit rng)
+  var left = F64(drawn.length * drawn.strip_widths.sum()) * millimeter * millimeter
+  tolerance = left * 1e-9
+  for stage in follow(parser.parse(drawn.plan_text())).stages {
+    panel = stage.trimmed.panel
+    left -= stage.waste().sawdust + stage.waste().scrap
+    expect panels.area(panel.pieces).is_near(left, tolerance)
+    expect (F64(panel.length) * F64(panel.width)).is_near(left, tolerance)
+  }
+}
+
+test "the share that lines up is what a walk along each joint finds" (seed: u32) {
+  var rng = random.new(seed)
+  stages = follow(parser.parse(Sketch.random(edit rng).plan_text())).stages
+  stage = stages[stages.size - 1]
+  sawing = stage.sawing else return
+  arrangement = sawing.arrangement
+  expect arrangement.matched_unaided <= arrangement.matched <= arrangement.joint_length
+
+  // A step can be misjudged only where a piece begins or ends in it.
+  steps = 200
+  step = F64(stage.glued.solid.length) / F64(steps)
+  var matched = 0.0, doubt = 0.0
+  for row in 1..arrangement.placements.size {
+    y = F64(row * sawing.round.cut.width) - F64(stage.glued.width) / 2.0
+    near = stage.glued.pieces.filter(piece => piece.shape.corners.any(at => at.y.is_near(y, 1.0)))
+    doubt += F64(near.size) * step / 2.0
+    for at in 0..steps {
+      x = (F64(at - steps / 2) + 0.4321) * step
+      if woods_at(near, vec2(x, y - 0.1)) == woods_at(near, vec2(x, y + 0.1)) { matched += step }
+    }
+  }
+
+  expect matched.is_near(F64(arrangement.matched), 1.2 * doubt)
 }
