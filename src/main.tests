@@ -181,3 +181,18 @@ test "a trim that doesn't fit runs out of wood" with scenarios {
     expect run_command("plan out") == CommandResult { exit_code: 1, stderr: "{start}{reason}\n" }
   })
 }
+
+const diamonds: [u8] = embed "../examples/diamonds.plan"
+
+test "a damaged plan is followed or refused, and never crashes" (position: u16, byte: u8)
+    with scenarios {
+  var damaged = copy diamonds
+  damaged[Int(position) % damaged.size] = byte
+  with_plan("", () => {
+    write_file("plan", damaged)
+    run = run_command("plan out")
+    is_text = damaged.utf8() is not none
+    expect if is_text { run.exit_code is 0..=2 } else { run.exit_code == 3 }
+    expect (run.exit_code == 0) == (read_file("out/board.svg") is not none)
+  })
+}

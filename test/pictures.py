@@ -1,0 +1,44 @@
+#!/usr/bin/env python3
+# Runs the built program on the examples and on a very large plan, and reads the pictures as XML.
+import os
+import subprocess
+from pathlib import Path
+from xml.etree import ElementTree
+
+EXAMPLES = Path(__file__).resolve().parent.parent / "examples"
+
+
+def area(outline):
+    corners = [tuple(map(float, corner.split(","))) for corner in outline.strip("M").split()]
+    edges = zip(corners, corners[1:] + corners[:1])
+    return abs(sum(x * next_y - y * next_x for (x, y), (next_x, next_y) in edges)) / 2
+
+
+def check(plan, stages, size):
+    folder = Path(plan.stem)
+    command = [os.environ["PROGRAM"], plan, folder]
+    printed = subprocess.run(command, check=True, stdout=subprocess.PIPE, text=True).stdout
+    assert f"\nBoard: {size}\n" in printed, printed[-200:]
+
+    names = ["board.svg"] + [f"stage-{number}.svg" for number in range(stages)]
+    assert sorted(os.listdir(folder)) == names
+    pictures = [ElementTree.parse(folder / name) for name in names]
+
+    # The board's first path is its shadow, and the woods have to fill the same area.
+    shadow, *woods = pictures[0].iterfind(".//{*}path")
+    drawn = sum(area(outline) for wood in woods for outline in wood.get("d").split("Z")[:-1])
+    assert abs(drawn / area(shadow.get("d").strip("Z")) - 1) < 0.001, plan
+
+
+check(EXAMPLES / "checkerboard.plan", 2, "320 x 400 mm")
+check(EXAMPLES / "chevron.plan", 2, "11 x 17 1/2 in")
+check(EXAMPLES / "diamonds.plan", 3, "14 x 13 7/16 in")
+
+# 300 strips and four angled rounds, which leave well over 100,000 pieces.
+large = Path("large.plan")
+large.write_text(
+    "units mm\nkerf 1\nlength 6000\n"
+    + "strip maple 5\nstrip walnut 7\nstrip cherry 3\n" * 100
+    + "cut 10 at 30\ncut 10 at -10\ncut 12 along at 5\ncut 15 at 15\n"
+)
+check(large, 5, "503.33 x 3600 mm")
