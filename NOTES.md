@@ -16,3 +16,21 @@
 4. If my plan runs out of wood, it stops at that step, and I'm shown nothing that comes after it.
 5. No wood appears or vanishes: the board, the offcuts and the sawdust add up to my strips.
 6. The picture is the board that I'd get in the shop, with no gaps in it.
+
+## Other rules that a user would notice
+- An angled round begins with a cut that takes off the wedge. Only slices that run from one edge of
+  the panel to the opposite edge are made, and the wedges are waste.
+- Slices are centered on each other in a glue-up. They can't be slid along their joints.
+- Every glue-up is trimmed to a rectangle before the next round. Squaring slanted ends takes the
+  teeth, and a blade width of solid wood at each end.
+- A trim keeps the middle. If there's room for only one cut, that comes off the right or the bottom.
+  A trim that would take off less than a blade width runs out of wood.
+- Joints are judged over the whole stretch where the slices are solid, even if a trim keeps less.
+- A flip is suggested only if it gains more than about a thousandth of a millimeter. Of equally good
+  ways, as-cut comes first, and then flipped, turned and tumbled.
+- Naming a slice that doesn't fit runs out of wood. Naming one past the round's own count, using one
+  twice or pinning one in two ways is a mistake, and then nothing is written. A pin on an offcut has
+  no effect.
+- In the last line of the cut list, "offcuts" covers unused slices, wedges, ends and trimmings.
+- A length is read to the nearest nanometer, and can be up to a kilometer, as can the strips' total
+  width. Sizes are shown rounded down, to 0.0001 in or 0.01 mm.
