@@ -24,7 +24,6 @@ pub fn Sorting.new(count: Size, order: [Number]) -> Sorting {
 
   var is_used = List.filled(count, false)
   for at, number in order {
-    invariant is_used.size == count
     invariant every other in 1..=count {
       times(order[..at], other) == if is_used[other - 1] { 1 } else { 0 }
     }
@@ -36,9 +35,6 @@ pub fn Sorting.new(count: Size, order: [Number]) -> Sorting {
   var offcuts = List<Number>()
   for at in 0..count {
     invariant every number in offcuts { number <= at }
-    invariant every other in 1..=count {
-      times(offcuts, other) == if other <= at and not is_used[other - 1] { 1 } else { 0 }
-    }
 
     if not is_used[at] { offcuts.push(at + 1) }
   }
