@@ -61,7 +61,8 @@ Proved for every input:
 - The way that's chosen for a pinned slice is the way it was pinned.
 - Once a stage runs out of wood, no later one is started, and there's no finished board.
 
-Only tested: reading the plan, how much wood can be sawn at an angle, cutting and moving the polygons
-to follow those choices, the cut list and the pictures. Random plans are compared with a separate
-model that traces points of the board back to their strips, and checked for lost wood. That no other
-flips line up better is tested by trying them all, on up to five slices.
+Only tested: reading the plan, which slices `odd` or `2-5` names, how much wood can be sawn at an
+angle, cutting and moving the polygons to follow those choices, the cut list and the pictures. Random
+plans are compared with a separate model that traces points of the board back to their strips, and
+checked for lost wood. That no other flips line up better is tested by trying them all, on up to five
+slices.
