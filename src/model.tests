@@ -1,73 +1,84 @@
-// A plain model of the shop, in millimeters, which has no polygons and shares no code with the
-// program. It finds the wood at a point of the board by tracing that point back to its strip.
-import random { Rng }
-
-const kerf = 3.0
+// A plain model of the shop, which has no polygons and shares no code with the program. It finds
+// the wood at a point of the board by tracing that point back to its strip. Lengths are in ticks of
+// the ruler, which are millimeters or sixteenths of an inch.
 
 // A point this near a joint could be on either side of it.
 const doubt = 0.001
 
-pub data Sketch { length: Int, strip_widths: List<Int>, rounds: List<SketchRound> }
+pub data Sketch {
+  is_in_inches: Bool,
+  kerf: Int,
+  length: Int,
+  strips: List<SketchStrip>,
+  trim: SketchTrim? = none,
+  rounds: List<SketchRound> = [],
+}
+
+pub data SketchStrip { wood: Text, width: Int }
+pub data SketchTrim { length: Int, width: Int }
+pub data SketchPin { slices: List<Name>, way: Text }
 
 pub data SketchRound {
   width: Int,
   is_along: Bool,
   degrees: Int,
-  order: List<Int>,  // Empty for all the slices that fit.
-  pins: List<(Int, Text)>,
+  into: Int? = none,
+  order: List<Name> = [],  // Empty for all the slices.
+  pins: List<SketchPin> = [],
+  trim: SketchTrim? = none,
 }
 
-pub const strip_woods: List<Text> = ["ash", "beech", "cherry", "oak", "wenge"]
-const pin_words: List<Text> = ["as-cut", "flipped", "turned", "tumbled"]
+pub type Name = range(Int, Int) | odd | even | all
 
-fn random_round(edit rng: Rng) -> SketchRound {
-  var order = List.filled_by(rng.below(2) * (1 + rng.below(9)), at => at + 1)
-  rng.shuffle(edit order)
-  if order.size > 2 { order.truncate(order.size - rng.below(3)) }
-  SketchRound {
-    width: 5 + rng.below(30),
-    is_along: rng.below(3) == 0,
-    degrees: rng.below(2) * (rng.below(101) - 50),
-    order,
-    pins: List.filled_by(rng.below(4), at => (at + 1, copy pin_words[rng.below(4)])),
-  }
+pub const ways: List<Text> = ["as-cut", "flipped", "turned", "tumbled"]
+
+// The slices that are named. A name always stands for at least one, even if that wasn't sawn.
+fn named(names: [Name], sawn: Int) -> List<Int> {
+  names.flat_map(name => match name {
+    :range(from, to) => List.filled_by((to - from).abs() + 1, at => from + at * (to - from).sign())
+    :odd => List.filled_by(max((sawn + 1) / 2, 1), at => 2 * at + 1)
+    :even => List.filled_by(max(sawn / 2, 1), at => 2 * at + 2)
+    :all => List.filled_by(max(sawn, 1), at => at + 1)
+  })
 }
 
-pub fn Sketch.random(edit rng: Rng) -> Sketch {
-  Sketch {
-    length: 200 + rng.below(600),
-    strip_widths: List.filled_by(1 + rng.below(strip_woods.size), _ => 2 + rng.below(120)),
-    rounds: List.filled_by(rng.below(4), _ => random_round(edit rng)),
-  }
+fn SketchRound.highest_named(self) -> Int {
+  named(@order + @pins.flat_map(pin => copy pin.slices), 0).max() else 1
 }
 
-pub fn Sketch.plan_text(self) -> Text {
-  var text = "units mm\nkerf {kerf}\nlength {@length}\n"
-  for at, width in @strip_widths { text.add("strip {strip_woods[at]} {width}\n") }
-  for round in @rounds {
-    text.add("cut {round.width} {if round.is_along { "along" } else { "across" }}")
-    text.add(" at {round.degrees}\n")
-    if round.order.size > 0 { text.add("order {round.order.map(n => "{n}").join(" ")}\n") }
-    for (slice, word) in round.pins { text.add("pin {slice} {word}\n") }
-  }
-
-  text
+// The different ways in which a slice is pinned.
+pub fn SketchRound.pinned_ways(self, slice: Int) -> List<Text> {
+  ways.filter(way => @pins.any(pin => pin.way == way and named(pin.slices, slice).has(slice)))
 }
 
-// A stage's panel, and the slices that are in it from the top down.
-pub data Made { length: F64, width: F64, slices: List<Int>, sawn: Int }
+// A finished stage. A point of its glue-up is measured from the top left of the solid stretch.
+pub data Made {
+  starts: List<F64> = [],  // where each slice that was sawn began, along the top edge at the saw
+  slices: List<Int> = [],  // those that were glued, from the top down
+  rows: List<Int>,         // their widths, or the strips'
+  solid: F64,              // the length over which every row has its whole width
+  length: Kept,
+  width: Kept,
+}
+
+// What a trim keeps in one direction.
+pub data Kept { start: F64, size: F64 }
+
+pub type Ending = board | mistake | too_few_slices(needed: Int, fit: Int) | no_overlap | bad_trim
+
+pub data Job { sketch: Sketch, stages: List<Made> = [], ending: Ending = :board }
 
 // A panel as it's laid at the saw, with the cuts following each other from left to right.
-fn at_the_saw(panel: Made, round: SketchRound) -> (F64, F64) {
-  if round.is_along { (panel.width, panel.length) } else { (panel.length, panel.width) }
+pub fn Made.at_the_saw(self, round: SketchRound) -> (F64, F64) {
+  if round.is_along { (@width.size, @length.size) } else { (@length.size, @width.size) }
 }
 
 // Where each slice starts along the top edge of the panel at the saw. It saws until the wood ends.
-fn slice_starts(panel: Made, round: SketchRound) -> List<F64> {
-  (reach, breadth) = at_the_saw(panel, round)
+pub fn Made.slice_starts(self, round: SketchRound, kerf: Int) -> List<F64> {
+  (reach, breadth) = @at_the_saw(round)
   angle = F64(round.degrees).to_radians()
   lean = breadth * angle.tan()  // how far a cut's top is to the right of its bottom
-  blade = kerf / angle.cos()
+  blade = F64(kerf) / angle.cos()
   slice = F64(round.width) / angle.cos()
   limit = reach + min(lean, 0.0)
   var starts = List<F64>(), x = if round.degrees == 0 { 0.0 } else { max(lean, 0.0) + blade }
@@ -79,69 +90,108 @@ fn slice_starts(panel: Made, round: SketchRound) -> List<F64> {
   starts
 }
 
-// The stages that get finished before the wood runs out.
-pub fn Sketch.stages(self) -> List<Made> {
-  var made: List<Made> = [
-    Made { length: F64(@length), width: F64(@strip_widths.sum()), slices: [], sawn: 0 },
-  ]
-
-  for round in @rounds {
-    panel = made[made.size - 1]
-    sawn = slice_starts(panel, round).size
-    slices = if round.order.size > 0 {
-      copy round.order
-    } else {
-      List.filled_by(sawn, at => at + 1)
-    }
-
-    if sawn == 0 or slices.any(slice => slice > sawn) or round.pins.size > sawn { break }
-
-    angle = F64(round.degrees).to_radians()
-    teeth =
-      F64(round.width) * angle.tan().abs() + (if round.degrees == 0 { 0.0 } else { 2.0 * kerf })
-    length = at_the_saw(panel, round).1 / angle.cos() - teeth
-    if length <= 0.0 { break }
-    made.push(Made { length, width: F64(slices.size * round.width), slices, sawn })
-  }
-
-  made
+// `teeth` is what has to come off the two ends together, which is nothing if they're square.
+fn keep(have: F64, wanted: Int?, kerf: F64, teeth: F64) -> Kept {
+  spare = if wanted is some(size) { have - F64(size) } else { teeth }
+  size = wanted.map(ticks => F64(ticks)) else have - teeth
+  if spare >= 2.0 * kerf { return Kept { start: spare / 2.0, size } }
+  if teeth > 0.0 or (spare < kerf and spare != 0.0) { fail Ending.bad_trim }
+  Kept { start: 0.0, size }
 }
 
-// The strip that's at a point of the last stage, measured from its top left corner, or none if
-// that's in doubt. `lying` has the word for how each row of each round lies.
-pub fn Sketch.strip_at(self, lying: [List<Text>], point: (F64, F64)) -> Int? {
-  made = @stages()
-  var x = point.0, y = point.1
-  for stage in reverse 1..made.size {
-    round = @rounds[stage - 1]
-    width = F64(round.width)
-    row = try (y / width).floor().to_int()
+fn Sketch.glue(self, rows: [Int], solid: F64, is_slanted: Bool, trim: SketchTrim?) -> Made {
+  kerf = F64(@kerf)
+  teeth = if is_slanted { 2.0 * kerf } else { 0.0 }
+  if solid <= teeth { fail Ending.no_overlap }
+  length = keep(solid, trim?.length, kerf, teeth)
+  Made { rows, solid, length, width: keep(F64(rows.sum()), trim?.width, kerf, 0.0) }
+}
 
-    // From the middle of the slice, to the right and down.
-    var right = x - made[stage].length / 2.0, down = y - (F64(row) + 0.5) * width
-    if down.abs() > width / 2.0 - doubt { return none }
-    if lying[stage - 1][row] is "turned" | "tumbled" { right = -right }
-    if lying[stage - 1][row] is "turned" | "flipped" { down = -down }
+fn Sketch.work(self, panel: Made, round: SketchRound) -> Made {
+  var starts = panel.slice_starts(round, @kerf)
+  needed = round.into else round.highest_named()
+  if needed > starts.size { fail Ending.too_few_slices(needed, starts.size) }
+  if round.into is some(count) { starts.truncate(count) }
 
-    // At the saw, the slice's right end was at the top.
-    panel = made[stage - 1]
-    angle = F64(round.degrees).to_radians()
-    breadth = at_the_saw(panel, round).1
-    start = slice_starts(panel, round)[made[stage].slices[row] - 1]
-    middle = start + width / 2.0 / angle.cos() - breadth / 2.0 * angle.tan()
-    x = middle + right * angle.sin() + down * angle.cos()
-    y = breadth / 2.0 - right * angle.cos() + down * angle.sin()
-    if round.is_along {
-      swap(edit x, edit y)
-      x = panel.length - x
-    }
+  slices = if round.order.is_empty() {
+    named([:all], starts.size)
+  } else {
+    named(round.order, starts.size)
   }
 
-  for strip, width in @strip_widths {
-    if y.abs() < doubt or (y - F64(width)).abs() < doubt { return none }
-    if y < F64(width) { return strip }
-    y -= F64(width)
+  if Set.of(slices).size < slices.size { fail Ending.mistake }
+  if slices.any(slice => round.pinned_ways(slice).size > 1) { fail Ending.mistake }
+
+  angle = F64(round.degrees).to_radians()
+  solid = panel.at_the_saw(round).1 / angle.cos() - F64(round.width) * angle.tan().abs()
+  glued = @glue(slices.map(_ => round.width), solid, round.degrees != 0, round.trim)
+  Made { ..glued, starts, slices }
+}
+
+// The stages that get finished, and why there are no more.
+pub fn Sketch.follow(self) -> Job {
+  if @rounds.any(round => round.into is some(count) and round.highest_named() > count) {
+    return Job { sketch: self, ending: :mistake }
   }
 
-  panic("the point is off the slab")
+  var stages = List<Made>()
+  {
+    stages.push(@glue(@strips.map(strip => strip.width), F64(@length), false, @trim))
+    for at, round in @rounds { stages.push(@work(stages[at], round)) }
+  } catch ending {
+    return Job { sketch: self, stages, ending }
+  }
+
+  Job { sketch: self, stages }
+}
+
+// To the right and down.
+pub data Spot { x: F64, y: F64 }
+
+// Where a spot of a stage's panel was in its glue-up.
+pub fn Made.untrimmed(self, spot: Spot) -> Spot {
+  Spot { x: spot.x + @length.start, y: spot.y + @width.start }
+}
+
+// The row of the glue-up that's at a height, or none if that's in doubt.
+fn Made.row_at(self, y: F64) -> Int? {
+  var top = 0.0
+  for row, width in @rows {
+    if top + doubt < y < top + F64(width) - doubt { return row }
+    top += F64(width)
+  }
+
+  if not (-doubt <= y <= top + doubt) { panic("the spot is off the glue-up") }
+  none
+}
+
+// Where a spot in a row of a stage's glue-up was in the panel that it was sawn from.
+fn Job.unsawn(self, stage: Int, row: Int, way: Str, spot: Spot) -> Spot {
+  made = @stages[stage]
+  round = @sketch.rounds[stage - 1]
+  width = F64(round.width)
+
+  // From the middle of the slice.
+  var right = spot.x - made.solid / 2.0, down = spot.y - (F64(row) + 0.5) * width
+  if way is "turned" | "tumbled" { right = -right }
+  if way is "turned" | "flipped" { down = -down }
+
+  // At the saw, the slice's right end was at the top.
+  panel = @stages[stage - 1]
+  angle = F64(round.degrees).to_radians()
+  breadth = panel.at_the_saw(round).1
+  start = made.starts[made.slices[row] - 1]
+  middle = start + width / 2.0 / angle.cos() - breadth / 2.0 * angle.tan()
+  x = middle + right * angle.sin() + down * angle.cos()
+  y = breadth / 2.0 - right * angle.cos() + down * angle.sin()
+  if round.is_along { Spot { x: panel.length.size - y, y: x } } else { Spot { x, y } }
+}
+
+// The wood at a spot of a stage's glue-up, or none if that's in doubt. `lying` has the word for how
+// each row of each round lies.
+pub fn Job.wood_at(self, lying: [List<Text>], stage: Int, spot: Spot) -> Text? {
+  row = try @stages[stage].row_at(spot.y)
+  if stage == 0 { return @sketch.strips[row].wood }
+  before = @unsawn(stage, row, lying[stage - 1][row], spot)
+  @wood_at(lying, stage - 1, @stages[stage - 1].untrimmed(before))
 }

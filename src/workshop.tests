@@ -1,8 +1,9 @@
 import random
 import vectors { vec2 }
 import ./helpers { sketch, woods_at }
-import ./model { Sketch }
+import ./model { Spot }
 import ./parser
+import ./sketches { nanometers_per_tick, plan_text, started_job }
 
 // Follows a plan in millimeters, with a blade that's 2 wide.
 fn outcome_of(lines: Str) -> Outcome { follow(parser.parse("units mm\nkerf 2\n{lines}")) }
@@ -62,47 +63,49 @@ test "slanted slices can be trimmed to any size up to the largest" {
   expect outcome.shortage is none
 }
 
-const millimeter = 1e6
-
 test "random plans stop, use their slices and look as the model says" (seed: u32) {
   var rng = random.new(seed)
-  drawn = Sketch.random(edit rng)
-  outcome = follow(parser.parse(drawn.plan_text()))
-  expected = drawn.stages()
+  job = started_job(edit rng)
+  written = parser.parse(plan_text(job.sketch))
+  outcome = follow(written)
+  expected = job.stages
   expect outcome.stages.size == expected.size
-  expect (outcome.board() is none) == (expected.size <= drawn.rounds.size)
+  expect (outcome.board() is not none) == (job.ending is :board)
 
   var lying = List<List<Text>>()
   for at in 1..expected.size {
     sawing = outcome.stages[at].sawing else panic("a round saws")
     placements = sawing.arrangement.placements
     expect placements.map(placement => Int(placement.slice)) == expected[at].slices
-    expect sawing.sorting.offcuts.size == expected[at].sawn - placements.size
+    expect sawing.sorting.offcuts.size == expected[at].starts.size - placements.size
     lying.push(placements.map(placement => "{placement.flip.word}"))
-    for (slice, word) in drawn.rounds[at - 1].pins {
-      if expected[at].slices.find(slice) is some(row) { expect lying[at - 1][row] == word }
+    for row, slice in expected[at].slices {
+      for way in job.sketch.rounds[at - 1].pinned_ways(slice) { expect lying[at - 1][row] == way }
     }
   }
 
-  panel = outcome.stages[expected.size - 1].trimmed.panel
-  made = expected[expected.size - 1]
-  expect (F64(panel.length) / millimeter).is_near(made.length, 1e-4)
-  expect F64(panel.width) / millimeter == made.width
-  for _ in 0..30 {
-    x = (0.001 + 0.998 * rng.float()) * made.length
-    y = rng.float() * made.width
-    strip = drawn.strip_at(lying, (x, y)) else continue
-    point = vec2(x - made.length / 2.0, y - made.width / 2.0).scale(millimeter)
-    expect woods_at(panel.pieces, point) == [strip]
+  tick = nanometers_per_tick(job.sketch)
+  for at, made in expected {
+    panel = outcome.stages[at].trimmed.panel
+    expect (F64(panel.length) / tick).is_near(made.length.size, 1e-4)
+    expect F64(panel.width) / tick == made.width.size
+    for _ in 0..30 {
+      x = (0.001 + 0.998 * rng.float()) * made.length.size
+      y = rng.float() * made.width.size
+      wood = job.wood_at(lying, at, made.untrimmed(Spot { x, y })) else continue
+      point = vec2(x - made.length.size / 2.0, y - made.width.size / 2.0).scale(tick)
+      expect woods_at(panel.pieces, point).map(id => written.woods[id].name) == [wood]
+    }
   }
 }
 
 test "no wood appears or vanishes, and every panel is solid" (seed: u32) {
   var rng = random.new(seed)
-  drawn = Sketch.random(edit rng)
-  var left = F64(drawn.length * drawn.strip_widths.sum()) * millimeter * millimeter
+  drawn = started_job(edit rng).sketch
+  tick = nanometers_per_tick(drawn)
+  var left = F64(drawn.length * drawn.strips.sum(strip => strip.width)) * tick * tick
   tolerance = left * 1e-9
-  for stage in follow(parser.parse(drawn.plan_text())).stages {
+  for stage in follow(parser.parse(plan_text(drawn))).stages {
     panel = stage.trimmed.panel
     left -= stage.waste().sawdust + stage.waste().scrap
     expect panels.area(panel.pieces).is_near(left, tolerance)
@@ -112,7 +115,7 @@ test "no wood appears or vanishes, and every panel is solid" (seed: u32) {
 
 test "the share that lines up is what a walk along each joint finds" (seed: u32) {
   var rng = random.new(seed)
-  stages = follow(parser.parse(Sketch.random(edit rng).plan_text())).stages
+  stages = follow(parser.parse(plan_text(started_job(edit rng).sketch))).stages
   stage = stages[stages.size - 1]
   sawing = stage.sawing else return
   arrangement = sawing.arrangement

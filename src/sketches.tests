@@ -1,0 +1,193 @@
+// Random plans for the model, and their text. Sizes are drawn near the wood that's really there, so
+// that many cuts and trims only just fit, or only just don't.
+import random { Rng }
+import ./model { Job, Name, Sketch, SketchPin, SketchRound, SketchStrip, SketchTrim, ways }
+
+const woods: List<Text> = ["ash", "beech", "cherry", "oak", "wenge"]
+
+fn random_name(edit rng: Rng, count: Int) -> Name {
+  slice = rng.between(1, count + 1)
+  match rng.below(6) {
+    0 => :odd
+    1 => :even
+    2 => :all
+    3 => :range(slice, rng.between(1, count))
+    else => :range(slice, slice)
+  }
+}
+
+fn random_order(edit rng: Rng, count: Int) -> List<Name> {
+  var shuffled = List.filled_by(min(count, rng.between(1, 9)), at => Name.range(at + 1, at + 1))
+  rng.shuffle(edit shuffled)
+  if shuffled.size > 2 { shuffled.truncate(shuffled.size - rng.below(3)) }
+  middle = rng.between(1, count)
+  match rng.below(12) {
+    0..=3 => []
+    4..=6 => shuffled
+    7 => [:even, :odd]
+    8 => if middle < count { [:range(count, middle + 1), :range(1, middle)] } else { [:all] }
+    9 | 10 => [random_name(edit rng, count)]
+    else => [random_name(edit rng, count), random_name(edit rng, count)]
+  }
+}
+
+fn random_pins(edit rng: Rng, count: Int) -> List<SketchPin> {
+  slices: List<List<Name>> = match rng.below(8) {
+    0..=3 => List.filled_by(min(rng.below(4), count), at => [:range(at + 1, at + 1)])
+    4 => [[:odd], [:even]]
+    5 | 6 => [List.filled_by(rng.between(1, 2), _ => random_name(edit rng, count))]
+    else => List.filled_by(rng.below(3), _ => [random_name(edit rng, count)])
+  }
+
+  slices.map(names => SketchPin { slices: names, way: ways[rng.below(ways.size)] })
+}
+
+fn random_size(edit rng: Rng, have: F64, kerf: Int) -> Int {
+  whole = have.floor().to_int() else panic("a panel is small")
+  spare = match rng.below(5) {
+    0 => 0
+    1 => rng.between(-1, 2 * kerf)
+    2 => rng.between(kerf, 2 * kerf)
+    else => 2 * kerf + rng.below(whole / 3 + 1)
+  }
+
+  max(whole - spare, 1)
+}
+
+// Perhaps a trim for the last glue-up of a sketch.
+fn random_trim(edit rng: Rng, sketch: Sketch) -> SketchTrim? {
+  made = try sketch.follow().stages.get(sketch.rounds.size)
+  if rng.below(3) > 0 { return none }
+  length = random_size(edit rng, made.length.size, sketch.kerf)
+  SketchTrim { length, width: random_size(edit rng, made.width.size, sketch.kerf) }
+}
+
+fn random_round(edit rng: Rng, sketch: Sketch) -> SketchRound {
+  var round = SketchRound {
+    width: rng.between(5, 34),
+    is_along: rng.below(3) == 0,
+    degrees: rng.below(2) * rng.between(-50, 50),
+  }
+
+  panel = sketch.follow().stages.get(sketch.rounds.size) else return round
+  if panel.slice_starts(round, sketch.kerf).is_empty() { round.degrees /= 5 }
+  if round.degrees == 0 and rng.below(3) == 0 {
+    // The last slice ends flush with the panel, if any width from here on does that.
+    reach = panel.at_the_saw(round).0.floor().to_int() else panic("a panel is small")
+    while round.width < reach and (reach + sketch.kerf) % (round.width + sketch.kerf) != 0 {
+      round.width += 1
+    }
+  }
+
+  fit = max(panel.slice_starts(round, sketch.kerf).size, 1)
+  round.into = match rng.below(6) {
+    0 => rng.between(1, fit)
+    1 => fit + rng.below(3) / 2
+    else => none
+  }
+
+  round.order = random_order(edit rng, round.into else fit)
+  round.pins = random_pins(edit rng, round.into else fit)
+  round
+}
+
+// It may end in any way, including a mistake.
+pub fn any_job(edit rng: Rng) -> Job {
+  repeats_woods = rng.below(2) == 0
+  var sketch = Sketch {
+    is_in_inches: rng.below(2) == 0,
+    kerf: rng.between(1, 4),
+    length: rng.between(200, 799),
+    strips: List.filled_by(rng.between(1, woods.size), at => {
+      wood = woods[if repeats_woods { rng.below(3) } else { at }]
+      SketchStrip { wood, width: rng.between(2, 121) }
+    }),
+  }
+
+  sketch.trim = random_trim(edit rng, sketch)
+  for at in 0..rng.below(4) {
+    sketch.rounds.push(random_round(edit rng, sketch))
+    sketch.rounds[at].trim = random_trim(edit rng, sketch)
+  }
+
+  sketch.follow()
+}
+
+// It has no mistake, and finishes at least its first stage.
+pub fn started_job(edit rng: Rng) -> Job {
+  loop {
+    job = any_job(edit rng)
+    if job.ending is not :mistake and job.stages.size > 0 { return job }
+  }
+}
+
+pub fn nanometers_per_tick(sketch: Sketch) -> F64 {
+  if sketch.is_in_inches { 25.4e6 / 16.0 } else { 1e6 }
+}
+
+pub fn unit(sketch: Sketch) -> Str {
+  if sketch.is_in_inches { "in" } else { "mm" }
+}
+
+// A length as it's read off the ruler.
+pub fn amount(sketch: Sketch, ticks: Int) -> Text {
+  if not sketch.is_in_inches { return "{ticks}" }
+  common = ticks.gcd(16)
+  var parts = List<Text>()
+  if ticks >= 16 { parts.push("{ticks / 16}") }
+  if common < 16 { parts.push("{ticks % 16 / common}/{16 / common}") }
+  parts.join(" ")
+}
+
+fn names_text(names: [Name]) -> Text {
+  words: List<Text> = names.map(name => match name {
+    :range(from, to) => if from == to { "{from}" } else { "{from}-{to}" }
+    :odd => "odd"
+    :even => "even"
+    :all => "all"
+  })
+
+  words.join(" ")
+}
+
+fn trim_line(sketch: Sketch, trim: SketchTrim?) -> Text {
+  size = trim else return ""
+  "trim {amount(sketch, size.length)} x {amount(sketch, size.width)}\n"
+}
+
+pub fn plan_text(sketch: Sketch) -> Text {
+  var text = "units {unit(sketch)}\nkerf {amount(sketch, sketch.kerf)}\n"
+  text.add("length {amount(sketch, sketch.length)}\n")
+  for strip in sketch.strips {
+    text.add("strip {strip.wood} {amount(sketch, strip.width)}\n")
+  }
+
+  text.add(trim_line(sketch, sketch.trim))
+  for round in sketch.rounds {
+    text.add("cut {amount(sketch, round.width)} {if round.is_along { "along" } else { "across" }}")
+    text.add(" at {round.degrees}{if round.into is some(count) { " into {count}" } else { "" }}\n")
+    if round.order.size > 0 { text.add("order {names_text(round.order)}\n") }
+    for pin in round.pins { text.add("pin {names_text(pin.slices)} {pin.way}\n") }
+    text.add(trim_line(sketch, round.trim))
+  }
+
+  text
+}
+
+test "the random plans use every kind of line, and end in every way" {
+  var rng = random.new(1)
+  jobs = List.filled_by(500, _ => any_job(edit rng))
+  expect jobs.any(job => job.ending is :mistake) and jobs.any(job => job.ending is :bad_trim)
+  expect jobs.any(job => job.ending is :too_few_slices(_, _))
+  expect jobs.any(job => job.ending is :no_overlap)
+
+  boards = jobs.filter(job => job.ending is :board)
+  expect boards.size > 250 and boards.count(job => job.stages.size == 4) > 25
+  for words in ["units in", "trim", "into", "along", "order odd", "even", "all", "2-1", "tumbled"] {
+    expect boards.any(job => plan_text(job.sketch).contains(words))
+  }
+
+  // Some trims have room for only one cut along the length.
+  stages = boards.flat_map(job => copy job.stages)
+  expect stages.count(made => made.length.start == 0.0 and made.length.size < made.solid) > 10
+}
