@@ -1,4 +1,7 @@
+import random
 import server/scenarios { CommandResult, read_file, run_command, write_file }
+import ./cut_lists
+import ./sketches { any_job, plan_text }
 
 const stripes = """
   units mm
@@ -194,5 +197,35 @@ test "a damaged plan is followed or refused, and never crashes" (position: u16, 
     is_text = damaged.utf8() is not none
     expect if is_text { run.exit_code is 0..=2 } else { run.exit_code == 3 }
     expect (run.exit_code == 0) == (read_file("out/board.svg") is not none)
+  })
+}
+
+test "the cut list names each way that a slice can lie, and so does the picture" with scenarios {
+  way = each("as-cut", "flipped", "turned", "tumbled")
+  with_plan(stripes + "cut 20 into 1\npin 1 {way}", () => {
+    expect run_command("plan out").stdout.contains("\n  slice 1  {way}  (pinned)\n")
+    expect picture("stage-1").contains(">slice 1 {way} (pinned)</text>")
+  })
+}
+
+test "a random plan prints, saves and exits as the model says" (seed: u32) with scenarios {
+  var rng = random.new(seed)
+  job = any_job(edit rng)
+  with_plan(plan_text(job.sketch), () => {
+    write_file("out/board.svg", "old")
+    run = run_command("plan out")
+    saved =
+      List.filled_by(5, at => at).filter(stage => read_file("out/stage-{stage}.svg") is not none)
+    if job.ending is :mistake {
+      expect (run.exit_code, run.stdout) == (2, "")
+      expect saved.is_empty() and picture("board") == "old"
+      return
+    }
+
+    expect run.exit_code == if job.ending is :board { 0 } else { 1 }
+    expect saved == List.filled_by(job.stages.size, at => at)
+    expect (read_file("out/board.svg") is not none) == (job.ending is :board)
+    cut_lists.check(job, run.stdout)
+    cut_lists.check_complaint(job, run.stderr)
   })
 }

@@ -59,12 +59,18 @@ pub data Made {
   solid: F64,              // the length over which every row has its whole width
   length: Kept,
   width: Kept,
+  sawdust: F64,  // as an area
 }
 
 // What a trim keeps in one direction.
-pub data Kept { start: F64, size: F64 }
+pub data Kept { start: F64, size: F64, cuts: Int }
 
-pub type Ending = board | mistake | too_few_slices(needed: Int, fit: Int) | no_overlap | bad_trim
+pub type Ending =
+  | board
+  | mistake
+  | too_few_slices(needed: Int, fit: Int, room: F64)
+  | no_overlap
+  | bad_trim(most_length: F64, most_width: F64)
 
 pub data Job { sketch: Sketch, stages: List<Made> = [], ending: Ending = :board }
 
@@ -91,26 +97,32 @@ pub fn Made.slice_starts(self, round: SketchRound, kerf: Int) -> List<F64> {
 }
 
 // `teeth` is what has to come off the two ends together, which is nothing if they're square.
-fn keep(have: F64, wanted: Int?, kerf: F64, teeth: F64) -> Kept {
+fn keep(have: F64, wanted: Int?, kerf: F64, teeth: F64) -> Kept? {
   spare = if wanted is some(size) { have - F64(size) } else { teeth }
   size = wanted.map(ticks => F64(ticks)) else have - teeth
-  if spare >= 2.0 * kerf { return Kept { start: spare / 2.0, size } }
-  if teeth > 0.0 or (spare < kerf and spare != 0.0) { fail Ending.bad_trim }
-  Kept { start: 0.0, size }
+  if spare >= 2.0 * kerf { return Kept { start: spare / 2.0, size, cuts: 2 } }
+  if teeth > 0.0 or (spare < kerf and spare != 0.0) { return none }
+  Kept { start: 0.0, size, cuts: if spare == 0.0 { 0 } else { 1 } }
 }
 
 fn Sketch.glue(self, rows: [Int], solid: F64, is_slanted: Bool, trim: SketchTrim?) -> Made {
   kerf = F64(@kerf)
   teeth = if is_slanted { 2.0 * kerf } else { 0.0 }
   if solid <= teeth { fail Ending.no_overlap }
-  length = keep(solid, trim?.length, kerf, teeth)
-  Made { rows, solid, length, width: keep(F64(rows.sum()), trim?.width, kerf, 0.0) }
+  height = F64(rows.sum())
+  length = keep(solid, trim?.length, kerf, teeth) else fail Ending.bad_trim(solid - teeth, height)
+  width = keep(height, trim?.width, kerf, 0.0) else fail Ending.bad_trim(solid - teeth, height)
+  sawdust = kerf * (F64(length.cuts) * height + F64(width.cuts) * length.size)
+  Made { rows, solid, length, width, sawdust }
 }
 
 fn Sketch.work(self, panel: Made, round: SketchRound) -> Made {
+  (reach, breadth) = panel.at_the_saw(round)
+  angle = F64(round.degrees).to_radians()
+  room = max(reach - breadth * angle.tan().abs(), 0.0) * angle.cos()
   var starts = panel.slice_starts(round, @kerf)
   needed = round.into else round.highest_named()
-  if needed > starts.size { fail Ending.too_few_slices(needed, starts.size) }
+  if needed > starts.size { fail Ending.too_few_slices(needed, starts.size, room) }
   if round.into is some(count) { starts.truncate(count) }
 
   slices = if round.order.is_empty() {
@@ -122,10 +134,12 @@ fn Sketch.work(self, panel: Made, round: SketchRound) -> Made {
   if Set.of(slices).size < slices.size { fail Ending.mistake }
   if slices.any(slice => round.pinned_ways(slice).size > 1) { fail Ending.mistake }
 
-  angle = F64(round.degrees).to_radians()
-  solid = panel.at_the_saw(round).1 / angle.cos() - F64(round.width) * angle.tan().abs()
+  solid = breadth / angle.cos() - F64(round.width) * angle.tan().abs()
   glued = @glue(slices.map(_ => round.width), solid, round.degrees != 0, round.trim)
-  Made { ..glued, starts, slices }
+  ends_flush = starts[starts.size - 1] + F64(round.width) == reach
+  cuts = starts.size + (if round.degrees != 0 { 1 } else if ends_flush { -1 } else { 0 })
+  sawdust = glued.sawdust + F64(cuts * @kerf) * breadth / angle.cos()
+  Made { ..glued, starts, slices, sawdust }
 }
 
 // The stages that get finished, and why there are no more.

@@ -131,7 +131,7 @@ pub fn unit(sketch: Sketch) -> Str {
 
 // A length as it's read off the ruler.
 pub fn amount(sketch: Sketch, ticks: Int) -> Text {
-  if not sketch.is_in_inches { return "{ticks}" }
+  if not sketch.is_in_inches or ticks == 0 { return "{ticks}" }
   common = ticks.gcd(16)
   var parts = List<Text>()
   if ticks >= 16 { parts.push("{ticks / 16}") }
@@ -177,8 +177,8 @@ pub fn plan_text(sketch: Sketch) -> Text {
 test "the random plans use every kind of line, and end in every way" {
   var rng = random.new(1)
   jobs = List.filled_by(500, _ => any_job(edit rng))
-  expect jobs.any(job => job.ending is :mistake) and jobs.any(job => job.ending is :bad_trim)
-  expect jobs.any(job => job.ending is :too_few_slices(_, _))
+  expect jobs.any(job => job.ending is :mistake) and jobs.any(job => job.ending is :bad_trim(_, _))
+  expect jobs.any(job => job.ending is :too_few_slices(_, _, _))
   expect jobs.any(job => job.ending is :no_overlap)
 
   boards = jobs.filter(job => job.ending is :board)

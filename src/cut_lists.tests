@@ -1,0 +1,186 @@
+// Reads what the program prints, as a woodworker would, and compares every line with the model.
+import ./model { Job, Sketch, ways }
+import ./sketches { amount, plan_text, unit }
+
+// The lines of each stage and then of the board, with single spaces between their words.
+pub fn sections(printed: Str) -> List<List<Text>> {
+  printed.split_text("\n\n")
+    .filter(section => section != "")
+    .map(section => { section.lines().map(line => line.words().list().join(" ")) })
+}
+
+// The word for how each row of each round lies.
+pub fn lying(job: Job, printed: Str) -> List<List<Text>> {
+  listed = sections(printed)
+  List.filled_by(max(job.stages.size - 1, 0), round => {
+    rows = listed[round + 1][1..=job.stages[round + 1].rows.size]
+    rows.map(row => copy (row.words().get(2) else panic("\"{row}\" has no way to lie")))
+  })
+}
+
+// What the line has in place of each # of the pattern.
+fn blanks(line: Str, pattern: Str) -> List<Text> {
+  fixed = pattern.split('#').list()
+  var rest = line.strip_prefix(fixed[0]) else panic("\"{line}\" isn't like \"{pattern}\"")
+  var found = List<Text>()
+  for words in fixed[1..] {
+    (blank, some(after)) = rest.cut_text(words) else panic("\"{line}\" isn't like \"{pattern}\"")
+    found.push(blank)
+    rest = after
+  }
+
+  expect rest == ""
+  found
+}
+
+fn number(text: Str) -> F64 { text.to_float() else panic("\"{text}\" isn't a number") }
+
+// A size that isn't on the ruler is rounded down, to 0.0001 in or 0.01 mm.
+fn check_size(sketch: Sketch, shown: Str, ticks: F64) {
+  if ticks == ticks.round() {
+    expect shown == amount(sketch, ticks.to_int() else panic("a size is small"))
+    return
+  }
+
+  value = shown.words().list().sum(word => {
+    (above, below) = word.cut('/')
+    number(above) / number(below else "1")
+  })
+
+  (per_unit, step) = if sketch.is_in_inches { (16.0, 0.0001) } else { (1.0, 0.01) }
+  expect (ticks - 1e-4) / per_unit - step < value <= (ticks + 1e-4) / per_unit
+}
+
+fn check_sizes(sketch: Sketch, line: Str, before: Str, length: F64, width: F64) {
+  shown = blanks(line, "{before}# x # {unit(sketch)}")
+  check_size(sketch, shown[0], length)
+  check_size(sketch, shown[1], width)
+}
+
+// It's shown to a tenth.
+fn check_percent(shown: Str, part: F64, whole: F64) {
+  expect number(shown).is_near(100.0 * part / whole, 0.051)
+}
+
+fn counted(count: Int, noun: Str) -> Text {
+  if count == 1 { "1 {noun}" } else { "{count} {noun}s" }
+}
+
+fn measure(sketch: Sketch, ticks: Int) -> Text { "{amount(sketch, ticks)} {unit(sketch)}" }
+
+fn slab_lines(sketch: Sketch) -> List<Text> {
+  strips = counted(sketch.strips.size, "strip")
+  var lines: List<Text> = ["Stage 0: Glue {strips}, each {measure(sketch, sketch.length)} long"]
+  for strip in sketch.strips { lines.push("{strip.wood} {measure(sketch, strip.width)}") }
+  lines
+}
+
+// The plan decides everything in these but how the slices that aren't pinned lie.
+fn round_lines(job: Job, stage: Int, chosen: [Text]) -> List<Text> {
+  made = job.stages[stage]
+  round = job.sketch.rounds[stage - 1]
+  direction = if round.is_along { "along" } else { "across" }
+  angle = if round.degrees == 0 { "" } else { " at {round.degrees} degrees" }
+  var lines: List<Text> = [
+    "Stage {stage}: Saw {counted(made.starts.size, "slice")}, "
+      + "each {measure(job.sketch, round.width)} wide, {direction} the panel{angle}",
+  ]
+
+  for row, slice in made.slices {
+    expect ways.has(chosen[row])
+    lines.push(match round.pinned_ways(slice).first() {
+      some(way) => "slice {slice} {way} (pinned)"
+      none if chosen[row] == "as-cut" => "slice {slice} as-cut"
+      none => "slice {slice} {chosen[row]} (suggested)"
+    })
+  }
+
+  offcuts = List.filled_by(made.starts.size, at => at + 1).filter(n => not made.slices.has(n))
+  if offcuts.size > 0 {
+    lines.push("Offcuts: {offcuts.map(n => "slice {n}").join(", ")}")
+  }
+
+  lines
+}
+
+fn check_board(job: Job, lines: [Text]) {
+  made = job.stages[job.stages.size - 1]
+  expect lines.size == 2
+  check_sizes(job.sketch, lines[0], "Board: ", made.length.size, made.width.size)
+
+  all = F64(job.sketch.length * job.stages[0].rows.sum())
+  board = made.length.size * made.width.size
+  sawdust = job.stages.sum(stage => stage.sawdust)
+  shown = blanks(lines[1], "Wood: #% board, #% offcuts, #% sawdust")
+  check_percent(shown[0], board, all)
+  check_percent(shown[1], all - board - sawdust, all)
+  check_percent(shown[2], sawdust, all)
+}
+
+pub fn check(job: Job, printed: Str) {
+  listed = sections(printed)
+  expect listed.size == job.stages.size + (if job.ending is :board { 1 } else { 0 })
+  chosen = lying(job, printed)
+  for stage, made in job.stages {
+    lines = listed[stage]
+    known = if stage == 0 {
+      slab_lines(job.sketch)
+    } else {
+      round_lines(job, stage, chosen[stage - 1])
+    }
+
+    has_joints = made.slices.size > 1
+    expect lines.first_items(known.size) == known
+    expect lines.size == known.size + (if has_joints { 2 } else { 1 })
+    check_sizes(job.sketch, lines[lines.size - 1], "Panel: ", made.length.size, made.width.size)
+  }
+
+  if job.ending is :board { check_board(job, listed[listed.size - 1]) }
+}
+
+// How many lines of the plan come before a stage.
+fn lines_before(sketch: Sketch, stage: Int) -> Int {
+  plan_text(Sketch { ..sketch, rounds: sketch.rounds[..stage - 1] }).count("\n")
+}
+
+// Checks what's said about running out of wood, which is nothing if there's a board.
+pub fn check_complaint(job: Job, complaint: Str) {
+  if job.ending is :board {
+    expect complaint == ""
+    return
+  }
+
+  sketch = job.sketch
+  stage = job.stages.size
+  [line, reason] = blanks(complaint, "slice-flip-glue: line #: stage {stage} runs out of wood: #\n")
+    else panic("there are two blanks")
+
+  // A stage begins with its cut, and ends with its trim.
+  is_trim = job.ending is :bad_trim(_, _)
+  expect line
+    == "{if is_trim { lines_before(sketch, stage + 1) } else { lines_before(sketch, stage) + 1 }}"
+
+  blade = measure(sketch, sketch.kerf)
+  match job.ending {
+    :too_few_slices(needed, fit, room) => {
+      pattern = "it needs {counted(needed, "slice")}, but has room for {fit} in the # "
+        + "{unit(sketch)} that can be sawn, with {blade} for each cut"
+      check_size(sketch, blanks(reason, pattern)[0], room)
+    }
+    :bad_trim(length, width) => {
+      trim = (if stage == 0 { sketch.trim } else { sketch.rounds[stage - 1].trim })
+        else panic("only a trim in the plan can be refused")
+
+      if F64(trim.length) > length or F64(trim.width) > width {
+        size = "{amount(sketch, trim.length)} x {measure(sketch, trim.width)}"
+        check_sizes(sketch, reason, "the trim is {size}, but there's only ", length, width)
+      } else {
+        too_thin = ", and a trim can't take off less than the blade's {blade}"
+        expect reason.ends_with(too_thin)
+        check_sizes(sketch, reason.trim_suffix(too_thin), "the panel is ", length, width)
+      }
+    }
+    :no_overlap => expect reason.starts_with("nothing would be left of the glued slices")
+    :board | :mistake => panic("the wood didn't run out")
+  }
+}
