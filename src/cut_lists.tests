@@ -1,5 +1,5 @@
 // Reads what the program prints, as a woodworker would, and compares every line with the model.
-import ./model { Job, Sketch, ways }
+import ./model { Job, Sketch, most_lined_up, ways }
 import ./sketches { amount, plan_text, unit }
 
 // The lines of each stage and then of the board, with single spaces between their words.
@@ -103,6 +103,38 @@ fn round_lines(job: Job, stage: Int, chosen: [Text]) -> List<Text> {
   lines
 }
 
+// The flips that are printed line up as much as is said, no others that keep to the pins line up
+// more, and no slice would do as well if it lay in a simpler way.
+fn check_joints(job: Job, chosen: [List<Text>], stage: Int, line: Str) {
+  made = job.stages[stage]
+  joints = job.joints(chosen, stage)
+  pins = made.slices.map(slice => job.sketch.rounds[stage - 1].pinned_ways(slice))
+  printed: List<List<Text>> = chosen[stage - 1].map(way => [way])
+  unaided: List<List<Text>> = pins.map(pin => if pin.is_empty() { ["as-cut"] } else { pin })
+  lined_up = most_lined_up(joints, printed)
+
+  // A flip that gains about a thousandth of a millimeter isn't made.
+  negligible = 0.0015 * F64(pins.size) / made.solid
+  free = pins.map(pin => if pin.is_empty() { ways } else { pin })
+  expect lined_up >= most_lined_up(joints, free) - negligible
+  for row, choices in free {
+    for simpler in choices {
+      if simpler == printed[row][0] { break }
+      var changed = copy printed
+      changed[row] = [simpler]
+      expect most_lined_up(joints, changed) < lined_up - 1e-5 / made.solid
+    }
+  }
+
+  if printed == unaided {
+    check_percent(blanks(line, "Joints: #% lined up")[0], lined_up, F64(joints.size))
+  } else {
+    shown = blanks(line, "Joints: #% lined up, or #% without the suggested flips")
+    check_percent(shown[0], lined_up, F64(joints.size))
+    check_percent(shown[1], most_lined_up(joints, unaided), F64(joints.size))
+  }
+}
+
 fn check_board(job: Job, lines: [Text]) {
   made = job.stages[job.stages.size - 1]
   expect lines.size == 2
@@ -132,6 +164,7 @@ pub fn check(job: Job, printed: Str) {
     has_joints = made.slices.size > 1
     expect lines.first_items(known.size) == known
     expect lines.size == known.size + (if has_joints { 2 } else { 1 })
+    if has_joints { check_joints(job, chosen, stage, lines[known.size]) }
     check_sizes(job.sketch, lines[lines.size - 1], "Panel: ", made.length.size, made.width.size)
   }
 

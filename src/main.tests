@@ -1,6 +1,7 @@
 import random
 import server/scenarios { CommandResult, read_file, run_command, write_file }
 import ./cut_lists
+import ./model { Job, Sketch, SketchRound, SketchStrip }
 import ./sketches { any_job, plan_text }
 
 const stripes = """
@@ -208,9 +209,7 @@ test "the cut list names each way that a slice can lie, and so does the picture"
   })
 }
 
-test "a random plan prints, saves and exits as the model says" (seed: u32) with scenarios {
-  var rng = random.new(seed)
-  job = any_job(edit rng)
+fn check_run(job: Job) {
   with_plan(plan_text(job.sketch), () => {
     write_file("out/board.svg", "old")
     run = run_command("plan out")
@@ -228,4 +227,25 @@ test "a random plan prints, saves and exits as the model says" (seed: u32) with 
     cut_lists.check(job, run.stdout)
     cut_lists.check_complaint(job, run.stderr)
   })
+}
+
+test "a random plan prints, saves and exits as the model says" (seed: u32) with scenarios {
+  var rng = random.new(seed)
+  check_run(any_job(edit rng))
+}
+
+// Its stripes repeat, as a random plan's seldom do, so that many ways of lying nearly tie.
+test "a plan for diamonds gets the best flips in both its rounds" with scenarios {
+  strips = List.filled_by(18, at => {
+    SketchStrip { wood: ["wenge", "ash", "oak"][at % 3], width: [12, 12, 8][at % 3] }
+  })
+
+  rounds: List<SketchRound> = [
+    SketchRound { width: 32, is_along: false, degrees: 45, into: 7 },
+    SketchRound { width: 43, is_along: false, degrees: 0 },
+  ]
+
+  job = Sketch { is_in_inches: true, kerf: 2, length: 34 * 16, strips, rounds }.follow()
+  expect job.ending is :board
+  check_run(job)
 }

@@ -209,3 +209,110 @@ pub fn Job.wood_at(self, lying: [List<Text>], stage: Int, spot: Spot) -> Text? {
   before = @unsawn(stage, row, lying[stage - 1][row], spot)
   @wood_at(lying, stage - 1, @stages[stage - 1].untrimmed(before))
 }
+
+// A stretch of one wood, as far along a line as `start` and `end` say.
+data Stretch { start: F64, end: F64, wood: Text }
+
+fn Spot.toward(self, other: Spot, share: F64) -> Spot {
+  Spot { x: @x + (other.x - @x) * share, y: @y + (other.y - @y) * share }
+}
+
+// The woods on a straight line across a stage's panel, in shares of the way from `from` to `to`.
+fn Job.woods_along(self, lying: [List<Text>], stage: Int, from: Spot, to: Spot) -> List<Stretch> {
+  made = @stages[stage]
+  first = made.untrimmed(from)
+  last = made.untrimmed(to)
+  var stretches = List<Stretch>(), top = 0.0
+  for row, width in made.rows {
+    // A level line divides by zero here, and so is in a row either all the way or not at all.
+    enters = (top - first.y) / (last.y - first.y)
+    top += F64(width)
+    leaves = (top - first.y) / (last.y - first.y)
+    start = max(min(enters, leaves), 0.0)
+    end = min(max(enters, leaves), 1.0)
+    if start >= end { continue }
+    if stage == 0 {
+      stretches.push(Stretch { start, end, wood: @sketch.strips[row].wood })
+      continue
+    }
+
+    way = lying[stage - 1][row]
+    [entry, exit] = [start, end].map(share => @unsawn(stage, row, way, first.toward(last, share)))
+      else panic("a line has two ends")
+
+    for part in @woods_along(lying, stage - 1, entry, exit) {
+      size = end - start
+      stretches.push(Stretch {
+        ..part,
+        start: start + part.start * size,
+        end: start + part.end * size,
+      })
+    }
+  }
+
+  stretches
+}
+
+// For each of the four ways, the woods that a row of a round's glue-up would have at a height.
+fn Job.woods_across(
+  self,
+  lying: [List<Text>],
+  stage: Int,
+  row: Int,
+  y: F64,
+) -> List<List<Stretch>> {
+  ways.map(way => {
+    left = @unsawn(stage, row, way, Spot { x: 0.0, y })
+    right = @unsawn(stage, row, way, Spot { x: @stages[stage].solid, y })
+    @woods_along(lying, stage - 1, left, right)
+  })
+}
+
+// The share of a joint that has the same wood on both sides, by the way of the slice above it and
+// then by the way of the one below.
+pub data Shares { by_ways: List<List<F64>> }
+
+// A side is looked at this far into the wood, in case it lies on a glue line.
+const inset = 1e-5
+
+// For each joint of a round's glue-up, from the top down.
+pub fn Job.joints(self, lying: [List<Text>], stage: Int) -> List<Shares> {
+  rows = @stages[stage].rows
+  List.filled_by(rows.size - 1, row => {
+    y = F64(rows[..=row].sum())
+    bottoms = @woods_across(lying, stage, row, y - inset)
+    tops = @woods_across(lying, stage, row + 1, y + inset)
+    Shares { by_ways: bottoms.map(bottom => tops.map(top => share_alike(bottom, top))) }
+  })
+}
+
+fn share_alike(above: [Stretch], below: [Stretch]) -> F64 {
+  var share = 0.0
+  for upper in above {
+    for lower in below {
+      overlap = min(upper.end, lower.end) - max(upper.start, lower.start)
+      if overlap > 0.0 and upper.wood == lower.wood { share += overlap }
+    }
+  }
+
+  share
+}
+
+// How many joints' worth of wood lines up, at best, if each row may lie in any of its `choices`.
+pub fn most_lined_up(joints: [Shares], choices: [List<Text>]) -> F64 {
+  // For each way of the latest row, the most that the joints above it can have.
+  var best = choices[0].map(way => (way_number(way), 0.0))
+  for row, joint in joints {
+    best = choices[row + 1].map(way => {
+      below = way_number(way)
+      totals = best.map(((above, total)) => total + joint.by_ways[above][below])
+      (below, totals.max() else panic("a row lies somehow"))
+    })
+  }
+
+  best.map(choice => choice.1).max() else panic("a row lies somehow")
+}
+
+fn way_number(way: Str) -> Int {
+  ways.find_where(word => word == way) else panic("it's a way")
+}
