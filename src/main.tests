@@ -1,6 +1,7 @@
 import random
 import server/scenarios { CommandResult, read_file, run_command, write_file }
 import ./cut_lists
+import ./drawings
 import ./model { Job, Sketch, SketchRound, SketchStrip }
 import ./sketches { any_job, plan_text }
 
@@ -226,10 +227,15 @@ fn check_run(job: Job) {
     expect (read_file("out/board.svg") is not none) == (job.ending is :board)
     cut_lists.check(job, run.stdout)
     cut_lists.check_complaint(job, run.stderr)
+    for stage in saved {
+      drawings.check_stage(job, run.stdout, stage, picture("stage-{stage}"))
+    }
+
+    if job.ending is :board { drawings.check_board(job, run.stdout, picture("board")) }
   })
 }
 
-test "a random plan prints, saves and exits as the model says" (seed: u32) with scenarios {
+test "a random plan prints, draws and exits as the model says" (seed: u32) with scenarios {
   var rng = random.new(seed)
   check_run(any_job(edit rng))
 }

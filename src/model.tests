@@ -210,6 +210,23 @@ pub fn Job.wood_at(self, lying: [List<Text>], stage: Int, spot: Spot) -> Text? {
   @wood_at(lying, stage - 1, @stages[stage - 1].untrimmed(before))
 }
 
+pub type Fate = slice(Int) | sawdust | scrap
+
+// What a round makes of a spot of the panel that it saws.
+pub fn Job.fate(self, stage: Int, spot: Spot) -> Fate {
+  round = @sketch.rounds[stage - 1]
+  length = @stages[stage - 1].length.size
+  (x, y) = if round.is_along { (spot.y, length - spot.x) } else { (spot.x, spot.y) }
+  angle = F64(round.degrees).to_radians()
+  for at, start in @stages[stage].starts {
+    depth = (x + y * angle.tan() - start) * angle.cos()  // square to the slice's first side
+    if 0.0 <= depth <= F64(round.width) { return :slice(at + 1) }
+    if -F64(@sketch.kerf) <= depth <= F64(round.width + @sketch.kerf) { return :sawdust }
+  }
+
+  :scrap
+}
+
 // A stretch of one wood, as far along a line as `start` and `end` say.
 data Stretch { start: F64, end: F64, wood: Text }
 
