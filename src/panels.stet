@@ -2,7 +2,7 @@
 import vectors { vec2 }
 import ./lengths { Length }
 import ./plan { Strip, WoodId }
-import ./saw { Layout, Part, Stock }
+import ./saw { Layout, Part, Stock, keeps, slices_fit }
 import ./shapes { Point, Polygon }
 
 pub data Piece { wood: WoodId, shape: Polygon }
@@ -44,6 +44,9 @@ pub fn strip_row(strip: Strip, length: Length) -> Row {
 }
 
 pub fn glue(rows: [Row], solid: Stock) -> GlueUp {
+  claim result.solid == solid and result.row_widths == rows.map(row => row.width)
+  claim result.width == rows.sum(row => Int(row.width))
+
   width = rows.sum(row => Int(row.width))
   var pieces = List<Piece>(), top = -F64(width) / 2.0
   for row in rows {
@@ -65,6 +68,8 @@ pub data Portion {
 // Saws the pieces into a portion for each band. The layout runs in the direction of `feed`, and is
 // centered on the origin.
 pub fn divide(pieces: [Piece], feed: Point, layout: Layout) -> List<Portion> {
+  claim result.map(portion => portion.part) == layout.bands.map(band => band.part)
+
   half = F64(layout.stock.length) / 2.0
   var portions = layout.bands.map(band => {
     Portion { part: band.part, middle: F64(band.start + band.end) / 2.0 - half, pieces: [] }
@@ -106,8 +111,22 @@ fn kept_portion(portions: [Portion]) -> read Portion {
   portions.first_where(portion => portion.part is :kept) else panic("a trim keeps one piece")
 }
 
+// Whether a piece of this size can be cut from the glue-up.
+pub spec fn can_trim(solid: Stock, across: Int, kerf: Int, length: Int, width: Int) -> Bool {
+  slices_fit(solid, kerf, length, 1) and (width == across or width + kerf <= across)
+}
+
 // Cuts the ends and then the sides. Returns none if the size doesn't fit.
 pub fn GlueUp.trim(self, kerf: Length, length: Length, width: Length) -> Trimmed? {
+  claim (result is not none) == can_trim(@solid, @width, kerf, length, width)
+  claim if result is some(trimmed) {
+    trimmed.panel.length == length and trimmed.panel.width == width
+  }
+
+  claim before divide(_, feed, layout) {
+    layout.kerf == kerf and keeps(layout, 1, if feed.y == 0.0 { length } else { width })
+  }
+
   ends = try @solid.trim(kerf, length)
   sides = try Stock { length: @width, is_rough: false }.trim(kerf, width)
   by_ends = divide(@pieces, vec2(1.0, 0.0), ends)

@@ -41,9 +41,18 @@ pub data Round {
   trim: Trim? = none,  // or else the largest rectangle
 }
 
-// The round can't be done with fewer slices than this.
+// Whether every slice that the round names is among the first `count`.
+pub spec fn Round.names_within(self, count: Int) -> Bool {
+  count >= 1
+    and (if @order is some(order) { order.is_within(count) })
+    and every pin in @pins { pin.slices.is_within(count) }
+}
+
+// How many slices there have to be for the order and the pins to name real ones.
 pub fn Round.fewest_slices(self) -> Number {
-  var fewest = max(@count else 1, @order?.fewest_slices() else 1)
+  claim every count: Size { @names_within(count) == (count >= result) }
+
+  var fewest = @order?.fewest_slices() else 1
   for pin in @pins { fewest = max(fewest, pin.slices.fewest_slices()) }
   fewest
 }

@@ -44,7 +44,7 @@ spec fn can_leave(stock: Stock, kerf: Int, margin: Int) -> Bool {
 // How much stock a run of slices takes, with the cuts between them.
 spec fn run_length(count: Int, width: Int, kerf: Int) -> Int { count * (width + kerf) - kerf }
 
-spec fn slices_fit(stock: Stock, kerf: Int, width: Int, count: Int) -> Bool {
+pub spec fn slices_fit(stock: Stock, kerf: Int, width: Int, count: Int) -> Bool {
   lead = if stock.is_rough { kerf } else { 0 }
   can_leave(stock, kerf, stock.length - lead - run_length(count, width, kerf))
 }

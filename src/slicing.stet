@@ -3,7 +3,7 @@ import vectors { vec2 }
 import ./lengths { Length }
 import ./panels { Panel, Piece, Portion, Row, Waste }
 import ./plan { Cut }
-import ./saw { Stock }
+import ./saw { Stock, keeps, slices_fit }
 import ./shapes { Point }
 
 pub data Sawn {
@@ -18,9 +18,9 @@ pub data Sawn {
 
 // How a round's cuts lie on a panel.
 type Setup {
-  axis: Point,   // the panel's own direction in which the slices follow each other
-  reach: F64,    // the panel's size along the axis
-  breadth: F64,  // its size between the two edges that each cut joins
+  axis: Point,      // the panel's own direction in which the slices follow each other
+  reach: Length,    // the panel's size along the axis
+  breadth: Length,  // its size between the two edges that each cut joins
   sin: F64,
   cos: F64,
 }
@@ -32,27 +32,55 @@ fn Setup.new(panel: Panel, cut: Cut) -> Setup {
   }
 
   angle = cut.angle.to_radians()
-  Setup { axis, reach: F64(reach), breadth: F64(breadth), sin: angle.sin(), cos: angle.cos() }
+  Setup { axis, reach, breadth, sin: angle.sin(), cos: angle.cos() }
 }
 
 // Square to the cuts: the axis, turned clockwise by the angle.
 fn Setup.feed(self) -> Point { @axis.scale(@cos) + vec2(-@axis.y, @axis.x).scale(@sin) }
 
 // An angle can leave less than nothing, which is no stock at all.
-fn stock_of(length: F64, cut: Cut) -> Stock {
+fn rough_stock(length: F64) -> Stock {
   whole = max(length, 0.0).floor().to_int() else panic("a cut is within the panel's diagonal")
-  Stock { length: whole, is_rough: cut.angle != 0.0 }
+  Stock { length: whole, is_rough: true }
 }
 
 // The part of the panel that can be sawn from edge to edge. An angle leaves a wedge at each end.
 pub fn sawable(panel: Panel, cut: Cut) -> Stock {
+  claim result.is_rough == (cut.angle != 0.0)
+  claim if not result.is_rough {
+    result.length == if cut.direction is :across { panel.length } else { panel.width }
+  }
+
   setup = Setup(panel, cut)
-  stock_of(setup.reach * setup.cos - setup.breadth * setup.sin.abs(), cut)
+  if cut.angle == 0.0 { return Stock { length: setup.reach, is_rough: false } }
+  rough_stock(F64(setup.reach) * setup.cos - F64(setup.breadth) * setup.sin.abs())
+}
+
+// The stretch of a slice that has its whole width. An angle leaves a tooth at each end.
+pub fn solid_stretch(panel: Panel, cut: Cut) -> Stock {
+  claim result.is_rough == (cut.angle != 0.0)
+  claim if not result.is_rough {
+    result.length == if cut.direction is :across { panel.width } else { panel.length }
+  }
+
+  setup = Setup(panel, cut)
+  if cut.angle == 0.0 { return Stock { length: setup.breadth, is_rough: false } }
+  rough_stock((F64(setup.breadth) - F64(cut.width) * setup.sin.abs()) / setup.cos)
 }
 
 // Returns none if the slices don't fit.
 pub fn slice(panel: Panel, cut: Cut, kerf: Length, count: Int) -> Sawn? {
   require count >= 1
+  claim (result is not none) == slices_fit(sawable(panel, cut), kerf, cut.width, count)
+  claim before panels.divide(_, _, layout) {
+    layout.kerf == kerf and layout.stock == sawable(panel, cut) and keeps(layout, count, cut.width)
+  }
+
+  claim if result is some(sawn) {
+    sawn.slices.size == count
+      and sawn.solid == solid_stretch(panel, cut)
+      and every row in sawn.slices { row.width == cut.width }
+  }
 
   layout = try sawable(panel, cut).slice(kerf, cut.width, count)
   setup = Setup(panel, cut)
@@ -60,7 +88,10 @@ pub fn slice(panel: Panel, cut: Cut, kerf: Length, count: Int) -> Sawn? {
   lengthwise = vec2(feed.y, -feed.x)
   portions = panels.divide(panel.pieces, feed, layout)
   var slices = List<Row>(), centers = List<Point>()
-  for portion in portions {
+  for at, portion in portions {
+    invariant slices.size == layout.bands[..at].count(band => band.part is :kept)
+    invariant every row in slices { row.width == cut.width }
+
     if portion.part is not :kept { continue }
     center = setup.axis.scale(portion.middle / setup.cos)
     pieces = panels.moved(portion.pieces, point => {
@@ -74,7 +105,7 @@ pub fn slice(panel: Panel, cut: Cut, kerf: Length, count: Int) -> Sawn? {
   outline = Piece { wood: 0, shape: shapes.rectangle(panel.length, panel.width) }
   Sawn {
     slices,
-    solid: stock_of((setup.breadth - F64(cut.width) * setup.sin.abs()) / setup.cos, cut),
+    solid: solid_stretch(panel, cut),
     centers,
     map: panels.divide([outline], feed, layout),
     waste: panels.waste_in(portions),

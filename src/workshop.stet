@@ -7,6 +7,7 @@ import ./saw { Stock }
 import ./selection { Selection }
 import ./slicing { Sawn }
 import ./sorting { Sorting }
+import ./stage_rules { carries_out, follows, glues_strips, is_trimmed }
 
 // Each stage ends by gluing rows together and trimming them to a rectangle.
 pub data Stage { sawing: Sawing?, glued: GlueUp, trimmed: Trimmed }
@@ -44,14 +45,6 @@ pub fn Stage.waste(self) -> Waste {
   @trimmed.waste.plus(sawing.sawn.waste).plus(Waste { scrap: unused })
 }
 
-// Whether a stage glued just the slices that were sorted out for it, and kept to the round's pins.
-spec fn carries_out(stage: Stage, round: Round) -> Bool {
-  stage.sawing is some(sawing)
-    and sawing.sorting.count == sawing.sawn.slices.size
-    and sawing.arrangement.placements.map(placement => placement.slice) == sawing.sorting.used
-    and arranging.obeys_pins(sawing.arrangement.placements, round)
-}
-
 pub fn follow(plan: Plan) -> Outcome {
   // No stage is started once one has failed, and that failure is the one that's reported.
   claim before next_stage { next_stage never failed _ }
@@ -64,9 +57,9 @@ pub fn follow(plan: Plan) -> Outcome {
     }
   }
 
-  claim if succeeds {
-    every at in 1..result.stages.size { carries_out(result.stages[at], plan.rounds[at - 1]) }
-  }
+  // Each stage does what the plan says, to the panel that the stage before it made.
+  claim if succeeds { follows(result.stages, plan) }
+  claim before panels.divide(_, _, layout) { layout.kerf == plan.kerf }
 
   var stages = List<Stage>()
   while stages.size <= plan.rounds.size {
@@ -81,19 +74,28 @@ pub fn follow(plan: Plan) -> Outcome {
 }
 
 fn next_stage(plan: Plan, done: [Stage]) -> Stage {
-  claim if succeeds and done.size > 0 { carries_out(result, plan.rounds[done.size - 1]) }
+  claim if succeeds {
+    match done.last() {
+      none => glues_strips(result, plan)
+      some(last) => carries_out(result, last.trimmed.panel, plan.rounds[done.size - 1], plan.kerf)
+    }
+  }
 
   previous = done.last() else return glue_strips(plan)
   work_round(previous.trimmed.panel, plan.rounds[done.size - 1], plan.kerf)
 }
 
 fn glue_strips(plan: Plan) -> Stage {
+  claim if succeeds { glues_strips(result, plan) }
+
   rows = plan.strips.map(strip => panels.strip_row(strip, plan.length))
   glued = panels.glue(rows, Stock { length: plan.length, is_rough: false })
   Stage { sawing: none, glued, trimmed: trim(glued, plan.slab_trim, plan.kerf) }
 }
 
 fn trim(glued: GlueUp, wanted: Trim?, kerf: Length) -> Trimmed {
+  claim if succeeds { is_trimmed(result.panel, glued, wanted, kerf) }
+
   length = glued.solid.largest_trim(kerf)
   if wanted is some(size) {
     glued.trim(kerf, size.length, size.width)
@@ -104,6 +106,8 @@ fn trim(glued: GlueUp, wanted: Trim?, kerf: Length) -> Trimmed {
 }
 
 fn saw_slices(panel: Panel, round: Round, kerf: Length) -> Sawn {
+  claim if succeeds { stage_rules.saws(result, panel, round, kerf) }
+
   stock = slicing.sawable(panel, round.cut)
   fit = stock.most_slices(kerf, round.cut.width)
   needed = round.count else max(fit, round.fewest_slices())
@@ -112,6 +116,10 @@ fn saw_slices(panel: Panel, round: Round, kerf: Length) -> Sawn {
 }
 
 fn sort_slices(round: Round, count: Size) -> Sorting {
+  claim if succeeds {
+    result.count == count and result.used == stage_rules.glue_order(round, count)
+  }
+
   order = round.order else Selection { line: round.line, groups: [:all] }
   Sorting(count, order.numbers(count)) catch twice {
     fail Mistake { line: order.line, message: "slice {twice.slice} is used twice" }
@@ -119,12 +127,15 @@ fn sort_slices(round: Round, count: Size) -> Sorting {
 }
 
 fn work_round(panel: Panel, round: Round, kerf: Length) -> Stage {
-  claim if succeeds { carries_out(result, round) }
+  claim if succeeds { carries_out(result, panel, round, kerf) }
 
   sawn = saw_slices(panel, round, kerf)
   sorting = sort_slices(round, sawn.slices.size)
   arrangement = arranging.arrange(round, sawn, sorting.used)
-  glued = panels.glue(arrangement.placements.map(placement => placement.row(sawn)), sawn.solid)
+  rows = arrangement.placements.map(placement => placement.row(sawn))
+  prove every row in rows { row.width == round.cut.width }
+  glued = panels.glue(rows, sawn.solid)
+  prove glued.width == sorting.used.size * round.cut.width
   if glued.solid.largest_trim(kerf) < 1 { fail Shortage { line: round.line, lack: :overlap } }
   trimmed = trim(glued, round.trim, kerf)
   Stage { sawing: Sawing { round, panel, sawn, sorting, arrangement }, glued, trimmed }
