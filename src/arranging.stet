@@ -27,8 +27,18 @@ pub spec fn obeys_pins(placements: [Placement], round: Round) -> Bool {
   }
 }
 
+// Whether two pins disagree about a slice.
+pub spec fn is_torn(slice: Number, pins: [Pin]) -> Bool {
+  any pin in pins {
+    any other in pins {
+      pin.slices.has(slice) and other.slices.has(slice) and pin.flip != other.flip
+    }
+  }
+}
+
 // How the slice is pinned, if it is. It's a mistake for two pins to disagree.
 fn pinned_flip(slice: Number, pins: [Pin]) -> Flip? {
+  claim fails == is_torn(slice, pins)
   claim if succeeds {
     every pin in pins {
       if pin.slices.has(slice) { result == pin.flip }
@@ -62,6 +72,10 @@ fn measure_joints(sawn: Sawn, used: [Number]) -> List<Joint> {
 
 pub fn arrange(round: Round, sawn: Sawn, used: [Number]) -> Arrangement {
   require used.size > 0
+  claim if fails {
+    any slice in used { is_torn(slice, round.pins) }
+  }
+
   claim if succeeds { result.placements.map(placement => placement.slice) == used }
   claim if succeeds { obeys_pins(result.placements, round) }
 

@@ -1,9 +1,11 @@
 // What it means for a stage to follow the plan. The claims in workshop.stet use these terms, and
 // none of them is run.
-import ./arranging { obeys_pins }
+import ./arranging { is_torn, obeys_pins }
+import ./lengths { Length }
 import ./panels { GlueUp, Panel, can_trim }
 import ./plan { Plan, Round, Trim }
 import ./saw { Stock, slices_fit }
+import ./selection { Number }
 import ./slicing { Sawn, sawable, solid_stretch }
 import ./workshop { Stage }
 
@@ -67,4 +69,47 @@ pub spec fn follows(stages: [Stage], plan: Plan) -> Bool {
     and every at in 1..stages.size {
       carries_out(stages[at], stages[at - 1].trimmed.panel, plan.rounds[at - 1], plan.kerf)
     }
+}
+
+// Whether rows that are `across` wide together can be trimmed to the size that's wanted, or else to
+// any length at all.
+pub spec fn has_room(solid: Stock, across: Int, wanted: Trim?, kerf: Int) -> Bool {
+  match wanted {
+    some(size) => can_trim(solid, across, kerf, size.length, size.width)
+    none => any length: Length { can_trim(solid, across, kerf, length, across) }
+  }
+}
+
+// Whether there's no way to saw the round's slices from the panel, and trim them once they're
+// glued.
+pub spec fn runs_out(panel: Panel, round: Round, kerf: Int) -> Bool {
+  every count: Size {
+    if is_slice_count(count, sawable(panel, round.cut), round, kerf) {
+      across = glue_order(round, count).size * round.cut.width
+      not has_room(solid_stretch(panel, round.cut), across, round.trim, kerf)
+    }
+  }
+}
+
+pub spec fn strips_run_out(plan: Plan) -> Bool {
+  across = plan.strips.sum(strip => Int(strip.width))
+  not has_room(Stock { length: plan.length, is_rough: false }, across, plan.slab_trim, plan.kerf)
+}
+
+// Whether there's too little wood for the stage that comes after these.
+pub spec fn next_runs_out(done: [Stage], plan: Plan) -> Bool {
+  match done.last() {
+    none => strips_run_out(plan)
+    some(last) => done.size <= plan.rounds.size
+      and runs_out(last.trimmed.panel, plan.rounds[done.size - 1], plan.kerf)
+  }
+}
+
+pub spec fn uses_twice(round: Round, count: Int) -> Bool {
+  any slice in glue_order(round, count) { glue_order(round, count).count_of(slice) > 1 }
+}
+
+// Whether the round names a slice twice in its order, or pins one in two ways.
+pub spec fn contradicts_itself(round: Round) -> Bool {
+  (any count: Size { uses_twice(round, count) }) or any slice: Number { is_torn(slice, round.pins) }
 }

@@ -7,7 +7,7 @@ import ./saw { Stock }
 import ./selection { Selection }
 import ./slicing { Sawn }
 import ./sorting { Sorting }
-import ./stage_rules { carries_out, follows, glues_strips, is_trimmed }
+import ./stage_rules { carries_out, contradicts_itself, follows, glues_strips, next_runs_out }
 
 // Each stage ends by gluing rows together and trimming them to a rectangle.
 pub data Stage { sawing: Sawing?, glued: GlueUp, trimmed: Trimmed }
@@ -61,6 +61,12 @@ pub fn follow(plan: Plan) -> Outcome {
   claim if succeeds { follows(result.stages, plan) }
   claim before panels.divide(_, _, layout) { layout.kerf == plan.kerf }
 
+  // It stops early only if the wood has really run out, and refuses only a plan that can't be done.
+  claim if succeeds and result.shortage is not none { next_runs_out(result.stages, plan) }
+  claim if fails {
+    any round in plan.rounds { contradicts_itself(round) }
+  }
+
   var stages = List<Stage>()
   while stages.size <= plan.rounds.size {
     stage = next_stage(plan, stages) catch Shortage(shortage) {
@@ -74,6 +80,11 @@ pub fn follow(plan: Plan) -> Outcome {
 }
 
 fn next_stage(plan: Plan, done: [Stage]) -> Stage {
+  claim if fails Shortage(_) { next_runs_out(done, plan) }
+  claim if fails Mistake(_) {
+    done.size > 0 and contradicts_itself(plan.rounds[done.size - 1])
+  }
+
   claim if succeeds {
     match done.last() {
       none => glues_strips(result, plan)
@@ -86,7 +97,7 @@ fn next_stage(plan: Plan, done: [Stage]) -> Stage {
 }
 
 fn glue_strips(plan: Plan) -> Stage {
-  claim if succeeds { glues_strips(result, plan) }
+  claim if succeeds { glues_strips(result, plan) } else { stage_rules.strips_run_out(plan) }
 
   rows = plan.strips.map(strip => panels.strip_row(strip, plan.length))
   glued = panels.glue(rows, Stock { length: plan.length, is_rough: false })
@@ -94,7 +105,10 @@ fn glue_strips(plan: Plan) -> Stage {
 }
 
 fn trim(glued: GlueUp, wanted: Trim?, kerf: Length) -> Trimmed {
-  claim if succeeds { is_trimmed(result.panel, glued, wanted, kerf) }
+  claim if succeeds { stage_rules.is_trimmed(result.panel, glued, wanted, kerf) }
+  claim if fails {
+    not stage_rules.has_room(glued.solid, glued.width, wanted, kerf)
+  }
 
   length = glued.solid.largest_trim(kerf)
   if wanted is some(size) {
@@ -107,6 +121,11 @@ fn trim(glued: GlueUp, wanted: Trim?, kerf: Length) -> Trimmed {
 
 fn saw_slices(panel: Panel, round: Round, kerf: Length) -> Sawn {
   claim if succeeds { stage_rules.saws(result, panel, round, kerf) }
+  claim every count: Size {
+    if stage_rules.is_slice_count(count, slicing.sawable(panel, round.cut), round, kerf) {
+      succeeds and result.slices.size == count
+    }
+  }
 
   stock = slicing.sawable(panel, round.cut)
   fit = stock.most_slices(kerf, round.cut.width)
@@ -116,6 +135,7 @@ fn saw_slices(panel: Panel, round: Round, kerf: Length) -> Sawn {
 }
 
 fn sort_slices(round: Round, count: Size) -> Sorting {
+  claim if fails { stage_rules.uses_twice(round, count) }
   claim if succeeds {
     result.count == count and result.used == stage_rules.glue_order(round, count)
   }
@@ -128,6 +148,8 @@ fn sort_slices(round: Round, count: Size) -> Sorting {
 
 fn work_round(panel: Panel, round: Round, kerf: Length) -> Stage {
   claim if succeeds { carries_out(result, panel, round, kerf) }
+  claim if fails Shortage(_) { stage_rules.runs_out(panel, round, kerf) }
+  claim if fails Mistake(_) { contradicts_itself(round) }
 
   sawn = saw_slices(panel, round, kerf)
   sorting = sort_slices(round, sawn.slices.size)
