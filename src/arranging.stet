@@ -18,12 +18,13 @@ pub data Arrangement {
 
 pub fn Placement.is_suggested(self) -> Bool { not @is_pinned and @flip is not :as_cut }
 
-// Whether every pinned slice lies the way that it was pinned.
+// Whether every pinned slice lies the way that it was pinned, and just those are marked as pinned.
 pub spec fn obeys_pins(placements: [Placement], round: Round) -> Bool {
   every placement in placements {
-    every pin in round.pins {
-      if pin.slices.has(placement.slice) { placement.flip == pin.flip }
-    }
+    placement.is_pinned == (any pin in round.pins { pin.slices.has(placement.slice) })
+      and every pin in round.pins {
+        if pin.slices.has(placement.slice) { placement.flip == pin.flip }
+      }
   }
 }
 
@@ -39,6 +40,10 @@ pub spec fn is_torn(slice: Number, pins: [Pin]) -> Bool {
 // How the slice is pinned, if it is. It's a mistake for two pins to disagree.
 fn pinned_flip(slice: Number, pins: [Pin]) -> Flip? {
   claim fails == is_torn(slice, pins)
+  claim if succeeds {
+    (result is not none) == any pin in pins { pin.slices.has(slice) }
+  }
+
   claim if succeeds {
     every pin in pins {
       if pin.slices.has(slice) { result == pin.flip }

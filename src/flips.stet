@@ -13,6 +13,8 @@ pub table Flip | word: Str | swaps_ends: Bool | swaps_sides: Bool {
 }
 
 pub fn Flip.from_word(word: Str) -> Flip? {
+  claim every flip: Flip { (result == flip) == (word == flip.word) }
+
   for flip in Flip.all {
     if flip.word == word { return flip }
   }
@@ -22,5 +24,13 @@ pub fn Flip.from_word(word: Str) -> Flip? {
 
 // Where a point of a row goes.
 pub fn Flip.apply(self, point: Point) -> Point {
+  // The wood moves as README.md says for the word that the woodworker writes and reads.
+  claim identical((result.x, result.y), match @word {
+    "flipped" => (point.x, -point.y)
+    "turned" => (-point.x, -point.y)
+    "tumbled" => (-point.x, point.y)
+    else => (point.x, point.y)
+  })
+
   vec2(if @swaps_ends { -point.x } else { point.x }, if @swaps_sides { -point.y } else { point.y })
 }

@@ -35,6 +35,11 @@ pub fn is_picture_name(name: Str) -> Bool {
 }
 
 pub fn draw(plan: Plan, outcome: Outcome) -> List<Picture> {
+  // Each finished stage has a picture, and nothing else does if the wood ran out.
+  claim result.size >= outcome.stages.size
+    and every number in 0..outcome.stages.size { result[number].file_name == "stage-{number}.svg" }
+  claim if outcome.shortage is not none { result.size == outcome.stages.size }
+
   var pictures = List<Picture>()
   for number, stage in outcome.stages {
     pictures.push(Picture { file_name: stage_file(number), svg: draw_stage(plan, number, stage) })

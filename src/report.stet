@@ -1,8 +1,9 @@
 // The cut list that's printed, and the words that the pictures share with it.
 import unicode
-import ./arranging { Arrangement }
+import ./arranging { Arrangement, Placement }
 import ./panels { Panel }
-import ./plan { Plan }
+import ./plan { Plan, Round }
+import ./stage_rules { glue_order }
 import ./workshop { Outcome, Sawing, Shortage, Stage }
 
 pub fn report(plan: Plan, outcome: Outcome) -> Text {
@@ -51,8 +52,47 @@ pub fn heading(plan: Plan, stage: Stage) -> Text {
     + "{cut.direction.name} the panel{angle}"
 }
 
+// Whether a row's words name its slice, the way that it lies, and who chose that.
+spec fn describes(label: [Text], placement: Placement) -> Bool {
+  label.size >= 2
+    and label[0] == "slice {placement.slice}"
+    and label[1] == placement.flip.word
+    and if placement.is_pinned {
+      label.size == 3 and label[2] == "(pinned)"
+    } else if placement.flip is :as_cut {
+      label.size == 2
+    } else {
+      label.size == 3 and label[2] == "(suggested)"
+    }
+}
+
+// Whether the rows name the slices in the round's order, and give each pinned one the pin's word.
+spec fn keeps_to(labels: [List<Text>], round: Round, sawn: Int) -> Bool {
+  order = glue_order(round, sawn)
+  labels.size == order.size and every row, label in labels {
+    label.size >= 2 and label[0] == "slice {order[row]}" and every pin in round.pins {
+      if pin.slices.named(sawn).has(order[row]) { label[1] == pin.flip.word }
+    }
+  }
+}
+
+// The woodworker follows the words, so they have to keep to his order and his pins.
+pub proof fn words_keep_to_the_plan(plan: Plan, number: Int) {
+  claim if workshop.follow(plan) returns outcome and 1 <= number < outcome.stages.size {
+    stage = outcome.stages[number]
+    stage.sawing is some(sawing)
+      and keeps_to(row_labels(plan, stage), plan.rounds[number - 1], sawing.sawn.slices.size)
+  }
+}
+
 // The words for each row of a stage's glue-up, from the top down.
 pub fn row_labels(plan: Plan, stage: Stage) -> List<List<Text>> {
+  claim if stage.sawing is some(sawing) {
+    placements = sawing.arrangement.placements
+    result.size == placements.size
+      and every row, label in result { describes(label, placements[row]) }
+  }
+
   match stage.sawing {
     none => plan.strips.map(strip => [plan.woods[strip.wood].name, plan.unit.show(strip.width)])
     some(sawing) => slice_labels(sawing)
