@@ -84,6 +84,15 @@ pub fn arrange(round: Round, sawn: Sawn, used: [Number]) -> Arrangement {
   claim if succeeds { result.placements.map(placement => placement.slice) == used }
   claim if succeeds { obeys_pins(result.placements, round) }
 
+  // The slices lie as the search says, and it was free to choose for all that aren't pinned.
+  claim if succeeds {
+    any suggesting.suggest(held, _) returned best {
+      result.placements.map(placement => placement.flip) == best
+        and result.placements.map(placement => placement.is_pinned)
+          == held.map(pin => pin is not none)
+    }
+  }
+
   pins = used.map(slice => pinned_flip(slice, round.pins))
   measured = measure_joints(sawn, used)
   suggested = suggesting.suggest(pins, measured)

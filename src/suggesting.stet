@@ -3,6 +3,8 @@
 // one.
 import ./flips { Flip }
 
+part proofs/suggesting
+
 // The length that lines up at one joint, for each way that its two slices can lie.
 pub type Joint { lengths: [Int; 16] }
 
@@ -28,6 +30,24 @@ table effort(flip: Flip) -> Int {
   :tumbled => 1200
 }
 
+claim every flip: Flip { 0 <= effort(flip) <= 1200 }
+
+spec fn allows(pin: Flip?, flip: Flip) -> Bool { pin is none or pin == flip }
+
+spec fn keeps_pins(flips: [Flip], pins: [Flip?]) -> Bool {
+  flips.size == pins.size and every at, pin in pins { allows(pin, flips[at]) }
+}
+
+// The length that lines up from one slice down, less the effort of laying those slices.
+spec fn score_from(at: Int, flips: [Flip], joints: [Joint]) -> Int {
+  decreases flips.size - at
+
+  flip = flips.get(at) else return 0
+  below = flips.get(at + 1) else return -effort(flip)
+  joint = joints.get(at) else return -effort(flip)
+  joint.matched(flip, below) - effort(flip) + score_from(at + 1, flips, joints)
+}
+
 fn best_flip(pin: Flip?, worth: fn(Flip) -> Int) -> Flip {
   if pin is some(pinned) { return pinned }
   var best = Flip.as_cut
@@ -46,10 +66,31 @@ pub fn suggest(pins: [Flip?], joints: [Joint]) -> List<Flip> {
     if pin is some(pinned) { result[at] == pinned }
   }
 
+  // No other way of laying the slices, among those that keep to the pins, scores more.
+  claim every other: List<Flip> {
+    if keeps_pins(other, pins) {
+      score_from(0, other, joints) <= score_from(0, result, joints)
+    }
+  }
+
   // For each slice and each way that it can lie, the best score from that slice down.
   var ahead = List.filled(pins.size, [0; 4])
   for at in reverse 0..pins.size {
-    for flip in Flip.all {
+    invariant ahead.size == pins.size
+    invariant every row in at..pins.size {
+      every flip: Flip { ahead[row][Int(flip)] == best_from(row, flip, pins, joints) }
+    }
+
+    for done, flip in Flip.all {
+      invariant ahead.size == pins.size
+      invariant every row in at + 1..pins.size {
+        every way: Flip { ahead[row][Int(way)] == best_from(row, way, pins, joints) }
+      }
+
+      invariant every way: Flip {
+        if Int(way) < done { ahead[at][Int(way)] == best_from(at, way, pins, joints) }
+      }
+
       var score = -effort(flip)
       if at < joints.size {
         next = best_flip(
@@ -65,12 +106,35 @@ pub fn suggest(pins: [Flip?], joints: [Joint]) -> List<Flip> {
 
   var chosen = List<Flip>()
   for at, pin in pins {
+    invariant chosen.size == at
+    invariant every row in 0..at { allows(pins[row], chosen[row]) }
+    invariant every row in 1..at {
+      is_best_step(row, chosen[row - 1], chosen[row], pins, joints)
+    }
+
+    invariant if at > 0 {
+      every flip: Flip {
+        if allows(pins[0], flip) {
+          best_from(0, flip, pins, joints) <= best_from(0, chosen[0], pins, joints)
+        }
+      }
+    }
+
     choice = best_flip(pin, flip => {
       joined = if at > 0 { joints[at - 1].matched(chosen[at - 1], flip) } else { 0 }
       joined + ahead[at][Int(flip)]
     })
 
     chosen.push(choice)
+  }
+
+  proof best_steps_score_best(0, chosen, pins, joints)
+  prove every other: List<Flip> {
+    if keeps_pins(other, pins) {
+      score_from(0, other, joints) <= score_from(0, chosen, joints)
+    }
+  } by {
+    none_scores_more(0, other, pins, joints)
   }
 
   chosen
