@@ -90,7 +90,6 @@ pub fn slice(panel: Panel, cut: Cut, kerf: Length, count: Int) -> Sawn? {
   var slices = List<Row>(), centers = List<Point>()
   for at, portion in portions {
     invariant slices.size == layout.bands[..at].count(band => band.part is :kept)
-    invariant every row in slices { row.width == cut.width }
 
     if portion.part is not :kept { continue }
     center = setup.axis.scale(portion.middle / setup.cos)

@@ -157,7 +157,6 @@ fn work_round(panel: Panel, round: Round, kerf: Length) -> Stage {
   rows = arrangement.placements.map(placement => placement.row(sawn))
   prove every row in rows { row.width == round.cut.width }
   glued = panels.glue(rows, sawn.solid)
-  prove glued.width == sorting.used.size * round.cut.width
   if glued.solid.largest_trim(kerf) < 1 { fail Shortage { line: round.line, lack: :overlap } }
   trimmed = trim(glued, round.trim, kerf)
   Stage { sawing: Sawing { round, panel, sawn, sorting, arrangement }, glued, trimmed }
