@@ -18,7 +18,8 @@ table color(wood: Str) -> Str {
 const blur = 0.05
 
 data Shape { paint: Text, corners: List<Spot> }
-data Label { words: Text, middle: Spot, anchor: Text }
+data Label { words: Text, middle: Spot, size: F64, anchor: Text }
+data Circle { middle: Spot, radius: F64, labels_under: Int }
 
 // Everything is in the order that it's painted.
 data Drawing {
@@ -26,7 +27,7 @@ data Drawing {
   shapes: List<Shape> = [],
   figures: List<List<Spot>> = [],  // the corners of each figure's wood
   outlines: List<List<Spot>> = [],
-  circles: List<Spot> = [],
+  circles: List<Circle> = [],
   labels: List<Label> = [],
 }
 
@@ -59,6 +60,7 @@ fn Drawing.read_path(edit self, tag: Str, is_wood: Bool) {
 
 fn Drawing.new(svg: Str) -> Drawing {
   size = Spot { x: number(attribute(svg, "width")), y: number(attribute(svg, "height")) }
+  expect attribute(svg, "viewBox") == "0 0 {size.x} {size.y}"
   var drawing = Drawing { size }, is_wood = false
   for tag in svg.split('<') {
     match tag.cut('>').0.words().first() else "" {
@@ -66,20 +68,24 @@ fn Drawing.new(svg: Str) -> Drawing {
         drawing.figures.push([])
         is_wood = true
       }
+      "title" if is_wood => {
+        expect color(tag.trim_prefix("title>")) == drawing.shapes[drawing.shapes.size - 1].paint
+      }
       "/g" => is_wood = false
       "path" => drawing.read_path(tag, is_wood)
       "circle" => {
-        drawing.circles.push(Spot {
-          x: number(attribute(tag, "cx")),
-          y: number(attribute(tag, "cy")),
-        })
+        middle = Spot { x: number(attribute(tag, "cx")), y: number(attribute(tag, "cy")) }
+        radius = number(attribute(tag, "r"))
+        drawing.circles.push(Circle { middle, radius, labels_under: drawing.labels.size })
       }
       "text" => {
         // Letters stand on their y, so their middle is about a third of their size above it.
-        y = number(attribute(tag, "y")) - 0.35 * number(attribute(tag, "font-size"))
+        font_size = number(attribute(tag, "font-size"))
+        y = number(attribute(tag, "y")) - 0.35 * font_size
         drawing.labels.push(Label {
           words: tag.cut('>').1 else "",
           middle: Spot { x: number(attribute(tag, "x")), y },
+          size: font_size,
           anchor: attribute(tag, "text-anchor") else "start",
         })
       }
@@ -120,7 +126,8 @@ fn Frame.pixel(self, spot: Spot) -> Spot {
   Spot { x: @corner.x + spot.x * @scale, y: @corner.y + spot.y * @scale }
 }
 
-// Checks that a figure is on the page, and has the proportions of wood that's this size.
+// Checks that a figure is on the page, clear of the captions, and has the proportions of wood
+// that's this size.
 fn Drawing.frame(self, figure: Int, length: F64, width: F64) -> Frame {
   var low = @figures[figure][0], high = @figures[figure][0]
   for corner in @figures[figure] {
@@ -131,6 +138,11 @@ fn Drawing.frame(self, figure: Int, length: F64, width: F64) -> Frame {
   frame = Frame { corner: low, scale: (high.x - low.x + high.y - low.y) / (length + width) }
   expect distance(frame.pixel(Spot { x: length, y: width }), high) < blur
   expect low.x >= 0.0 and low.y >= 0.0 and high.x <= @size.x and high.y <= @size.y
+  for label in @labels {
+    if label.anchor != "start" { continue }
+    expect label.middle.y + label.size / 2.0 <= low.y or label.middle.y - label.size / 2.0 >= high.y
+  }
+
   frame
 }
 
@@ -168,7 +180,13 @@ fn check_sawing(job: Job, chosen: [List<Text>], stage: Int, drawing: Drawing) {
     y = (label.middle.y - frame.corner.y) / frame.scale
     expect 0.0 < x < panel.length.size and 0.0 < y < panel.width.size
     expect label.words == "{at + 1}" and job.fate(stage, Spot { x, y }) == :slice(at + 1)
-    expect distance(label.middle, drawing.circles[at]) < blur
+
+    // The number is on top of its circle, which hides nothing of the slices beside it.
+    circle = drawing.circles[at]
+    half_width = F64(job.sketch.rounds[stage - 1].width) * frame.scale / 2.0
+    expect distance(label.middle, circle.middle) < blur and circle.radius < half_width + blur
+    expect drawing.labels[circle.labels_under] == label
+    expect label.size > min(half_width / 2.0, 7.0)
   }
 }
 
@@ -205,6 +223,10 @@ fn check_glue_up(job: Job, chosen: [List<Text>], stage: Int, rows: [Text], drawi
     y = F64(made.rows[..row].sum()) + F64(made.rows[row]) / 2.0
     expect label.middle.y.is_near(frame.pixel(Spot { x: 0.0, y }).y, blur)
     expect label.middle.x < whole.corner.x
+
+    // It's large enough to read, unless that would run into the next row's.
+    room = F64(made.rows[row]) * frame.scale
+    expect min(room, 10.0) - blur < label.size < room + blur
   }
 }
 
@@ -243,6 +265,6 @@ pub fn check_board(job: Job, printed: Str, svg: Str) {
     seen += 1
   }
 
-  // Few spots are too near an edge to tell, or these checks would show little.
-  expect seen >= 30
+  // Few spots are too near an edge to tell, unless the whole board is a hairline.
+  if min(made.length.size, made.width.size) * frame.scale > 1.0 { expect seen >= 30 }
 }

@@ -54,6 +54,13 @@ test "the stage and the board are drawn to scale, in their woods' colors" with s
   })
 }
 
+test "a wood is drawn in the color that the plan gives it" with scenarios {
+  with_plan(stripes + "wood ebony #000a0B\nstrip ebony 5", () => {
+    expect run_command("plan out").exit_code == 0
+    expect picture("board").contains("fill='#000a0b'")
+  })
+}
+
 test "a wood's name can't add markup" with scenarios {
   with_plan(stripes + "wood <b>& #123456\nstrip <b>& 5", () => {
     expect run_command("plan out").exit_code == 0
