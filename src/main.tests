@@ -1,5 +1,5 @@
 import random
-import server/scenarios { CommandResult, read_file, run_command, write_file }
+import server/scenarios { CommandResult, main_host, read_file, run_command, write_file }
 import ./cut_lists
 import ./drawings
 import ./model { Job, Sketch, SketchRound, SketchStrip }
@@ -32,8 +32,10 @@ test "strips alone make a board" with scenarios {
   with_plan(stripes, () => { expect run_command("plan out") == CommandResult { stdout } })
 }
 
-test "a mistake in the plan exits with 2, and an unreadable plan with 3" with scenarios {
+test "a mistake in the plan or the command exits with 2, and an unreadable plan with 3"
+    with scenarios {
   with_plan(stripes + "strip oak", () => {
+    expect run_command("plan").exit_code == 2
     expect run_command("plan out")
       == CommandResult { exit_code: 2, stderr: "slice-flip-glue: line 6: expected a length\n" }
     expect run_command("x out")
@@ -76,6 +78,24 @@ test "earlier pictures are removed, and other files are left alone" with scenari
     expect run_command("plan out").exit_code == 0
     expect read_file("out/stage-7.svg") is none
     expect others.all(name => read_file(name) == "mine")
+  })
+}
+
+test "if the disk fails, it exits with 3 and leaves no old picture beside a new one"
+    with scenarios {
+  names = ["out/board.svg", "out/stage-0.svg", "out/stage-1.svg"]
+  with_plan(stripes, () => {
+    for name in names { write_file(name, "old") }
+    changes = each(0..12)
+    main_host().edit_disk(disk => { disk.failing_changes = [changes] })
+    run = run_command("plan out")
+    left = names.filter_map(name => read_file(name))
+    expect left.all(text => text == "old") or left.all(text => text.ends_with("</svg>\n"))
+    if left.size == 2 and not left.has("old") {
+      expect run.exit_code == 0
+    } else {
+      expect (run.exit_code, run.stdout) == (3, "")
+    }
   })
 }
 
@@ -179,6 +199,12 @@ test "flips are suggested around a pinned slice, to make a chevron" with scenari
         Joints: 100.0% lined up, or 69.2% without the suggested flips
         Panel: 28.42 x 30 mm
       """)
+  })
+}
+
+test "the cut list gives an angle just as the plan does" with scenarios {
+  with_plan(stripes + "cut 10 at -22.25", () => {
+    expect run_command("plan out").stdout.contains("across the panel at -22.25 degrees\n")
   })
 }
 

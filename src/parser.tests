@@ -29,6 +29,7 @@ test "nothing that the result depends on is assumed" {
   expect parse("units in\nlength 1") fails Mistake { message: "the plan has no \"kerf\" line", .. }
   expect parse("units in\nkerf 1") fails Mistake { message: "the plan has no \"length\" line", .. }
   expect complaint("") == "0: the plan has no \"strip\" line"
+  expect parse("units cm") fails Mistake { message: "expected in or mm, but found \"cm\"", .. }
   expect parse("kerf 1") fails Mistake { line: some(1), .. }
 }
 
@@ -40,6 +41,7 @@ test "a mistake in the strips is reported with its line" {
   expect complaint("strip oak 1 wide") == "4: expected the end of the line, but found \"wide\""
   expect complaint("strip elm 1").starts_with("4: elm has no color yet")
   expect complaint("wood elm red") == "4: expected a color like #8f231c, but found \"red\""
+  expect complaint("wood elm {each("#fff", "#0000000")}").starts_with("4: expected a color")
   expect complaint("wood e\u{1b}m #000000").starts_with("4: a wood's name can't")
   expect complaint("strip oak 1000000\nstrip oak 1") == "5: the strips add up to over a kilometer"
 }
@@ -82,5 +84,6 @@ test "a trim belongs to the glue-up above it" {
     == Trim { line: 7, length: 1_500_000, width: 500_000 }
   expect complaint("trim 1 1").starts_with("4: expected an x between")
   expect complaint("trim 1 x 1\ntrim 1 x 1") == "5: \"trim\" was already given"
+  expect complaint("cut 1\ntrim 1 x 1\ntrim 1 x 1") == "6: \"trim\" was already given"
   expect complaint("trim 1 x 1\nstrip oak 1").starts_with("5: strips have to come before")
 }
