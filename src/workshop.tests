@@ -3,6 +3,9 @@ import vectors { vec2 }
 import ./helpers { sketch, woods_at }
 import ./model { Spot }
 import ./parser
+import ./pictures
+import ./report
+import ./shapes
 import ./sketches { nanometers_per_tick, plan_text, started_job }
 
 // Follows a plan in millimeters, with a blade that's 2 wide.
@@ -136,4 +139,54 @@ test "the share that lines up is what a walk along each joint finds" (seed: u32)
   }
 
   expect matched.is_near(F64(arrangement.matched), 1.2 * doubt)
+}
+
+// In millimeters, from a nanometer up to `digits` digits of them, and as likely to be tiny as huge.
+fn extreme_length(edit rng: random.Rng, digits: Int) -> Text {
+  nanometers = rng.between(1, 10.pow(rng.between(max(digits - 4, 0), digits)))
+  "{nanometers / 1_000_000}.{(nanometers % 1_000_000).zero_pad(6)}"
+}
+
+// It has few slices, however fine they are.
+fn extreme_plan(edit rng: random.Rng) -> Text {
+  digits = rng.between(3, 12)
+  var text = "units mm\nkerf {extreme_length(edit rng, rng.between(0, digits - 2))}\n"
+  text.add("length {extreme_length(edit rng, digits)}\n")
+  for _ in 0..rng.between(1, 4) {
+    text.add("strip oak {extreme_length(edit rng, digits - 1)}\n")
+  }
+
+  angles = ["0", "0", "0.0000001", "0.01", "30", "45", "60", "89", "89.9999"]
+  for _ in 0..rng.between(1, 3) {
+    text.add("cut {extreme_length(edit rng, digits - 2)} {["across", "along"][rng.below(2)]}")
+    text.add(" at {["", "-"][rng.below(2)]}{angles[rng.below(angles.size)]}")
+    text.add(" into {rng.between(1, 4)}\n")
+  }
+
+  text
+}
+
+test "from a nanometer to a kilometer and at any angle, no wood is lost and it can be drawn" (
+  seed: u32,
+) {
+  var rng = random.new(seed)
+  written = parser.parse(extreme_plan(edit rng))
+  outcome = follow(written)
+  var before = F64(written.length) * F64(written.strips.sum(strip => Int(strip.width)))
+  for stage in outcome.stages {
+    panel = stage.trimmed.panel
+    kept = panels.area(panel.pieces)
+    waste = stage.waste()
+    expect (kept + waste.sawdust + waste.scrap).is_near(before, before * 1e-6)
+
+    // An edge may be snapped to a corner that's within the slack of it.
+    edges = 2.0 * F64(panel.length + panel.width)
+    expect kept.is_near(F64(panel.length) * F64(panel.width), shapes.slack * edges)
+    before = kept
+  }
+
+  shown = pictures.draw(written, outcome).map(picture => copy picture.svg)
+  for text in shown + [report.report(written, outcome)] {
+    expect not text.contains("NaN") and not text.contains("inf")
+  }
 }
