@@ -26,6 +26,7 @@
 - A trim keeps the middle. If there's room for only one cut, that comes off the right or the bottom.
   A trim that would take off less than a blade width runs out of wood.
 - Joints are judged over the whole stretch where the slices are solid, even if a trim keeps less.
+  Wood under 0.0001 mm thick on a slice's side is ignored, and the wood beneath it counts.
 - A flip is suggested only if it gains more than about a thousandth of a millimeter. Of equally good
   ways, as-cut comes first, and then flipped, turned and tumbled.
 - Naming a slice that doesn't fit runs out of wood. Naming one past the round's own count, using one

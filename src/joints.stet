@@ -1,4 +1,5 @@
 // Measures how well the stripes line up where two slices meet.
+import vectors { vec2 }
 import ./flips { Flip }
 import ./panels { Row }
 import ./plan { WoodId }
@@ -11,6 +12,22 @@ pub type Sides { top: List<Stripe>, bottom: List<Stripe> }
 
 // The sides are read this far into the wood, so that a piece that only touches one doesn't count.
 const depth = 0.25
+
+// Lengths such as 2/3 in are rounded, so a cut that's meant to follow a glue line can miss it by a
+// few nanometers. Wood that's thinner than this is such a film, and the side is read beneath it.
+const film = 100.0
+
+// How far from a row's middle one of its sides is read. `outward` is -1 for the top, or else 1.
+fn reading_distance(row: Row, outward: F64) -> F64 {
+  side = F64(row.width) / 2.0
+  var distance = side
+  for piece in row.pieces {
+    (inner, _) = piece.shape.extent(vec2(0.0, outward))
+    if side - inner < min(film, side / 2.0) { distance = min(distance, inner) }
+  }
+
+  distance - depth
+}
 
 fn stripes_at(row: Row, y: F64) -> List<Stripe> {
   var stripes = List<Stripe>()
@@ -25,8 +42,10 @@ fn stripes_at(row: Row, y: F64) -> List<Stripe> {
 fn whole(x: F64) -> Int { x.round().to_int() else panic("a piece is within its panel") }
 
 pub fn Sides.of(row: Row) -> Sides {
-  y = F64(row.width) / 2.0 - depth
-  Sides { top: stripes_at(row, -y), bottom: stripes_at(row, y) }
+  Sides {
+    top: stripes_at(row, -reading_distance(row, -1.0)),
+    bottom: stripes_at(row, reading_distance(row, 1.0)),
+  }
 }
 
 fn mirrored(stripes: [Stripe]) -> List<Stripe> {

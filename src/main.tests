@@ -202,6 +202,23 @@ test "flips are suggested around a pinned slice, to make a chevron" with scenari
   })
 }
 
+// To the nearest nanometer, the thirds add up to just under 2 in or just over, which leaves a film
+// of the next wood on the bottom of slice 1 or on the top of slice 2.
+test "a film of wood that's only left by rounding doesn't decide a joint" with scenarios {
+  strips = each(
+    "strip maple 2/3\n".repeat(3) + "strip walnut 1 1/8\nstrip maple 2\n",
+    "strip maple 1/3\n".repeat(6) + "strip maple 1/8\nstrip walnut 1\nstrip maple 2\n",
+  )
+
+  with_plan("units in\nkerf 1/8\nlength 12\n{strips}cut 2 along", () => {
+    expect run_command("plan out").stdout.contains("""
+        slice 1  as-cut
+        slice 2  flipped  (suggested)
+        Joints: 100.0% lined up, or 0.0% without the suggested flips
+      """)
+  })
+}
+
 test "the cut list gives an angle just as the plan does" with scenarios {
   with_plan(stripes + "cut 10 at -22.25", () => {
     expect run_command("plan out").stdout.contains("across the panel at -22.25 degrees\n")
