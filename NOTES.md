@@ -8,6 +8,9 @@
   checkerboard, where unlike woods should meet, is made by pinning the slices.
 - **Are slices ever stood on end?** The spec tracks polygons, so the board is flat and keeps its
   thickness. Rolling a slice a quarter turn, as for an end-grain board, isn't offered.
+- **Should a fit allow for rounding?** It doesn't. Three strips of 2/3 in come to a nanometer under
+  2 in, so a slice or a trim that should end flush with them doesn't fit. Sixty-fourths of an inch,
+  and decimals to four places, are exact.
 
 ## Rules that must always hold
 1. Every slice that I saw is glued in exactly once, or is listed as an offcut.
@@ -30,8 +33,8 @@
 - A flip is suggested only if it gains more than about a thousandth of a millimeter. Of equally good
   ways, as-cut comes first, and then flipped, turned and tumbled.
 - Naming a slice that doesn't fit runs out of wood. Naming one past the round's own count, using one
-  twice or pinning one in two ways is a mistake, and then nothing is written. A pin on an offcut has
-  no effect.
+  twice or pinning one in two ways is a mistake, and then nothing is written. The last two are only
+  noticed if the wood lasts until that round's slices are sawn. A pin on an offcut has no effect.
 - In the last line of the cut list, "offcuts" covers unused slices, wedges, ends and trimmings.
 - A length is read to the nearest nanometer, and can be up to a kilometer, as can the strips' total
   width. Sizes are shown rounded down, to 0.0001 in or 0.01 mm.

@@ -52,17 +52,40 @@ have no suggestions, write `pin all`. For a checkerboard, pin them as examples/c
 
 ## What's proved, and what's tested
 
-Proved for every input:
+Proved for every plan, once it has been read:
 
 - Each slice of a round is in its glue order exactly once, or else in its list of offcuts.
-- Where the cuts are laid out, for slices or for a trim, each takes exactly one blade width and lies
-  wholly within the wood that can be sawn. Every piece that's kept is as wide as was asked, and the
-  cuts are refused only if they don't fit.
-- The way that's chosen for a pinned slice is the way it was pinned.
-- Once a stage runs out of wood, no later one is started, and there's no finished board.
+- Where the cuts are laid out, for slices or for a trim, each takes exactly one width of the plan's
+  blade and lies wholly within the wood that can be sawn. Every piece that's kept is as wide as was
+  asked, and the cuts are refused only if they don't fit.
+- Each round saws the panel that the last stage made. It makes the plan's count of slices, or else as
+  many as fit, and puts them in the plan's order. Its panel is the size of the plan's trim, or else
+  the largest. That includes which slices `odd`, `even`, `all` and `2-5` stand for.
+- A pinned slice is given the way that it was pinned. The words for the rows, which the cut list and
+  the pictures share, name the slices in the plan's order, and give a pinned one its pin's word.
+- No other flips that keep to the pins score more than the suggested ones. The score is the length
+  that's measured to line up, less at most 0.0012 mm for each slice that isn't as-cut.
+- Once a stage runs out of wood, no later one is started or drawn, and there's no finished board.
+- A plan stops early only if that stage's slices or its trim can't fit. It's refused only if a round
+  uses a slice twice or pins one in two ways.
 
-Only tested: reading the plan, which slices `odd` or `2-5` names, how much wood can be sawn at an
-angle, cutting and moving the polygons to follow those choices, the cut list and the pictures. Random
-plans are compared with a separate model that traces points of the board back to their strips, and
-checked for lost wood. That no other flips line up better is tested by trying them all, on up to five
-slices.
+The proofs are about runs that finish, and don't rule out a crash. They stop short of these, which
+are only tested:
+
+- Reading the plan, and the mistakes that are found while reading it.
+- How much wood can be sawn at an angle, and how much of an angled slice is solid. For a straight
+  cut, both are proved.
+- Cutting and moving the polygons to follow those choices, which part a trim keeps, and that no wood
+  appears or vanishes.
+- Measuring how much of a joint lines up.
+- Putting the rows' words on the page, the rest of the cut list, what the pictures show, saving them
+  and the exit code.
+
+Random plans with trims, counts, pins and both units are run through the command, and compared with a
+separate model that traces points back to their strips. Each line that's printed is checked against
+it, and so are the suggested flips. The pictures are read back, to check their wood, cuts, fading,
+numbers and labels. Those plans have up to three rounds, at whole angles up to 50 degrees. Steeper
+angles, and sizes from a nanometer to a kilometer, are tested just for lost wood and for crashes.
+
+Checked only as it runs: that each length that's worked out is in range, and that each polygon has
+three corners or more.
