@@ -219,6 +219,21 @@ test "a film of wood that's only left by rounding doesn't decide a joint" with s
   })
 }
 
+test "slices in thirds of an inch can end flush with the panel" with scenarios {
+  with_plan("units in\nkerf 1/8\nlength 4 1/4\nstrip maple 4\ncut 1 1/3", () => {
+    expect run_command("plan out").stdout.contains("\nBoard: 4 x 4 in\n")
+  })
+}
+
+test "strips that divide a width evenly can be trimmed to that width" with scenarios {
+  (unit, count) = (each("in", "mm"), each(7, 9, 11, 13))
+  strips = "strip maple 12/{count}\n".repeat(count)
+  with_plan("units {unit}\nkerf 1/8\nlength 20\n{strips}trim 16 x 12", () => {
+    run = run_command("plan out")
+    expect run.stderr == "" and run.stdout.contains("\nBoard: 16 x 12 {unit}\n")
+  })
+}
+
 test "the cut list gives an angle just as the plan does" with scenarios {
   with_plan(stripes + "cut 10 at -22.25", () => {
     expect run_command("plan out").stdout.contains("across the panel at -22.25 degrees\n")
