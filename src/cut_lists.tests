@@ -35,10 +35,18 @@ fn blanks(line: Str, pattern: Str) -> List<Text> {
 
 fn number(text: Str) -> F64 { text.to_float() else panic("\"{text}\" isn't a number") }
 
-// A size that isn't on the ruler is rounded down, to 0.0001 in or 0.01 mm.
+// A size is a fraction if it's in sixty-fourths of an inch. Otherwise it's rounded down, to
+// 0.0001 in or 0.01 mm.
+fn as_shown(sketch: Sketch, ticks: Int) -> Text {
+  (above, below) = (ticks * sketch.tick.above, sketch.tick.below)
+  if sketch.is_in_inches and 64 * above % below == 0 { return amount(sketch, ticks) }
+  scale = if sketch.is_in_inches { 10_000 } else { 100 }
+  "{F64(scale * above / below) / F64(scale)}"
+}
+
 fn check_size(sketch: Sketch, shown: Str, ticks: F64) {
   if ticks == ticks.round() {
-    expect shown == amount(sketch, ticks.to_int() else panic("a size is small"))
+    expect shown == as_shown(sketch, ticks.to_int() else panic("a size is small"))
     return
   }
 
@@ -47,7 +55,8 @@ fn check_size(sketch: Sketch, shown: Str, ticks: F64) {
     number(above) / number(below else "1")
   })
 
-  (per_unit, step) = if sketch.is_in_inches { (16.0, 0.0001) } else { (1.0, 0.01) }
+  per_unit = F64(sketch.tick.below) / F64(sketch.tick.above)
+  step = if sketch.is_in_inches { 0.0001 } else { 0.01 }
   expect (ticks - 1e-4) / per_unit - step < value <= (ticks + 1e-4) / per_unit
 }
 
@@ -66,7 +75,7 @@ fn counted(count: Int, noun: Str) -> Text {
   if count == 1 { "1 {noun}" } else { "{count} {noun}s" }
 }
 
-fn measure(sketch: Sketch, ticks: Int) -> Text { "{amount(sketch, ticks)} {unit(sketch)}" }
+fn measure(sketch: Sketch, ticks: Int) -> Text { "{as_shown(sketch, ticks)} {unit(sketch)}" }
 
 fn slab_lines(sketch: Sketch) -> List<Text> {
   strips = counted(sketch.strips.size, "strip")
@@ -205,7 +214,7 @@ pub fn check_complaint(job: Job, complaint: Str) {
         else panic("only a trim in the plan can be refused")
 
       if F64(trim.length) > length or F64(trim.width) > width {
-        size = "{amount(sketch, trim.length)} x {measure(sketch, trim.width)}"
+        size = "{as_shown(sketch, trim.length)} x {measure(sketch, trim.width)}"
         check_sizes(sketch, reason, "the trim is {size}, but there's only ", length, width)
       } else {
         too_thin = ", and a trim can't take off less than the blade's {blade}"

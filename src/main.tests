@@ -2,7 +2,7 @@ import random
 import server/scenarios { CommandResult, main_host, read_file, run_command, write_file }
 import ./cut_lists
 import ./drawings
-import ./model { Job, Sketch, SketchRound, SketchStrip }
+import ./model { Job, Sketch, SketchRound, SketchStrip, Tick }
 import ./sketches { any_job, plan_text }
 
 const stripes = """
@@ -316,7 +316,8 @@ test "a plan for diamonds gets the best flips in both its rounds" with scenarios
     SketchRound { width: 43, is_along: false, degrees: 0 },
   ]
 
-  job = Sketch { is_in_inches: true, kerf: 2, length: 34 * 16, strips, rounds }.follow()
+  tick = Tick { above: 1, below: 16 }
+  job = Sketch { is_in_inches: true, tick, kerf: 2, length: 34 * 16, strips, rounds }.follow()
   expect job.ending is :board
   check_run(job)
 }

@@ -1,12 +1,16 @@
 // A plain model of the shop, which has no polygons and shares no code with the program. It finds
-// the wood at a point of the board by tracing that point back to its strip. Lengths are in ticks of
-// the ruler, which are millimeters or sixteenths of an inch.
+// the wood at a point of the board by tracing that point back to its strip. Lengths are in whole
+// ticks, which may be any fraction of the plan's unit, but are at least a millimeter.
 
 // A point this near a joint could be on either side of it.
 const doubt = 0.001
 
+// As a fraction of an inch or a millimeter.
+pub data Tick { above: Int, below: Int }
+
 pub data Sketch {
   is_in_inches: Bool,
+  tick: Tick,
   kerf: Int,
   length: Int,
   strips: List<SketchStrip>,

@@ -1,7 +1,7 @@
 // Random plans for the model, and their text. Sizes are drawn near the wood that's really there, so
 // that many cuts and trims only just fit, or only just don't.
 import random { Rng }
-import ./model { Job, Name, Sketch, SketchPin, SketchRound, SketchStrip, SketchTrim, ways }
+import ./model { Job, Name, Sketch, SketchPin, SketchRound, SketchStrip, SketchTrim, Tick, ways }
 
 const woods: List<Text> = ["ash", "beech", "cherry", "oak", "wenge"]
 
@@ -91,11 +91,19 @@ fn random_round(edit rng: Rng, sketch: Sketch) -> SketchRound {
   round
 }
 
+// A millimeter or a sixteenth of an inch, or else a fraction that's up to twice as large.
+fn random_tick(edit rng: Rng, is_in_inches: Bool) -> Tick {
+  parts = [1, rng.between(3, 13), rng.between(14, 999)][rng.below(3)]
+  Tick { above: parts + rng.below(parts), below: if is_in_inches { 16 * parts } else { parts } }
+}
+
 // It may end in any way, including a mistake.
 pub fn any_job(edit rng: Rng) -> Job {
   repeats_woods = rng.below(2) == 0
+  is_in_inches = rng.below(2) == 0
   var sketch = Sketch {
-    is_in_inches: rng.below(2) == 0,
+    is_in_inches,
+    tick: random_tick(edit rng, is_in_inches),
     kerf: rng.between(1, 4),
     length: rng.between(200, 799),
     strips: List.filled_by(rng.between(1, woods.size), at => {
@@ -122,20 +130,22 @@ pub fn started_job(edit rng: Rng) -> Job {
 }
 
 pub fn nanometers_per_tick(sketch: Sketch) -> F64 {
-  if sketch.is_in_inches { 25.4e6 / 16.0 } else { 1e6 }
+  per_unit = if sketch.is_in_inches { 25.4e6 } else { 1e6 }
+  per_unit * F64(sketch.tick.above) / F64(sketch.tick.below)
 }
 
 pub fn unit(sketch: Sketch) -> Str {
   if sketch.is_in_inches { "in" } else { "mm" }
 }
 
-// A length as it's read off the ruler.
+// A length in the plan's unit, as a whole number and a fraction.
 pub fn amount(sketch: Sketch, ticks: Int) -> Text {
-  if not sketch.is_in_inches or ticks == 0 { return "{ticks}" }
-  common = ticks.gcd(16)
+  if ticks == 0 { return "0" }
+  (above, below) = (ticks * sketch.tick.above, sketch.tick.below)
+  common = above.gcd(below)
   var parts = List<Text>()
-  if ticks >= 16 { parts.push("{ticks / 16}") }
-  if common < 16 { parts.push("{ticks % 16 / common}/{16 / common}") }
+  if above >= below { parts.push("{above / below}") }
+  if common < below { parts.push("{above % below / common}/{below / common}") }
   parts.join(" ")
 }
 

@@ -91,7 +91,7 @@ test "random plans stop, use their slices and look as the model says" (seed: u32
   for at, made in expected {
     panel = outcome.stages[at].trimmed.panel
     expect (F64(panel.length) / tick).is_near(made.length.size, 1e-4)
-    expect F64(panel.width) / tick == made.width.size
+    expect F64(panel.width) == (made.width.size * tick).round()
     for _ in 0..30 {
       x = (0.001 + 0.998 * rng.float()) * made.length.size
       y = rng.float() * made.width.size
