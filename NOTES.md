@@ -8,9 +8,6 @@
   checkerboard, where unlike woods should meet, is made by pinning the slices.
 - **Are slices ever stood on end?** The spec tracks polygons, so the board is flat and keeps its
   thickness. Rolling a slice a quarter turn, as for an end-grain board, isn't offered.
-- **Should a fit allow for rounding?** It doesn't. Three strips of 2/3 in come to a nanometer under
-  2 in, so a slice or a trim that should end flush with them doesn't fit. Sixty-fourths of an inch,
-  and decimals to four places, are exact.
 
 ## Rules that must always hold
 1. Every slice that I saw is glued in exactly once, or is listed as an offcut.
@@ -36,5 +33,8 @@
   twice or pinning one in two ways is a mistake, and then nothing is written. The last two are only
   noticed if the wood lasts until that round's slices are sawn. A pin on an offcut has no effect.
 - In the last line of the cut list, "offcuts" covers unused slices, wedges, ends and trimmings.
-- A length is read to the nearest nanometer, and can be up to a kilometer, as can the strips' total
-  width. Sizes are shown rounded down, to 0.0001 in or 0.01 mm.
+- Fractions and decimals are exact, so three strips of 2/3 in make 2 in, as long as the plan's numbers
+  have a common denominator of at most 25.4 million in inches, or a million in millimeters. Past
+  that, the finest of them are rounded to about a nanometer, as are the sizes that an angle leaves.
+- A length can be up to a kilometer, as can the strips' total width. Sizes are shown rounded down, to
+  0.0001 in or 0.01 mm.

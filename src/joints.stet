@@ -4,7 +4,7 @@ import ./flips { Flip }
 import ./panels { Row }
 import ./plan { WoodId }
 
-// A stretch of one wood along a slice's side, in whole nanometers.
+// A stretch of one wood along a slice's side, in whole steps.
 data Stripe { start: Int, end: Int, wood: WoodId }
 
 // The stripes on a slice's two sides, each from left to right.
@@ -13,8 +13,9 @@ pub type Sides { top: List<Stripe>, bottom: List<Stripe> }
 // The sides are read this far into the wood, so that a piece that only touches one doesn't count.
 const depth = 0.25
 
-// Lengths such as 2/3 in are rounded, so a cut that's meant to follow a glue line can miss it by a
-// few nanometers. Wood that's thinner than this is such a film, and the side is read beneath it.
+// After an angle, or a length such as 0.6666667 in, a cut that's meant to follow a glue line can
+// miss it by a few steps. Wood that's thinner than this is such a film, and the side is read
+// beneath it.
 const film = 100.0
 
 // How far from a row's middle one of its sides is read. `outward` is -1 for the top, or else 1.

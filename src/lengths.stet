@@ -1,16 +1,42 @@
-// Lengths as a woodworker writes them. They're kept in whole nanometers, which hold both
-// millimeters and sixty-fourths of an inch exactly, so that adding them up never drifts.
+// Lengths as a woodworker writes them. They're kept as whole steps of the plan's ruler, so that
+// adding them up never drifts.
 
-// A kilometer, the most that a plan can name. Polygons are floats, which up to here are good to far
-// less than a nanometer.
-pub const longest = 1_000_000_000_000
+// The most that a plan can name, in nanometers. Polygons are floats, which up to here are good to
+// far less than a step.
+const kilometer = 1_000_000_000_000
 
-// An angled slice can be as long as its panel's diagonal, but no round lengthens that diagonal.
-pub type Length = Int where 1 <= it <= 2 * longest
+// There can be two steps to a nanometer. An angled slice can be as long as its panel's diagonal,
+// but no round lengthens that diagonal.
+pub type Length = Int where 1 <= it <= 4 * kilometer
 
 pub table Unit | symbol: Str | nanometers: Int | places: Int {
   inch         | "in"        | 25_400_000      | 4
   millimeter   | "mm"        | 1_000_000       | 2
+}
+
+// A unit that's divided into steps of a nanometer or a little less. Whether a slice ends flush
+// turns on a single step, so each plan has a ruler that measures its own fractions exactly.
+pub type Ruler { pub readonly unit: Unit, pub readonly steps: Int }
+  claim @unit.nanometers <= @steps < 2 * @unit.nanometers
+
+pub type Denominator = Int where it >= 1
+
+// If no ruler has all of these fractions, it has the simplest ones.
+pub fn Ruler.new(unit: Unit, denominators: [Denominator]) -> Ruler {
+  var common = 1
+  for denominator in denominators.sorted() {
+    invariant 1 <= common <= unit.nanometers
+
+    factor = denominator / denominator.gcd(common)
+    if factor <= unit.nanometers / common { common *= factor }
+  }
+
+  Ruler { unit, steps: unit.nanometers.round_up(common) }
+}
+
+// A kilometer.
+pub fn Ruler.longest(self) -> Int {
+  kilometer.mul_div(@steps, @unit.nanometers, :floor) else panic("a step is about a nanometer")
 }
 
 // Reads a number with no sign or exponent, such as 3, 1.25 or .5.
@@ -19,26 +45,42 @@ pub fn read_decimal(word: Str) -> F64? {
   word.to_float()
 }
 
-fn read_fraction(word: Str) -> F64? {
-  (above, below) = word.cut('/')
-  numerator = try above.parse_digits(10)
-  denominator = try (try below).parse_digits(10)
-  if denominator == 0 { return none }
-  F64(numerator) / F64(denominator)
+data Fraction { above: Int, below: Denominator }
+
+fn Fraction.value(self) -> F64 { F64(@above) / F64(@below) }
+
+fn read_fraction(word: Str) -> Fraction? {
+  (above, some(below)) = word.cut('/') else return none
+  Fraction {
+    above: try above.parse_digits(10),
+    below: try Denominator.of(try below.parse_digits(10)),
+  }
+}
+
+// The part of a decimal that's after its point.
+fn read_places(word: Str) -> Fraction? {
+  (_, some(places)) = word.cut('.') else return none
+  Fraction { above: try places.parse_digits(10), below: try 10.checked_pow(places.size) }
+}
+
+// In lowest terms, so it's 4 for both 6/8 and 1.75.
+pub fn read_denominator(word: Str) -> Denominator? {
+  fraction = try (read_fraction(word) else read_places(word))
+  fraction.below / fraction.below.gcd(fraction.above)
 }
 
 fn read_amount(words: [Str]) -> F64? {
   match words {
-    [word] => read_decimal(word) else read_fraction(word)
-    [whole, fraction] => F64(try whole.parse_digits(10)) + (try read_fraction(fraction))
+    [word] => read_decimal(word) else read_fraction(word)?.value()
+    [whole, fraction] => F64(try whole.parse_digits(10)) + (try read_fraction(fraction)).value()
     else => none
   }
 }
 
-// Reads 1.5, 3/2 or the two words 1 1/2, to the nearest nanometer.
-pub fn Unit.read(self, words: [Str]) -> Length? {
+// Reads 1.5, 3/2 or the two words 1 1/2, to the nearest step.
+pub fn Ruler.read(self, words: [Str]) -> Length? {
   amount = try read_amount(words)
-  (amount * F64(@nanometers)).round().to_int(1, longest)
+  (amount * F64(@steps)).round().to_int(1, @longest())
 }
 
 fn inch_fraction(sixty_fourths: Int) -> Text {
@@ -50,23 +92,21 @@ fn inch_fraction(sixty_fourths: Int) -> Text {
   if whole == 0 { fraction } else { "{whole} {fraction}" }
 }
 
-// Uses a fraction where a ruler has one. A decimal is rounded down, so that a size never promises
-// wood that isn't there.
-pub fn Unit.number(self, nanometers: Int) -> Text {
-  require nanometers >= 0
+// Uses a fraction for sixty-fourths of an inch. A decimal is rounded down, so that a size never
+// promises wood that isn't there.
+pub fn Ruler.number(self, length: Int) -> Text {
+  require length >= 0
 
-  sixty_fourth = Unit.inch.nanometers / 64
-  if self is :inch and nanometers % sixty_fourth == 0 {
-    return inch_fraction(nanometers / sixty_fourth)
-  }
+  if @unit is :inch and 64 * length % @steps == 0 { return inch_fraction(64 * length / @steps) }
 
-  whole = nanometers / @nanometers
-  rest = nanometers % @nanometers * 10.pow(@places) / @nanometers
-  if rest == 0 { "{whole}" } else { "{whole}.{rest.zero_pad(@places)}".without_trailing_zeros() }
+  places = @unit.places
+  whole = length / @steps
+  rest = length % @steps * 10.pow(places) / @steps
+  if rest == 0 { "{whole}" } else { "{whole}.{rest.zero_pad(places)}".without_trailing_zeros() }
 }
 
-pub fn Unit.show(self, nanometers: Int) -> Text { "{@number(nanometers)} {@symbol}" }
+pub fn Ruler.show(self, length: Int) -> Text { "{@number(length)} {@unit.symbol}" }
 
-pub fn Unit.show_size(self, length: Int, width: Int) -> Text {
+pub fn Ruler.show_size(self, length: Int, width: Int) -> Text {
   "{@number(length)} x {@show(width)}"
 }

@@ -202,12 +202,13 @@ test "flips are suggested around a pinned slice, to make a chevron" with scenari
   })
 }
 
-// To the nearest nanometer, the thirds add up to just under 2 in or just over, which leaves a film
-// of the next wood on the bottom of slice 1 or on the top of slice 2.
+// As decimals, the thirds add up to just under 2 in or just over, which leaves a film of the next
+// wood on the bottom of slice 1 or on the top of slice 2.
 test "a film of wood that's only left by rounding doesn't decide a joint" with scenarios {
+  (third, two_thirds) = each(("1/3", "2/3"), ("0.3333334", "0.6666666"))
   strips = each(
-    "strip maple 2/3\n".repeat(3) + "strip walnut 1 1/8\nstrip maple 2\n",
-    "strip maple 1/3\n".repeat(6) + "strip maple 1/8\nstrip walnut 1\nstrip maple 2\n",
+    "strip maple {two_thirds}\n".repeat(3) + "strip walnut 1 1/8\nstrip maple 2\n",
+    "strip maple {third}\n".repeat(6) + "strip maple 1/8\nstrip walnut 1\nstrip maple 2\n",
   )
 
   with_plan("units in\nkerf 1/8\nlength 12\n{strips}cut 2 along", () => {

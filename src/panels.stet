@@ -18,7 +18,7 @@ pub data Row { width: Length, pieces: List<Piece> }
 // origin.
 pub data GlueUp { solid: Stock, width: Length, row_widths: List<Length>, pieces: List<Piece> }
 
-// Areas, in square nanometers.
+// Areas, in square steps.
 pub data Waste { sawdust: F64 = 0.0, scrap: F64 = 0.0 }
 
 pub data Trimmed {

@@ -1,6 +1,6 @@
 // Reads a plan from text. README.md describes the format.
 import ./flips { Flip }
-import ./lengths { Length, Unit }
+import ./lengths { Denominator, Length, Ruler, Unit }
 import ./plan { Angle, Color, Cut, Mistake, Pin, Plan, Round, Species, Strip, Trim, Wood, WoodId }
 import ./selection { Selection, read_number }
 import ./words { Words }
@@ -9,7 +9,8 @@ type Keyword = units | kerf | length | wood | strip | cut | order | pin | trim
 
 // A plan as far as it has been read.
 type Draft {
-  unit: Unit? = none,
+  denominators: List<Denominator>,  // from the whole plan, since they decide its ruler
+  ruler: Ruler? = none,
   kerf: Length? = none,
   length: Length? = none,
   woods: List<Wood> = [],
@@ -20,20 +21,21 @@ type Draft {
 }
 
 pub fn parse(text: Str) -> Plan {
-  var draft = Draft {}
-  for index, line in text.trim_prefix("\u{feff}").lines() {
-    var words = Words(index + 1, line)
+  texts = text.trim_prefix("\u{feff}").lines()
+  var lines = List.filled_by(texts.size, at => Words(at + 1, texts[at]))
+  var draft = Draft { denominators: lines.flat_map(words => words.denominators()) }
+  for edit words in lines {
     if words.is_done() { continue }
     draft.read_line(edit words)
     words.finish()
   }
 
-  unit = draft.unit else fail missing("units")
+  ruler = draft.ruler else fail missing("units")
   kerf = draft.kerf else fail missing("kerf")
   length = draft.length else fail missing("length")
   if draft.strips.is_empty() { fail missing("strip") }
   Draft { woods, strips, slab_trim, rounds, .. } = take draft
-  Plan { unit, kerf, length, woods, strips, slab_trim, rounds }
+  Plan { ruler, kerf, length, woods, strips, slab_trim, rounds }
 }
 
 fn missing(keyword: Str) -> Mistake {
@@ -45,7 +47,7 @@ fn Draft.read_line(edit self, edit words: Words) {
   keyword = words.next("one of {keywords}", word => Keyword.from_name(word))
   if @already_has(keyword) { fail words.mistake("\"{keyword.name}\" was already given") }
   match keyword {
-    :units => @unit = words.next("in or mm", word => read_unit(word))
+    :units => @ruler = Ruler(words.next("in or mm", word => read_unit(word)), @denominators)
     :kerf => @kerf = @read_length(edit words)
     :length => @length = @read_length(edit words)
     :wood => @read_wood(edit words)
@@ -63,7 +65,7 @@ fn Draft.read_line(edit self, edit words: Words) {
 // Whether this is a second line of a kind that can only be given once.
 fn Draft.already_has(self, keyword: Keyword) -> Bool {
   match keyword {
-    :units => @unit is not none
+    :units => @ruler is not none
     :kerf => @kerf is not none
     :length => @length is not none
     :order => @rounds.last()?.order is not none
@@ -84,10 +86,11 @@ fn read_unit(word: Str) -> Unit? {
   none
 }
 
-fn Draft.read_length(self, edit words: Words) -> Length {
-  unit = @unit else fail words.mistake("put \"units in\" or \"units mm\" before the first length")
-  words.length(unit)
+fn Draft.ruler_for(self, words: Words) -> Ruler {
+  @ruler else fail words.mistake("put \"units in\" or \"units mm\" before the first length")
 }
+
+fn Draft.read_length(self, edit words: Words) -> Length { words.length(@ruler_for(words)) }
 
 fn read_color(word: Str) -> Color? {
   digits = try word.strip_prefix("#")
@@ -125,7 +128,10 @@ fn Draft.read_strip(edit self, edit words: Words) {
 
   width = @read_length(edit words)
   @slab_width += width
-  if @slab_width > lengths.longest { fail words.mistake("the strips add up to over a kilometer") }
+  if @slab_width > @ruler_for(words).longest() {
+    fail words.mistake("the strips add up to over a kilometer")
+  }
+
   @strips.push(Strip { wood, width })
 }
 

@@ -12,7 +12,7 @@ test "strips are read in order, with their woods" {
       + "wood teak #A0522d # mine\n strip maple 1 1/2\nstrip teak 1\nstrip maple .5"
   )
 
-  expect (read.unit, read.kerf, read.length) == (:inch, 3_175_000, 254_000_000)
+  expect (read.ruler.unit, read.kerf, read.length) == (:inch, 3_175_000, 254_000_000)
   expect read.woods
     == [Wood { name: "teak", color: 0xa0522d }, Wood { name: "maple", color: 0xf1dfb8 }]
   expect read.strips.map(strip => (strip.wood, strip.width))

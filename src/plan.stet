@@ -1,10 +1,10 @@
 // What the woodworker asks for. parser.stet reads it from text.
 import ./flips { Flip }
-import ./lengths { Length, Unit }
+import ./lengths { Length, Ruler }
 import ./selection { Number, Selection }
 
 pub data Plan {
-  unit: Unit,
+  ruler: Ruler,
   kerf: Length,
   length: Length,  // of every strip
   woods: List<Wood>,

@@ -16,16 +16,16 @@ pub fn report(plan: Plan, outcome: Outcome) -> Text {
 pub fn shortage_message(plan: Plan, stage: Int, shortage: Shortage) -> Text {
   reason = match shortage.lack {
     :slices(needed, fit, room) => {
-      "it needs {needed.with_noun("slice")}, but has room for {fit} in the {plan.unit.show(room)} "
-        + "that can be sawn, with {plan.unit.show(plan.kerf)} for each cut"
+      "it needs {needed.with_noun("slice")}, but has room for {fit} in the {plan.ruler.show(room)} "
+        + "that can be sawn, with {plan.ruler.show(plan.kerf)} for each cut"
     }
     :trim(wanted, length, width) => {
-      most = plan.unit.show_size(length, width)
+      most = plan.ruler.show_size(length, width)
       if wanted.length > length or wanted.width > width {
-        "the trim is {plan.unit.show_size(wanted.length, wanted.width)}, but there's only {most}"
+        "the trim is {plan.ruler.show_size(wanted.length, wanted.width)}, but there's only {most}"
       } else {
         "the panel is {most}, and a trim can't take off less than the blade's "
-          + "{plan.unit.show(plan.kerf)}"
+          + "{plan.ruler.show(plan.kerf)}"
       }
     }
     :overlap => "nothing would be left of the glued slices once their ends were squared"
@@ -39,16 +39,16 @@ fn indented_table(rows: [List<Text>]) -> Text {
 }
 
 pub fn panel_size(plan: Plan, panel: Panel) -> Text {
-  plan.unit.show_size(panel.length, panel.width)
+  plan.ruler.show_size(panel.length, panel.width)
 }
 
 pub fn heading(plan: Plan, stage: Stage) -> Text {
   sawing = stage.sawing
-    else return "Glue {plan.strips.size.with_noun("strip")}, each {plan.unit.show(plan.length)} long"
+    else return "Glue {plan.strips.size.with_noun("strip")}, each {plan.ruler.show(plan.length)} long"
 
   cut = sawing.round.cut
   angle = if cut.angle == 0.0 { "" } else { " at {cut.angle.without_exponent()} degrees" }
-  "Saw {sawing.sawn.slices.size.with_noun("slice")}, each {plan.unit.show(cut.width)} wide, "
+  "Saw {sawing.sawn.slices.size.with_noun("slice")}, each {plan.ruler.show(cut.width)} wide, "
     + "{cut.direction.name} the panel{angle}"
 }
 
@@ -94,7 +94,7 @@ pub fn row_labels(plan: Plan, stage: Stage) -> List<List<Text>> {
   }
 
   match stage.sawing {
-    none => plan.strips.map(strip => [plan.woods[strip.wood].name, plan.unit.show(strip.width)])
+    none => plan.strips.map(strip => [plan.woods[strip.wood].name, plan.ruler.show(strip.width)])
     some(sawing) => slice_labels(sawing)
   }
 }

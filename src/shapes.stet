@@ -1,4 +1,4 @@
-// Convex polygons, in nanometers, with x to the right and y down.
+// Convex polygons, in steps of the plan's ruler, with x to the right and y down.
 import vectors { Vec2, vec2 }
 
 pub type Point = Vec2<F64>

@@ -129,9 +129,8 @@ pub fn started_job(edit rng: Rng) -> Job {
   }
 }
 
-pub fn nanometers_per_tick(sketch: Sketch) -> F64 {
-  per_unit = if sketch.is_in_inches { 25.4e6 } else { 1e6 }
-  per_unit * F64(sketch.tick.above) / F64(sketch.tick.below)
+pub fn steps_per_tick(sketch: Sketch, steps_per_unit: Int) -> F64 {
+  F64(steps_per_unit) * F64(sketch.tick.above) / F64(sketch.tick.below)
 }
 
 pub fn unit(sketch: Sketch) -> Str {

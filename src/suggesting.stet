@@ -21,7 +21,7 @@ pub fn Joint.matched(self, above: Flip, below: Flip) -> Int {
   @lengths[4 * Int(above) + Int(below)]
 }
 
-// What a flip has to gain, in nanometers. It's far too little to see, but it's more than rounding
+// What a flip has to gain, in steps. It's far too little to see, but it's more than rounding
 // can make up, and it settles ties in favor of the simpler move.
 table effort(flip: Flip) -> Int {
   :as_cut  => 0

@@ -9,7 +9,7 @@ pub const page_width = 960.0
 pub const paper = "#fbf9f4"
 pub const ink = "#33291f"
 
-// Where a figure's origin is on the page, and how many pixels there are to a nanometer.
+// Where a figure's origin is on the page, and how many pixels there are to a step.
 pub data View { origin: Point, scale: F64 }
 
 pub fn View.pixel(self, point: Point) -> Point { @origin + point.scale(@scale) }

@@ -1,5 +1,5 @@
 // One line of a plan, read a word at a time.
-import ./lengths { Length, Unit }
+import ./lengths { Denominator, Length, Ruler }
 import ./plan { Mistake }
 import ./selection { Group, Selection, read_group }
 
@@ -15,6 +15,11 @@ pub fn Words.new(line: Int, text: Str) -> Words {
   }
 
   Words { line, words }
+}
+
+// Of the line's fractions and decimals.
+pub fn Words.denominators(self) -> List<Denominator> {
+  @words.filter_map(word => lengths.read_denominator(word))
 }
 
 pub fn Words.mistake(self, message: Str) -> Mistake { Mistake { line: @line, message } }
@@ -44,12 +49,12 @@ pub fn Words.skip(edit self, word: Str) -> Bool {
 
 pub fn Words.word(edit self, wanted: Str) -> Text { @next<Text>(wanted, word => copy word) }
 
-pub fn Words.length(edit self, unit: Unit) -> Length {
+pub fn Words.length(edit self, ruler: Ruler) -> Length {
   has_fraction = @words.get(@at + 1) is some(second) and second.has('/')
   count = if has_fraction { 2 } else { 1 }
   if @is_done() { fail @expected("a length") }
   amount = @words[@at..@at + count]
-  length = unit.read(amount) else fail @mistake(
+  length = ruler.read(amount) else fail @mistake(
     "\"{amount.join(" ")}\" isn't a length like 2, 0.75 or 1 1/2, above 0 and up to a kilometer"
   )
 

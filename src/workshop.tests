@@ -6,7 +6,7 @@ import ./parser
 import ./pictures
 import ./report
 import ./shapes
-import ./sketches { nanometers_per_tick, plan_text, started_job }
+import ./sketches { plan_text, started_job, steps_per_tick }
 
 // Follows a plan in millimeters, with a blade that's 2 wide.
 fn outcome_of(lines: Str) -> Outcome { follow(parser.parse("units mm\nkerf 2\n{lines}")) }
@@ -87,7 +87,7 @@ test "random plans stop, use their slices and look as the model says" (seed: u32
     }
   }
 
-  tick = nanometers_per_tick(job.sketch)
+  tick = steps_per_tick(job.sketch, written.ruler.steps)
   for at, made in expected {
     panel = outcome.stages[at].trimmed.panel
     expect (F64(panel.length) / tick).is_near(made.length.size, 1e-4)
@@ -105,10 +105,11 @@ test "random plans stop, use their slices and look as the model says" (seed: u32
 test "no wood appears or vanishes, and every panel is solid" (seed: u32) {
   var rng = random.new(seed)
   drawn = started_job(edit rng).sketch
-  tick = nanometers_per_tick(drawn)
+  written = parser.parse(plan_text(drawn))
+  tick = steps_per_tick(drawn, written.ruler.steps)
   var left = F64(drawn.length * drawn.strips.sum(strip => strip.width)) * tick * tick
   tolerance = left * 1e-9
-  for stage in follow(parser.parse(plan_text(drawn))).stages {
+  for stage in follow(written).stages {
     panel = stage.trimmed.panel
     left -= stage.waste().sawdust + stage.waste().scrap
     expect panels.area(panel.pieces).is_near(left, tolerance)
