@@ -1,5 +1,7 @@
 import random
-import server/scenarios { CommandResult, main_host, read_file, run_command, write_file }
+import server/scenarios {
+  CommandResult, check_concurrent, main_host, read_file, run_command, write_file,
+}
 import ./cut_lists
 import ./drawings
 import ./model { Job, Sketch, SketchRound, SketchStrip, Tick }
@@ -96,6 +98,14 @@ test "if the disk fails, it exits with 3 and leaves no old picture beside a new 
     } else {
       expect (run.exit_code, run.stdout) == (3, "")
     }
+  })
+}
+
+test "two runs at once leave the pictures of just one plan" with scenarios {
+  (first, second) = each(("plan", "longer"), ("longer", "plan"))
+  with_plan(stripes, () => {
+    write_file("longer", stripes + "cut 20")
+    check_concurrent("{first} out", "{second} out")
   })
 }
 
