@@ -8,7 +8,8 @@ prints a cut list and draws every stage.
     tmp/slice-flip-glue examples/diamonds.plan tmp/diamonds
 
 The folder gets `stage-0.svg` for the strips, `stage-1.svg` and so on for the rounds, and
-`board.svg`. Any files with such names that were there before are removed.
+`board.svg`. Any files with such names that were there before are removed. Runs that share a
+folder take turns, so it ends up with the pictures of just one.
 
 It exits with 1 if the wood runs out, after printing and drawing the stages up to there. It exits
 with 2 for a mistake in the plan or the command, and with 3 if a file can't be read or written.

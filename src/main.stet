@@ -21,8 +21,10 @@ fn complain(exit_code: u8, line: Int?, message: Str) -> u8 {
 }
 
 // An earlier run's pictures are removed first, so that none can pass for part of this plan.
+// Runs take turns at the folder for the same reason.
 fn replace_pictures(folder: Path, drawn: [Picture], plan_file: Path) {
   io.make_folders(folder)
+  _lock = io.lock("{folder}/")
   earlier = io.list_names(folder).filter(name => pictures.is_picture_name(name))
   if earlier.any(name => io.is_same_file("{folder}/{name}", plan_file)) {
     fail Mistake { line: none, message: "a picture would replace the plan, so rename the plan" }
