@@ -93,6 +93,12 @@ pub fn arrange(round: Round, sawn: Sawn, used: [Number]) -> Arrangement {
     }
   }
 
+  // The search is given the joints just as they were measured, between these slices in this order.
+  claim before measure_joints(slices, order) { identical(slices, sawn) and order == used }
+  claim before suggesting.suggest(_, given) {
+    any measure_joints returned measured { given == measured }
+  }
+
   pins = used.map(slice => pinned_flip(slice, round.pins))
   measured = measure_joints(sawn, used)
   suggested = suggesting.suggest(pins, measured)

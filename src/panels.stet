@@ -124,7 +124,12 @@ pub fn GlueUp.trim(self, kerf: Length, length: Length, width: Length) -> Trimmed
   }
 
   claim before divide(_, feed, layout) {
-    layout.kerf == kerf and keeps(layout, 1, if feed.y == 0.0 { length } else { width })
+    layout.kerf == kerf
+      and if feed.y == 0.0 {
+        layout.stock == @solid and keeps(layout, 1, length)
+      } else {
+        layout.stock == Stock { length: @width, is_rough: false } and keeps(layout, 1, width)
+      }
   }
 
   ends = try @solid.trim(kerf, length)

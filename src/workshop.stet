@@ -151,6 +151,13 @@ fn work_round(panel: Panel, round: Round, kerf: Length) -> Stage {
   claim if fails Shortage(_) { stage_rules.runs_out(panel, round, kerf) }
   claim if fails Mistake(_) { contradicts_itself(round) }
 
+  // The stage keeps the flips that were chosen for its own slices and its own pins.
+  claim if succeeds and result.sawing is some(sawing) {
+    any arranging.arrange(asked, slices, _) returned chosen {
+      identical(asked, round) and identical(slices, sawing.sawn) and sawing.arrangement == chosen
+    }
+  }
+
   sawn = saw_slices(panel, round, kerf)
   sorting = sort_slices(round, sawn.slices.size)
   arrangement = arranging.arrange(round, sawn, sorting.used)
