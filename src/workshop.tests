@@ -142,6 +142,26 @@ test "the share that lines up is what a walk along each joint finds" (seed: u32)
   expect matched.is_near(F64(arrangement.matched), 1.2 * doubt)
 }
 
+// Its glue lines fall halfway between two steps, so the pieces beside one may round it differently.
+test "no more of a joint lines up than there is" {
+  written = parser.parse("""
+    units in
+    kerf 1/3
+    length 20 3/4
+    strip ash 5 11/12
+    strip beech 6 1/6
+    strip cherry 9 1/6
+    strip oak 3 1/4
+    strip wenge 3 5/6
+    cut 1 5/12 at 14
+    cut 2 5/6 into 8
+    pin 1-2
+    """)
+
+  sawing = follow(written).stages[2].sawing else panic("a round saws")
+  expect sawing.arrangement.matched <= sawing.arrangement.joint_length
+}
+
 // In millimeters, from a nanometer up to `digits` digits of them, and as likely to be tiny as huge.
 fn extreme_length(edit rng: random.Rng, digits: Int) -> Text {
   nanometers = rng.between(1, 10.pow(rng.between(max(digits - 4, 0), digits)))
