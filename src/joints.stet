@@ -65,6 +65,8 @@ pub fn Sides.lying(self, flip: Flip) -> Sides {
 
 // How much of a joint has the same wood on both sides. The joint is `length` long, around x = 0.
 pub fn matched_length(above: Sides, below: Sides, length: Size) -> Int {
+  claim 0 <= result <= length
+
   left = -(length / 2)
   var matched = 0, upper_at = 0, lower_at = 0
   while upper_at < above.bottom.size and lower_at < below.top.size {
