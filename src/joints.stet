@@ -68,13 +68,19 @@ pub fn matched_length(above: Sides, below: Sides, length: Size) -> Int {
   claim 0 <= result <= length
 
   left = -(length / 2)
-  var matched = 0, upper_at = 0, lower_at = 0
+
+  // Rounding can make two stripes overlap, so nothing is counted again before `counted_to`.
+  var matched = 0, counted_to = left, upper_at = 0, lower_at = 0
   while upper_at < above.bottom.size and lower_at < below.top.size {
     upper = above.bottom[upper_at]
     lower = below.top[lower_at]
-    start = max(max(upper.start, lower.start), left)
+    start = max(max(upper.start, lower.start), counted_to)
     end = min(min(upper.end, lower.end), left + length)
-    if upper.wood == lower.wood and start < end { matched += end - start }
+    if upper.wood == lower.wood and start < end {
+      matched += end - start
+      counted_to = end
+    }
+
     if upper.end < lower.end { upper_at += 1 } else { lower_at += 1 }
   }
 
