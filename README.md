@@ -85,7 +85,7 @@ are only tested:
 Random plans with trims, counts, pins and both units are run through the command, and compared with a
 separate model that traces points back to their strips. Each line that's printed is checked against
 it, and so are the suggested flips. The pictures are read back, to check their wood, cuts, fading,
-numbers and labels. Those plans have up to three rounds, at whole angles up to 50 degrees. Steeper
+numbers and labels. Those plans have up to three rounds, at whole angles up to 75 degrees. Steeper
 angles, and sizes from a nanometer to a kilometer, are tested just for lost wood and for crashes.
 
 Checked only as it runs: that each length that's worked out is in range, and that each polygon has

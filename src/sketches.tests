@@ -66,7 +66,7 @@ fn random_round(edit rng: Rng, sketch: Sketch) -> SketchRound {
   var round = SketchRound {
     width: rng.between(5, 34),
     is_along: rng.below(3) == 0,
-    degrees: rng.below(2) * rng.between(-50, 50),
+    degrees: rng.below(2) * rng.between(-75, 75),
   }
 
   panel = sketch.follow().stages.get(sketch.rounds.size) else return round
