@@ -3,11 +3,18 @@
 ## Open questions
 - **What does "a full blade width" mean at the end of a panel?** It's taken literally: the whole
   blade has to be in the wood. A slice that ends exactly at a square end needs no cut, but one that
-  would need less than a blade width shaved off doesn't fit.
+  would need less than a blade width shaved off doesn't fit. So with a 1/8 in blade, 12 5/8 in of
+  wood gives six 2 in slices, and 12 11/16 in gives five. And squaring slanted ends costs a blade
+  width of solid wood at each. If the blade may overhang the wood, both losses would go.
+- **Should flips be judged just on the wood that the round's trim keeps?** Today they're judged on
+  the whole glue-up, so a trim never changes them. But a flip can then spoil a joint that's kept, to
+  line up two that are trimmed away, and the share that's printed isn't the trimmed board's.
 - **What does "line up stripes" mean?** Here, that the same wood meets itself across a joint. A
   checkerboard, where unlike woods should meet, is made by pinning the slices.
 - **Are slices ever stood on end?** The spec tracks polygons, so the board is flat and keeps its
   thickness. Rolling a slice a quarter turn, as for an end-grain board, isn't offered.
+- **Should there be a limit on the size of a job?** There's none, so an absurd plan can use up the
+  memory. 300,000 slices take about 1 GB, and 20 rounds of about 80 slices take over 2 GB.
 
 ## Rules that must always hold
 1. Every slice that I saw is glued in exactly once, or is listed as an offcut.
@@ -32,6 +39,8 @@
 - Naming a slice that doesn't fit runs out of wood. Naming one past the round's own count, using one
   twice or pinning one in two ways is a mistake, and then nothing is written. The last two are only
   noticed if the wood lasts until that round's slices are sawn. A pin on an offcut has no effect.
+- A wood's name of over about 25 letters runs off the picture, and a thin strip's label may be too small
+  to read. The cut list has both in full.
 - In the last line of the cut list, "offcuts" covers unused slices, wedges, ends and trimmings.
 - Fractions and decimals are exact, so three strips of 2/3 in make 2 in, as long as the plan's numbers
   have a common denominator of at most 25.4 million in inches, or a million in millimeters. Past

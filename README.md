@@ -37,7 +37,7 @@ with 2 for a mistake in the plan or the command, and with 3 if a file can't be r
 | `cut WIDTH [across or along] [at DEGREES] [into COUNT]` | Starts a round. It cuts across the newest glue lines unless you say `along`, and makes as many slices as fit unless you give a count. The angle is clockwise, between -90 and 90, and 0 is a straight cut. The width is measured square to the cut. |
 | `order SLICES` | The slices to glue, from the top down. The rest are offcuts. Without it, all are glued as they were sawn. |
 | `pin SLICES [WAY]` | Fixes how these slices lie. Without a way, it's `as-cut`. |
-| `trim LENGTH x WIDTH` | Cuts the glue-up above it down to this size. Its length is along the newest glue lines. Without it, you get the largest clean rectangle. |
+| `trim LENGTH x WIDTH` | Cuts the glue-up above it down to this size. Its length is along the newest glue lines. Without it, you get the largest rectangle, less a blade width at each slanted end. |
 
 Slices are numbered from 1 as they're sawn, and named like `3`, `2-5`, `5-2`, `odd`, `even` or
 `all`. Each is glued in as a row, so the picture turns a quarter clockwise after a cut across. It
@@ -65,28 +65,29 @@ Proved for every plan, once it has been read:
 - A pinned slice is given the way that it was pinned. The words for the rows, which the cut list and
   the pictures share, name the slices in the plan's order, and give a pinned one its pin's word.
 - No other flips that keep to the pins score more than the suggested ones. The score is the length
-  that's measured to line up, less at most 0.0012 mm for each slice that isn't as-cut.
+  that's measured to line up before the trim, less at most 0.0012 mm for each slice that isn't as-cut.
 - Once a stage runs out of wood, no later one is started or drawn, and there's no finished board.
-- A plan stops early only if that stage's slices or its trim can't fit. It's refused only if a round
-  uses a slice twice or pins one in two ways.
+- A plan stops early only if that stage's slices or its trim can't fit, with the whole blade in the
+  wood for each cut. It's refused only if a round uses a slice twice or pins one in two ways.
 
 The proofs are about runs that finish, and don't rule out a crash. They stop short of these, which
 are only tested:
 
-- Reading the plan, and the mistakes that are found while reading it.
+- Reading the plan, keeping its fractions exact, and the mistakes that are found while reading it.
 - How much wood can be sawn at an angle, and how much of an angled slice is solid. For a straight
   cut, both are proved.
 - Cutting and moving the polygons to follow those choices, which part a trim keeps, and that no wood
   appears or vanishes.
-- Measuring how much of a joint lines up.
+- Measuring how much of a joint lines up, though it's proved never to be more than the whole joint.
 - Putting the rows' words on the page, the rest of the cut list, what the pictures show, saving them
   and the exit code.
 
-Random plans with trims, counts, pins and both units are run through the command, and compared with a
-separate model that traces points back to their strips. Each line that's printed is checked against
-it, and so are the suggested flips. The pictures are read back, to check their wood, cuts, fading,
-numbers and labels. Those plans have up to three rounds, at whole angles up to 75 degrees. Steeper
-angles, and sizes from a nanometer to a kilometer, are tested just for lost wood and for crashes.
+Random plans with trims, counts, pins and any fractions of both units are run through the command,
+and compared with a separate model that traces points back to their strips. Each line that's printed
+is checked against it, and so are the suggested flips. The pictures are read back, to check their
+wood, cuts, fading, numbers and labels. Those plans have up to three rounds, at whole angles up to
+75 degrees. Steeper angles, and sizes from a nanometer to a kilometer, are tested just for lost wood
+and for crashes. Two runs into one folder are tested together.
 
 Checked only as it runs: that each length that's worked out is in range, and that each polygon has
 three corners or more.
