@@ -69,6 +69,9 @@ pub fn follow(plan: Plan) -> Outcome {
 
   var stages = List<Stage>()
   while stages.size <= plan.rounds.size {
+    // Every stage so far kept to the plan. Without this step, the proof needs the longer search.
+    invariant follows(stages, plan)
+
     stage = next_stage(plan, stages) catch Shortage(shortage) {
       return Outcome { stages, shortage }
     }
