@@ -251,6 +251,60 @@ test "the cut list gives an angle just as the plan does" with scenarios {
   })
 }
 
+test "the last slice fits even if its cut hangs past the end" with scenarios {
+  text = """
+    units in
+    kerf 1/8
+    length 12 11/16
+    strip maple 2
+    strip walnut 2
+    cut 2
+    """
+  stdout = """
+    Stage 0: Glue 2 strips, each 12 11/16 in long
+      maple   2 in
+      walnut  2 in
+      Panel: 12 11/16 x 4 in
+
+    Stage 1: Saw 6 slices, each 2 in wide, across the panel
+      slice 1  as-cut
+      slice 2  as-cut
+      slice 3  as-cut
+      slice 4  as-cut
+      slice 5  as-cut
+      slice 6  as-cut
+      Joints: 100.0% lined up
+      Panel: 4 x 12 in
+
+    Board: 4 x 12 in
+    Wood: 94.6% board, 0.0% offcuts, 5.4% sawdust
+
+    """
+  with_plan(text, () => { expect run_command("plan out") == CommandResult { stdout } })
+}
+
+test "a trim can shave less than a blade width off an edge" with scenarios {
+  text = """
+    units in
+    kerf 1/8
+    length 16 1/2
+    strip maple 3
+    strip walnut 3
+    trim 16 7/16 x 5 13/16
+    """
+  stdout = """
+    Stage 0: Glue 2 strips, each 16 1/2 in long
+      maple   3 in
+      walnut  3 in
+      Panel: 16 7/16 x 5 13/16 in
+
+    Board: 16 7/16 x 5 13/16 in
+    Wood: 96.5% board, 0.0% offcuts, 3.5% sawdust
+
+    """
+  with_plan(text, () => { expect run_command("plan out") == CommandResult { stdout } })
+}
+
 test "a trim that doesn't fit runs out of wood" with scenarios {
   start = "slice-flip-glue: line 6: stage 0 runs out of wood: "
   (size, reason) = each(
