@@ -213,14 +213,8 @@ pub fn check_complaint(job: Job, complaint: Str) {
       trim = (if stage == 0 { sketch.trim } else { sketch.rounds[stage - 1].trim })
         else panic("only a trim in the plan can be refused")
 
-      if F64(trim.length) > length or F64(trim.width) > width {
-        size = "{as_shown(sketch, trim.length)} x {measure(sketch, trim.width)}"
-        check_sizes(sketch, reason, "the trim is {size}, but there's only ", length, width)
-      } else {
-        too_thin = ", and a trim can't take off less than the blade's {blade}"
-        expect reason.ends_with(too_thin)
-        check_sizes(sketch, reason.trim_suffix(too_thin), "the panel is ", length, width)
-      }
+      size = "{as_shown(sketch, trim.length)} x {measure(sketch, trim.width)}"
+      check_sizes(sketch, reason, "the trim is {size}, but there's only ", length, width)
     }
     :no_overlap => expect reason.starts_with("nothing would be left of the glued slices")
     :board | :mistake => panic("the wood didn't run out")

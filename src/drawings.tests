@@ -210,7 +210,7 @@ fn check_glue_up(job: Job, chosen: [List<Text>], stage: Int, rows: [Text], drawi
     expect paints == expected
   }
 
-  expect drawing.outlines.size == if made.length.cuts + made.width.cuts > 0 { 1 } else { 0 }
+  expect drawing.outlines.size == if made.length.eaten + made.width.eaten > 0.0 { 1 } else { 0 }
   for outline in drawing.outlines {
     corners = [low, Spot { x: high.x, y: low.y }, high, Spot { x: low.x, y: high.y }]
     expect outline.size == 4

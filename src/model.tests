@@ -66,8 +66,8 @@ pub data Made {
   sawdust: F64,  // as an area
 }
 
-// What a trim keeps in one direction.
-pub data Kept { start: F64, size: F64, cuts: Int }
+// What a trim keeps in one direction, and how much of the rest the blade eats.
+pub data Kept { start: F64, size: F64, eaten: F64 }
 
 pub type Ending =
   | board
@@ -91,8 +91,9 @@ pub fn Made.slice_starts(self, round: SketchRound, kerf: Int) -> List<F64> {
   blade = F64(kerf) / angle.cos()
   slice = F64(round.width) / angle.cos()
   limit = reach + min(lean, 0.0)
-  var starts = List<F64>(), x = if round.degrees == 0 { 0.0 } else { max(lean, 0.0) + blade }
-  while x + slice + blade <= limit or (round.degrees == 0 and x + slice == limit) {
+  margin = if round.degrees == 0 { 0.0 } else { blade }  // Only a straight cut may hang over.
+  var starts = List<F64>(), x = max(lean, 0.0) + margin
+  while x + slice + margin <= limit {
     starts.push(x)
     x += slice + blade
   }
@@ -104,9 +105,8 @@ pub fn Made.slice_starts(self, round: SketchRound, kerf: Int) -> List<F64> {
 fn keep(have: F64, wanted: Int?, kerf: F64, teeth: F64) -> Kept? {
   spare = if wanted is some(size) { have - F64(size) } else { teeth }
   size = wanted.map(ticks => F64(ticks)) else have - teeth
-  if spare >= 2.0 * kerf { return Kept { start: spare / 2.0, size, cuts: 2 } }
-  if teeth > 0.0 or (spare < kerf and spare != 0.0) { return none }
-  Kept { start: 0.0, size, cuts: if spare == 0.0 { 0 } else { 1 } }
+  if spare < teeth { return none }
+  Kept { start: spare / 2.0, size, eaten: min(spare, 2.0 * kerf) }
 }
 
 fn Sketch.glue(self, rows: [Int], solid: F64, is_slanted: Bool, trim: SketchTrim?) -> Made {
@@ -116,7 +116,7 @@ fn Sketch.glue(self, rows: [Int], solid: F64, is_slanted: Bool, trim: SketchTrim
   height = F64(rows.sum())
   length = keep(solid, trim?.length, kerf, teeth) else fail Ending.bad_trim(solid - teeth, height)
   width = keep(height, trim?.width, kerf, 0.0) else fail Ending.bad_trim(solid - teeth, height)
-  sawdust = kerf * (F64(length.cuts) * height + F64(width.cuts) * length.size)
+  sawdust = length.eaten * height + width.eaten * length.size
   Made { rows, solid, length, width, sawdust }
 }
 
@@ -140,9 +140,10 @@ fn Sketch.work(self, panel: Made, round: SketchRound) -> Made {
 
   solid = breadth / angle.cos() - F64(round.width) * angle.tan().abs()
   glued = @glue(slices.map(_ => round.width), solid, round.degrees != 0, round.trim)
-  ends_flush = starts[starts.size - 1] + F64(round.width) == reach
-  cuts = starts.size + (if round.degrees != 0 { 1 } else if ends_flush { -1 } else { 0 })
-  sawdust = glued.sawdust + F64(cuts * @kerf) * breadth / angle.cos()
+  left_over = reach - starts[starts.size - 1] - F64(round.width)
+  last_cut = if round.degrees == 0 { min(left_over, F64(@kerf)) } else { F64(@kerf) }
+  other_cuts = if round.degrees == 0 { starts.size - 1 } else { starts.size }
+  sawdust = glued.sawdust + (F64(other_cuts * @kerf) + last_cut) * breadth / angle.cos()
   Made { ..glued, starts, slices, sawdust }
 }
 

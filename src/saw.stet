@@ -115,6 +115,20 @@ pub fn Stock.trim(self, kerf: Length, width: Length) -> Layout? {
     keeps(layout, 1, width) and layout.stock == self and layout.kerf == kerf
   }
 
+  // What comes off the two ends is the same, to a step.
+  claim if result is some(layout) {
+    every band in layout.bands {
+      if band.part is :kept { 0 <= (@length - band.end) - band.start <= 1 }
+    }
+  }
+
   spare = @length - width
   if spare >= 2 * kerf { lay_out(self, kerf, spare / 2, width, 1) } else { @slice(kerf, width, 1) }
+}
+
+// Whatever can be sawn or trimmed from some stock can be had from a longer piece too.
+pub proof fn more_wood_never_gives_less(less: Stock, more: Stock, kerf: Length, width: Length) {
+  require more.length >= less.length, more.is_rough == less.is_rough
+  claim more.most_slices(kerf, width) >= less.most_slices(kerf, width)
+  claim if less.trim(kerf, width) is not none { more.trim(kerf, width) is not none }
 }

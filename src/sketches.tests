@@ -44,10 +44,11 @@ fn random_pins(edit rng: Rng, count: Int) -> List<SketchPin> {
 
 fn random_size(edit rng: Rng, have: F64, kerf: Int) -> Int {
   whole = have.floor().to_int() else panic("a panel is small")
-  spare = match rng.below(5) {
+  spare = match rng.below(6) {
     0 => 0
     1 => rng.between(-1, 2 * kerf)
     2 => rng.between(kerf, 2 * kerf)
+    3 => rng.between(1, max(kerf - 1, 1))
     else => 2 * kerf + rng.below(whole / 3 + 1)
   }
 
@@ -196,7 +197,8 @@ test "the random plans use every kind of line, and end in every way" {
     expect boards.any(job => plan_text(job.sketch).contains(words))
   }
 
-  // Some trims have room for only one cut along the length.
-  stages = boards.flat_map(job => copy job.stages)
-  expect stages.count(made => made.length.start == 0.0 and made.length.size < made.solid) > 10
+  // Some trims shave off less than a blade width, at the ends and at the sides.
+  trims = boards.flat_map(job => job.stages.map(made => (made, F64(job.sketch.kerf))))
+  expect trims.count(((made, kerf)) => 0.0 < made.length.eaten < kerf) > 10
+  expect trims.count(((made, kerf)) => 0.0 < made.width.eaten < kerf) > 10
 }
