@@ -1,11 +1,6 @@
 # Notes
 
 ## Open questions
-- **What does "a full blade width" mean at the end of a panel?** It's taken literally: the whole
-  blade has to be in the wood. A slice that ends exactly at a square end needs no cut, but one that
-  would need less than a blade width shaved off doesn't fit. So with a 1/8 in blade, 12 5/8 in of
-  wood gives six 2 in slices, and 12 11/16 in gives five. And squaring slanted ends costs a blade
-  width of solid wood at each. If the blade may overhang the wood, both losses would go.
 - **Should flips be judged just on the wood that the round's trim keeps?** Today they're judged on
   the whole glue-up, so a trim never changes them. But a flip can then spoil a joint that's kept, to
   line up two that are trimmed away, and the share that's printed isn't the trimmed board's.
@@ -18,7 +13,8 @@
 
 ## Rules that must always hold
 1. Every slice that I saw is glued in exactly once, or is listed as an offcut.
-2. Every cut takes a full blade width, and my slices still come out as wide as I asked.
+2. Every cut clears a full blade width, so my slices are sawn exactly one blade apart and come out
+   as wide as I asked.
 3. A slice that I pinned lies the way I pinned it, whatever is suggested for the others.
 4. If my plan runs out of wood, it stops at that step, and I'm shown nothing that comes after it.
 5. No wood appears or vanishes: the board, the offcuts and the sawdust add up to my strips.
@@ -30,8 +26,10 @@
 - Slices are centered on each other in a glue-up. They can't be slid along their joints.
 - Every glue-up is trimmed to a rectangle before the next round. Squaring slanted ends takes the
   teeth, and a blade width of solid wood at each end.
-- A trim keeps the middle. If there's room for only one cut, that comes off the right or the bottom.
-  A trim that would take off less than a blade width runs out of wood.
+- A straight cut may hang past a square edge, and only the wood in its path is sawdust. So a straight
+  slice fits if it lies within the panel, and square edges can be trimmed by any amount. Each angled
+  cut, and each cut that squares slanted ends, has to lie wholly in solid wood.
+- A trim always keeps the middle.
 - Joints are judged over the whole stretch where the slices are solid, even if a trim keeps less.
   Wood under 0.0001 mm thick on a slice's side is ignored, and the wood beneath it counts.
 - A flip is suggested only if it gains more than about a thousandth of a millimeter. Of equally good

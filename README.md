@@ -56,9 +56,11 @@ have no suggestions, write `pin all`. For a checkerboard, pin them as examples/c
 Proved for every plan, once it has been read:
 
 - Each slice of a round is in its glue order exactly once, or else in its list of offcuts.
-- Where the cuts are laid out, for slices or for a trim, each takes exactly one width of the plan's
-  blade and lies wholly within the wood that can be sawn. Every piece that's kept is as wide as was
-  asked, and the cuts are refused only if they don't fit.
+- Where the cuts are laid out, for slices or for a trim, each clears exactly one width of the plan's
+  blade. Only a straight cut at a square edge can hang past the wood that can be sawn. Every piece
+  that's kept lies within that wood and is as wide as was asked, and a trim is laid out in the middle.
+- The cuts are refused only if they don't fit, and more wood to saw never gives fewer slices or
+  refuses a trim.
 - Each round saws the panel that the last stage made. It makes the plan's count of slices, or else as
   many as fit, and puts them in the plan's order. Its panel is the size of the plan's trim, or else
   the largest. That includes which slices `odd`, `even`, `all` and `2-5` stand for.
@@ -68,7 +70,7 @@ Proved for every plan, once it has been read:
   that's measured to line up before the trim, less at most 0.0012 mm for each slice that isn't as-cut.
 - Once a stage runs out of wood, no later one is started or drawn, and there's no finished board.
 - A plan stops early only if that stage's slices or its trim can't fit, with the whole blade in the
-  wood for each cut. It's refused only if a round uses a slice twice or pins one in two ways.
+  wood for each angled cut and slanted end. It's refused only if a round uses a slice twice or pins one in two ways.
 
 The proofs are about runs that finish, and don't rule out a crash. They stop short of these, which
 are only tested:
@@ -76,8 +78,7 @@ are only tested:
 - Reading the plan, keeping its fractions exact, and the mistakes that are found while reading it.
 - How much wood can be sawn at an angle, and how much of an angled slice is solid. For a straight
   cut, both are proved.
-- Cutting and moving the polygons to follow those choices, which part a trim keeps, and that no wood
-  appears or vanishes.
+- Cutting and moving the polygons to follow those choices, and that no wood appears or vanishes.
 - Measuring how much of a joint lines up, though it's proved never to be more than the whole joint.
 - Putting the rows' words on the page, the rest of the cut list, what the pictures show, saving them
   and the exit code.

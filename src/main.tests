@@ -306,14 +306,12 @@ test "a trim can shave less than a blade width off an edge" with scenarios {
 }
 
 test "a trim that doesn't fit runs out of wood" with scenarios {
-  start = "slice-flip-glue: line 6: stage 0 runs out of wood: "
-  (size, reason) = each(
-    ("100 x 31", "the trim is 100 x 31 mm, but there's only 100 x 30 mm"),
-    ("99 x 30", "the panel is 100 x 30 mm, and a trim can't take off less than the blade's 2 mm"),
-  )
+  size = each("100 x 31", "101 x 30")
+  stderr = "slice-flip-glue: line 6: stage 0 runs out of wood: "
+    + "the trim is {size} mm, but there's only 100 x 30 mm\n"
 
   with_plan(stripes + "trim {size}\ncut 10", () => {
-    expect run_command("plan out") == CommandResult { exit_code: 1, stderr: "{start}{reason}\n" }
+    expect run_command("plan out") == CommandResult { exit_code: 1, stderr }
   })
 }
 

@@ -113,7 +113,7 @@ fn kept_portion(portions: [Portion]) -> read Portion {
 
 // Whether a piece of this size can be cut from the glue-up.
 pub spec fn can_trim(solid: Stock, across: Int, kerf: Int, length: Int, width: Int) -> Bool {
-  slices_fit(solid, kerf, length, 1) and (width == across or width + kerf <= across)
+  slices_fit(solid, kerf, length, 1) and width <= across
 }
 
 // Cuts the ends and then the sides. Returns none if the size doesn't fit.

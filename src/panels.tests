@@ -14,27 +14,27 @@ test "a trim keeps the middle, and accounts for the rest" {
     == Waste { sawdust: 2.0 * 2.0 * (40.0 + 50.0), scrap: 46.0 * 40.0 + 6.0 * 50.0 }
 }
 
-test "a trim with room for only one cut keeps the start" {
+test "a trim whose cuts hang past the sides keeps the middle, and only wood is sawdust" {
   trimmed = slab(100, [10, 10]).trim(6, 100, 12) else panic("it fits")
-  expect trimmed.center == vec2(0.0, -4.0)
-  expect sketch(trimmed.panel, 1, 6) == ["0", "0", "0", "0", "0", "1"]
+  expect trimmed.center == vec2(0.0, 0.0) and trimmed.waste == Waste { sawdust: 8.0 * 100.0 }
+  expect sketch(trimmed.panel, 1, 6) == ["0", "0", "0", "1", "1", "1"]
 }
 
-test "a trim that's too large, or takes less than a blade width, is refused" {
-  expect slab(100, [10]).trim(2, each(99, 101), 10) is none
-  expect slab(100, [10]).trim(2, 100, each(9, 11)) is none
+test "a trim that's too large is refused" {
+  expect slab(100, [10]).trim(2, 101, 10) is none
+  expect slab(100, [10]).trim(2, 100, 11) is none
 }
 
-test "a trim with room for only one cut along the length keeps the left end, centered in its panel" {
+test "a trim whose cuts hang past the ends keeps the middle" {
   trimmed = slab(100, [10]).trim(6, 92, 10) else panic("it fits")
-  expect trimmed.center == vec2(-4.0, 0.0)
+  expect trimmed.center == vec2(0.0, 0.0) and trimmed.waste == Waste { sawdust: 8.0 * 10.0 }
   expect trimmed.panel.pieces == [Piece { wood: 0, shape: shapes.rectangle(92, 10) }]
 }
 
-test "the wood fills its panel after any trim, from the middle or else from the top left" {
-  // With a blade that's 2 wide, these leave room for no cut, for one and for two.
-  spare_length = each(0, 2, 3, 4, 5, 9)
-  spare_width = each(0, 2, 3, 4, 5, 9)
+test "the wood fills its panel after any trim, and is from the middle to the nearest step" {
+  // With a blade that's 2 wide, these need no cut, cuts that hang over and cuts that don't.
+  spare_length = each(0, 1, 2, 3, 4, 5, 9)
+  spare_width = each(0, 1, 2, 3, 4, 5, 9)
   length = 100 - spare_length
   width = 40 - spare_width
   trimmed = slab(100, [40]).trim(2, length, width) else panic("it fits")
@@ -42,7 +42,7 @@ test "the wood fills its panel after any trim, from the middle or else from the 
   expect piece.shape.extent(vec2(1.0, 0.0)) == (-F64(length) / 2.0, F64(length) / 2.0)
   expect piece.shape.extent(vec2(0.0, 1.0)) == (-F64(width) / 2.0, F64(width) / 2.0)
 
-  left = if spare_length < 4 { 0 } else { spare_length / 2 }
-  top = if spare_width < 4 { 0 } else { spare_width / 2 }
+  left = spare_length / 2
+  top = spare_width / 2
   expect trimmed.center == vec2(F64(2 * left - spare_length), F64(2 * top - spare_width)).scale(0.5)
 }

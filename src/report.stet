@@ -21,12 +21,7 @@ pub fn shortage_message(plan: Plan, stage: Int, shortage: Shortage) -> Text {
     }
     :trim(wanted, length, width) => {
       most = plan.ruler.show_size(length, width)
-      if wanted.length > length or wanted.width > width {
-        "the trim is {plan.ruler.show_size(wanted.length, wanted.width)}, but there's only {most}"
-      } else {
-        "the panel is {most}, and a trim can't take off less than the blade's "
-          + "{plan.ruler.show(plan.kerf)}"
-      }
+      "the trim is {plan.ruler.show_size(wanted.length, wanted.width)}, but there's only {most}"
     }
     :overlap => "nothing would be left of the glued slices once their ends were squared"
   }

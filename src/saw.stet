@@ -16,14 +16,18 @@ pub type Layout {
   pub readonly bands: List<Band>,
 }
   // The bands cover the stock, with no gap and no overlap.
-  claim @bands.size > 0 and @bands[0].start == 0 and @bands[@bands.size - 1].end == @stock.length
+  claim @bands.size > 0 and @bands[0].start <= 0 and @bands[@bands.size - 1].end >= @stock.length
   claim every i in 1..@bands.size { @bands[i - 1].end == @bands[i].start }
   claim every band in @bands { band.start <= band.end }
-  // Each cut removes a full blade width, and wood never comes apart without one.
+  // Each cut clears a full blade width, and wood never comes apart without one.
   claim every band in @bands {
     if band.part is :cut { band.end - band.start == @kerf }
   }
   claim every i in 1..@bands.size { (@bands[i - 1].part is :cut) != (@bands[i].part is :cut) }
+  // Only a cut can hang past an end, and only past a square one.
+  claim every band in @bands {
+    if band.start < 0 or band.end > @stock.length { band.part is :cut and not @stock.is_rough }
+  }
   // A rough end is never kept.
   claim if @stock.is_rough {
     @bands[0].part is :scrap and @bands[@bands.size - 1].part is :scrap
@@ -38,7 +42,7 @@ pub spec fn keeps(layout: Layout, count: Int, width: Int) -> Bool {
 
 // Whether a kept piece can stop this far from the end of the stock.
 spec fn can_leave(stock: Stock, kerf: Int, margin: Int) -> Bool {
-  margin >= kerf or (margin == 0 and not stock.is_rough)
+  margin >= if stock.is_rough { kerf } else { 0 }
 }
 
 // How much stock a run of slices takes, with the cuts between them.
@@ -55,8 +59,11 @@ fn lay_out(stock: Stock, kerf: Length, start: Int, width: Length, count: Int) ->
   claim keeps(result, count, width) and result.stock == stock and result.kerf == kerf
 
   var bands = List<Band>()
-  if start > 0 {
+  if start >= kerf {
     bands.push(Band { part: :scrap, start: 0, end: start - kerf })
+  }
+
+  if start > 0 {
     bands.push(Band { part: :cut, start: start - kerf, end: start })
   }
 
@@ -70,8 +77,8 @@ fn lay_out(stock: Stock, kerf: Length, start: Int, width: Length, count: Int) ->
     end += kerf + width
   }
 
-  if end < stock.length {
-    bands.push(Band { part: :cut, start: end, end: end + kerf })
+  if end < stock.length { bands.push(Band { part: :cut, start: end, end: end + kerf }) }
+  if end + kerf <= stock.length {
     bands.push(Band { part: :scrap, start: end + kerf, end: stock.length })
   }
 
@@ -86,8 +93,7 @@ pub fn Stock.most_slices(self, kerf: Length, width: Length) -> Int {
 
   pitch = width + kerf
   if @is_rough { return max(@length - kerf, 0) / pitch }
-  ends_flush = @length % pitch == width
-  @length / pitch + (if ends_flush { 1 } else { 0 })
+  (@length + kerf) / pitch
 }
 
 // Saws slices from the start of the stock. Returns none if they don't fit.
@@ -107,8 +113,7 @@ pub fn Stock.largest_trim(self, kerf: Length) -> Int {
   if @is_rough { @length - 2 * kerf } else { @length }
 }
 
-// Keeps one piece, from the middle if there's room for a cut on each side. Returns none if it
-// doesn't fit.
+// Keeps one piece, from the middle. Returns none if it doesn't fit.
 pub fn Stock.trim(self, kerf: Length, width: Length) -> Layout? {
   claim (result is not none) == slices_fit(self, kerf, width, 1)
   claim if result is some(layout) {
@@ -122,8 +127,8 @@ pub fn Stock.trim(self, kerf: Length, width: Length) -> Layout? {
     }
   }
 
-  spare = @length - width
-  if spare >= 2 * kerf { lay_out(self, kerf, spare / 2, width, 1) } else { @slice(kerf, width, 1) }
+  if width > @largest_trim(kerf) { return none }
+  lay_out(self, kerf, (@length - width) / 2, width, 1)
 }
 
 // Whatever can be sawn or trimmed from some stock can be had from a longer piece too.
