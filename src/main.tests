@@ -191,6 +191,34 @@ test "a slice can't be used twice" with scenarios {
   })
 }
 
+// Four inches of wood make one slice of 2 in, and ten make four.
+fn check_refused(length: Int, rounds: Str, complaint: Str) {
+  with_plan("units in\nkerf 1/8\nlength {length}\nstrip maple 2\nstrip walnut 2\n{rounds}", () => {
+    write_file("out/board.svg", "old")
+    expect run_command("plan out")
+      == CommandResult { exit_code: 2, stderr: "slice-flip-glue: {complaint}\n" }
+    expect picture("board") == "old" and read_file("out/stage-0.svg") is none
+  })
+}
+
+test "a slice can't be used twice, even if the wood doesn't last that far" with scenarios {
+  (rounds, complaint) = each(
+    ("cut 2 into 5\norder 1 1", "line 7: slice 1 is used twice"),
+    ("cut 2 into 5\ncut 1\norder odd 3", "line 8: slice 3 is used twice"),
+    ("cut 2\norder even 9000000000000000001-1", "line 7: slice 9000000000000000000 is used twice"),
+  )
+
+  check_refused(4, rounds, complaint)
+}
+
+test "a slice can't be pinned in two ways, even if it's an offcut or is never sawn" with scenarios {
+  check_refused(
+    each(10, 4),
+    "cut 2 into 4\norder 1-3\npin 4 flipped\npin 4 turned",
+    "line 9: slice 4 is pinned another way on line 8",
+  )
+}
+
 test "naming a slice that doesn't fit runs out of wood" with scenarios {
   with_plan(stripes + "cut 20\norder 1-{each(5, Int.max_value())}", () => {
     run = run_command("plan out")
