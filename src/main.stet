@@ -37,6 +37,11 @@ fn replace_pictures(folder: Path, drawn: [Picture], plan_file: Path) {
 }
 
 fn run(options: Options) -> u8 {
+  // A plan that's refused leaves the folder alone, and has no cut list.
+  claim before replace_pictures { workshop.follow returned _ }
+  claim before io.write_stdout { workshop.follow returned _ }
+  claim never uses files except [io.read_text, replace_pictures]
+
   plan = parser.parse(io.read_text(options.plan.path()))
   outcome = workshop.follow(plan)
   replace_pictures(options.folder.path(), pictures.draw(plan, outcome), options.plan.path())

@@ -50,9 +50,33 @@ fn SketchRound.highest_named(self) -> Int {
   named(@order + @pins.flat_map(pin => copy pin.slices), 0).max() else 1
 }
 
+pub fn SketchPin.holds(self, slice: Int) -> Bool { named(@slices, slice).has(slice) }
+
 // The different ways in which a slice is pinned.
 pub fn SketchRound.pinned_ways(self, slice: Int) -> List<Text> {
-  ways.filter(way => @pins.any(pin => pin.way == way and named(pin.slices, slice).has(slice)))
+  ways.filter(way => @pins.any(pin => pin.way == way and pin.holds(slice)))
+}
+
+// Slices are counted off one by one, until well past the last that the round names.
+pub fn SketchRound.first_used_twice(self) -> Int? {
+  slices = named(@order, @highest_named() + 9)
+  for at, slice in slices {
+    if slices[..at].has(slice) { return slice }
+  }
+
+  none
+}
+
+// Those that are glued come first, from the top down.
+pub fn SketchRound.first_pinned_two_ways(self) -> Int? {
+  slices = named(@order + [:all], @highest_named() + 9)
+  slices.first_where(slice => @pinned_ways(slice).size > 1)
+}
+
+fn SketchRound.has_mistake(self) -> Bool {
+  (@into is some(count) and @highest_named() > count)
+    or @first_used_twice() is not none
+    or @first_pinned_two_ways() is not none
 }
 
 // A finished stage. A point of its glue-up is measured from the top left of the solid stretch.
@@ -135,9 +159,6 @@ fn Sketch.work(self, panel: Made, round: SketchRound) -> Made {
     named(round.order, starts.size)
   }
 
-  if Set.of(slices).size < slices.size { fail Ending.mistake }
-  if slices.any(slice => round.pinned_ways(slice).size > 1) { fail Ending.mistake }
-
   solid = breadth / angle.cos() - F64(round.width) * angle.tan().abs()
   glued = @glue(slices.map(_ => round.width), solid, round.degrees != 0, round.trim)
   left_over = reach - starts[starts.size - 1] - F64(round.width)
@@ -149,9 +170,7 @@ fn Sketch.work(self, panel: Made, round: SketchRound) -> Made {
 
 // The stages that get finished, and why there are no more.
 pub fn Sketch.follow(self) -> Job {
-  if @rounds.any(round => round.into is some(count) and round.highest_named() > count) {
-    return Job { sketch: self, ending: :mistake }
-  }
+  if @rounds.any(round => round.has_mistake()) { return Job { sketch: self, ending: :mistake } }
 
   var stages = List<Made>()
   {

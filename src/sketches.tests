@@ -92,6 +92,29 @@ fn random_round(edit rng: Rng, sketch: Sketch) -> SketchRound {
   round
 }
 
+// Its one round names slices at random, whether or not there's the wood for them.
+pub fn careless_sketch(edit rng: Rng) -> Sketch {
+  round = SketchRound {
+    width: 10,
+    is_along: false,
+    degrees: 0,
+    order: List.filled_by(rng.below(4), _ => random_name(edit rng, 20)),
+    pins: List.filled_by(rng.below(5), _ => SketchPin {
+      slices: List.filled_by(rng.between(1, 2), _ => random_name(edit rng, 20)),
+      way: ways[rng.below(ways.size)],
+    }),
+  }
+
+  Sketch {
+    is_in_inches: false,
+    tick: Tick { above: 1, below: 1 },
+    kerf: 1,
+    length: rng.between(1, 300),
+    strips: [SketchStrip { wood: "oak", width: 10 }],
+    rounds: [round],
+  }
+}
+
 // A millimeter or a sixteenth of an inch, or else a fraction that's up to twice as large.
 fn random_tick(edit rng: Rng, is_in_inches: Bool) -> Tick {
   parts = [1, rng.between(3, 13), rng.between(14, 999)][rng.below(3)]

@@ -61,11 +61,12 @@ pub fn follow(plan: Plan) -> Outcome {
   claim if succeeds { follows(result.stages, plan) }
   claim before panels.divide(_, _, layout) { layout.kerf == plan.kerf }
 
-  // It stops early only if the wood has really run out, and refuses only a plan that can't be done.
+  // It stops early only if the wood has really run out.
   claim if succeeds and result.shortage is not none { next_runs_out(result.stages, plan) }
-  claim if fails {
-    any round in plan.rounds { contradicts_itself(round) }
-  }
+
+  // A plan is refused exactly when one of its rounds contradicts itself, however far the wood
+  // lasts.
+  claim fails == any round in plan.rounds { contradicts_itself(round) }
 
   var stages = List<Stage>()
   while stages.size <= plan.rounds.size {

@@ -6,7 +6,7 @@ import ./parser
 import ./pictures
 import ./report
 import ./shapes
-import ./sketches { plan_text, started_job, steps_per_tick }
+import ./sketches { careless_sketch, plan_text, started_job, steps_per_tick }
 
 // Follows a plan in millimeters, with a blade that's 2 wide.
 fn outcome_of(lines: Str) -> Outcome { follow(parser.parse("units mm\nkerf 2\n{lines}")) }
@@ -51,6 +51,30 @@ test "a slice can't be pinned in two ways" {
   expect outcome_of(two_stripes + "cut 10\npin all\npin 1\npin 3 turned") fails Mistake {
     line: some(9),
     message: "slice 3 is pinned another way on line 7",
+  }
+}
+
+test "a round is refused for its first contradiction, however much wood there is" (seed: u32) {
+  var rng = random.new(seed)
+  for _ in 0..20 {
+    drawn = careless_sketch(edit rng)
+    round = drawn.rounds[0]
+    written = parser.parse(plan_text(drawn))
+    if round.first_used_twice() is some(slice) {
+      expected = Mistake { line: 6, message: "slice {slice} is used twice" }
+      expect follow(written) fails Mistake(mistake) and mistake == expected
+    } else if round.first_pinned_two_ways() is some(slice) {
+      first = round.pins.find_where(pin => pin.holds(slice)) else panic("it's pinned")
+      other = round.pins.find_where(pin => pin.holds(slice) and pin.way != round.pins[first].way)
+        else panic("it's pinned again")
+
+      pins_line = if round.order.is_empty() { 6 } else { 7 }
+      message = "slice {slice} is pinned another way on line {pins_line + first}"
+      expected = Mistake { line: pins_line + other, message }
+      expect follow(written) fails Mistake(mistake) and mistake == expected
+    } else {
+      expect follow(written).stages.size > 0
+    }
   }
 }
 
