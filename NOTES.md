@@ -19,6 +19,8 @@
 4. If my plan runs out of wood, it stops at that step, and I'm shown nothing that comes after it.
 5. No wood appears or vanishes: the board, the offcuts and the sawdust add up to my strips.
 6. The picture is the board that I'd get in the shop, with no gaps in it.
+7. If my plan uses a slice twice or pins one in two ways, it's refused and nothing is written. That
+   holds in any round, however far the wood lasts, and for offcuts too.
 
 ## Other rules that a user would notice
 - An angled round begins with a cut that takes off the wedge. Only slices that run from one edge of
@@ -34,9 +36,11 @@
   Wood under 0.0001 mm thick on a slice's side is ignored, and the wood beneath it counts.
 - A flip is suggested only if it gains more than about a thousandth of a millimeter. Of equally good
   ways, as-cut comes first, and then flipped, turned and tumbled.
-- Naming a slice that doesn't fit runs out of wood. Naming one past the round's own count, using one
-  twice or pinning one in two ways is a mistake, and then nothing is written. The last two are only
-  noticed if the wood lasts until that round's slices are sawn. A pin on an offcut has no effect.
+- Naming a slice that doesn't fit runs out of wood. Naming one past the round's own count is a
+  mistake, and then nothing is written. A pin on an offcut has no effect, unless it clashes with
+  another. A slice may be pinned twice in the same way.
+- Of several slices that are used twice or pinned in two ways, the complaint names one in the earliest
+  round: the first that its order repeats, or else the first in its glue-up, or else the lowest.
 - A wood's name of over about 25 letters runs off the picture, and a thin strip's label may be too small
   to read. The cut list has both in full.
 - In the last line of the cut list, "offcuts" covers unused slices, wedges, ends and trimmings.

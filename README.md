@@ -70,12 +70,15 @@ Proved for every plan, once it has been read:
   that's measured to line up before the trim, less at most 0.0012 mm for each slice that isn't as-cut.
 - Once a stage runs out of wood, no later one is started or drawn, and there's no finished board.
 - A plan stops early only if that stage's slices or its trim can't fit, with the whole blade in the
-  wood for each angled cut and slanted end. It's refused only if a round uses a slice twice or pins one in two ways.
+  wood for each angled cut and slanted end.
+- A plan is refused exactly when a round's order names a slice twice, or its pins hold one in two
+  ways, even an offcut or a slice that's never sawn. Then no file is written and no cut list is printed.
 
 The proofs are about runs that finish, and don't rule out a crash. They stop short of these, which
 are only tested:
 
 - Reading the plan, keeping its fractions exact, and the mistakes that are found while reading it.
+- Which slice and which lines a complaint names.
 - How much wood can be sawn at an angle, and how much of an angled slice is solid. For a straight
   cut, both are proved.
 - Cutting and moving the polygons to follow those choices, and that no wood appears or vanishes.

@@ -2,7 +2,7 @@
 import ./flips { Flip }
 import ./joints { Sides }
 import ./panels { Row }
-import ./plan { Mistake, Pin, Round }
+import ./plan { Pin, Round }
 import ./selection { Number }
 import ./slicing { Sawn }
 import ./suggesting { Joint }
@@ -37,28 +37,15 @@ pub spec fn is_torn(slice: Number, pins: [Pin]) -> Bool {
   }
 }
 
-// How the slice is pinned, if it is. It's a mistake for two pins to disagree.
+// How the slice is pinned, if it is.
 fn pinned_flip(slice: Number, pins: [Pin]) -> Flip? {
-  claim fails == is_torn(slice, pins)
-  claim if succeeds {
-    (result is not none) == any pin in pins { pin.slices.has(slice) }
+  proved require not is_torn(slice, pins)
+  claim (result is not none) == any pin in pins { pin.slices.has(slice) }
+  claim every pin in pins {
+    if pin.slices.has(slice) { result == pin.flip }
   }
 
-  claim if succeeds {
-    every pin in pins {
-      if pin.slices.has(slice) { result == pin.flip }
-    }
-  }
-
-  first = try pins.first_where(pin => pin.slices.has(slice))
-  if pins.first_where(pin => pin.slices.has(slice) and pin.flip != first.flip) is some(other) {
-    fail Mistake {
-      line: other.slices.line,
-      message: "slice {slice} is pinned another way on line {first.slices.line}",
-    }
-  }
-
-  first.flip
+  pins.first_where(pin => pin.slices.has(slice))?.flip
 }
 
 fn measure_joints(sawn: Sawn, used: [Number]) -> List<Joint> {
@@ -77,20 +64,15 @@ fn measure_joints(sawn: Sawn, used: [Number]) -> List<Joint> {
 
 pub fn arrange(round: Round, sawn: Sawn, used: [Number]) -> Arrangement {
   require used.size > 0
-  claim if fails {
-    any slice in used { is_torn(slice, round.pins) }
-  }
-
-  claim if succeeds { result.placements.map(placement => placement.slice) == used }
-  claim if succeeds { obeys_pins(result.placements, round) }
+  proved require every slice in used { not is_torn(slice, round.pins) }
+  claim result.placements.map(placement => placement.slice) == used
+  claim obeys_pins(result.placements, round)
 
   // The slices lie as the search says, and it was free to choose for all that aren't pinned.
-  claim if succeeds {
-    any suggesting.suggest(held, _) returned best {
-      result.placements.map(placement => placement.flip) == best
-        and result.placements.map(placement => placement.is_pinned)
-          == held.map(pin => pin is not none)
-    }
+  claim any suggesting.suggest(held, _) returned best {
+    result.placements.map(placement => placement.flip) == best
+      and result.placements.map(placement => placement.is_pinned)
+        == held.map(pin => pin is not none)
   }
 
   // The search is given the joints just as they were measured, between these slices in this order.

@@ -1,5 +1,7 @@
 // How a plan names slices, which are numbered from 1 in the order that they're sawn.
 
+part proofs/selection
+
 pub type Number = Int where it >= 1
 
 pub type Group =
@@ -65,7 +67,7 @@ pub fn Selection.fewest_slices(self) -> Number {
   @groups.map(group => group.fewest_slices()).max() else panic("a selection has a group")
 }
 
-fn Group.has(self, number: Number) -> Bool {
+pub fn Group.has(self, number: Number) -> Bool {
   claim every count: Size {
     if number <= count { result == @named(count).has(number) }
   }
@@ -116,4 +118,44 @@ pub fn Selection.numbers(self, count: Size) -> List<Number> {
   claim result == @named(count)
 
   @groups.flat_map(group => group.numbers(count))
+}
+
+// The group's first and last slices, both odd and even. Where groups overlap, the first slice that
+// they share is a landmark of one of them, whichever way they count.
+fn Group.landmarks(self) -> List<Number> {
+  claim @is_marked_by(result)
+
+  match self {
+    :run(first, last) => {
+      step = (last - first).sign()
+      [first, first + step, last - step, last]
+    }
+    :odd => [1]
+    :even => [2]
+    :all => [1, 2]
+  }
+}
+
+pub fn Selection.landmarks(self) -> List<Number> {
+  claim @is_marked_by(result)
+
+  @groups.flat_map(group => group.landmarks())
+}
+
+// Those of the sorted numbers that the group names, in its own order.
+pub fn Group.among(self, numbers: [Number]) -> List<Number> {
+  proved require numbers.is_sorted()
+  claim every number: Number { result.has(number) == (numbers.has(number) and @has(number)) }
+
+  :run(first, last) = self else return numbers.filter(number => @has(number))
+  start = numbers.partition_point(number => number < min(first, last))
+  end = numbers.partition_point(number => number <= max(first, last))
+  if first <= last { copy numbers[start..end] } else { numbers[start..end].reversed() }
+}
+
+pub fn Selection.among(self, numbers: [Number]) -> List<Number> {
+  proved require numbers.is_sorted()
+  claim every number: Number { result.has(number) == (numbers.has(number) and @has(number)) }
+
+  @groups.flat_map(group => group.among(numbers))
 }

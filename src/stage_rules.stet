@@ -5,7 +5,7 @@ import ./lengths { Length }
 import ./panels { GlueUp, Panel, can_trim }
 import ./plan { Plan, Round, Trim }
 import ./saw { Stock, slices_fit }
-import ./selection { Number }
+import ./selection { Number, Selection }
 import ./slicing { Sawn, sawable, solid_stretch }
 import ./workshop { Stage }
 
@@ -105,11 +105,13 @@ pub spec fn next_runs_out(done: [Stage], plan: Plan) -> Bool {
   }
 }
 
-pub spec fn uses_twice(round: Round, count: Int) -> Bool {
-  any slice in glue_order(round, count) { glue_order(round, count).count_of(slice) > 1 }
+pub spec fn is_used_twice(slice: Number, order: Selection) -> Bool {
+  order.groups.count(group => group.has(slice)) > 1
 }
 
 // Whether the round names a slice twice in its order, or pins one in two ways.
 pub spec fn contradicts_itself(round: Round) -> Bool {
-  (any count: Size { uses_twice(round, count) }) or any slice: Number { is_torn(slice, round.pins) }
+  any slice: Number {
+    (round.order is some(order) and is_used_twice(slice, order)) or is_torn(slice, round.pins)
+  }
 }

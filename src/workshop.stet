@@ -1,8 +1,9 @@
 // Follows a plan, a stage at a time. Stage 0 glues the strips, and each round is a stage after it.
 import ./arranging { Arrangement }
+import ./contradictions
 import ./lengths { Length }
 import ./panels { GlueUp, Panel, Trimmed, Waste }
-import ./plan { Mistake, Plan, Round, Trim }
+import ./plan { Plan, Round, Trim }
 import ./saw { Stock }
 import ./selection { Selection }
 import ./slicing { Sawn }
@@ -51,7 +52,7 @@ pub fn follow(plan: Plan) -> Outcome {
   claim if succeeds {
     if result.shortage is some(shortage) {
       result.stages.size == next_stage.calls.size - 1
-        and any next_stage failed failure { failure is Shortage(found) and found == shortage }
+        and any next_stage failed failure { failure == shortage }
     } else {
       result.stages.size == plan.rounds.size + 1 and next_stage never failed _
     }
@@ -67,6 +68,8 @@ pub fn follow(plan: Plan) -> Outcome {
   // A plan is refused exactly when one of its rounds contradicts itself, however far the wood
   // lasts.
   claim fails == any round in plan.rounds { contradicts_itself(round) }
+
+  for round in plan.rounds { contradictions.check(round) }
 
   var stages = List<Stage>()
   while stages.size <= plan.rounds.size {
@@ -84,11 +87,8 @@ pub fn follow(plan: Plan) -> Outcome {
 }
 
 fn next_stage(plan: Plan, done: [Stage]) -> Stage {
-  claim if fails Shortage(_) { next_runs_out(done, plan) }
-  claim if fails Mistake(_) {
-    done.size > 0 and contradicts_itself(plan.rounds[done.size - 1])
-  }
-
+  proved require every round in plan.rounds { not contradicts_itself(round) }
+  claim if fails { next_runs_out(done, plan) }
   claim if succeeds {
     match done.last() {
       none => glues_strips(result, plan)
@@ -139,21 +139,16 @@ fn saw_slices(panel: Panel, round: Round, kerf: Length) -> Sawn {
 }
 
 fn sort_slices(round: Round, count: Size) -> Sorting {
-  claim if fails { stage_rules.uses_twice(round, count) }
-  claim if succeeds {
-    result.count == count and result.used == stage_rules.glue_order(round, count)
-  }
+  claim result.count == count and result.used == stage_rules.glue_order(round, count)
 
   order = round.order else Selection { line: round.line, groups: [:all] }
-  Sorting(count, order.numbers(count)) catch twice {
-    fail Mistake { line: order.line, message: "slice {twice.slice} is used twice" }
-  }
+  Sorting(count, order.numbers(count)) catch _ { panic("the order was checked") }
 }
 
 fn work_round(panel: Panel, round: Round, kerf: Length) -> Stage {
+  proved require not contradicts_itself(round)
   claim if succeeds { carries_out(result, panel, round, kerf) }
-  claim if fails Shortage(_) { stage_rules.runs_out(panel, round, kerf) }
-  claim if fails Mistake(_) { contradicts_itself(round) }
+  claim if fails { stage_rules.runs_out(panel, round, kerf) }
 
   // The stage keeps the flips that were chosen for its own slices and its own pins.
   claim if succeeds and result.sawing is some(sawing) {

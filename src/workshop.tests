@@ -4,6 +4,7 @@ import ./helpers { sketch, woods_at }
 import ./model { Spot }
 import ./parser
 import ./pictures
+import ./plan { Mistake }
 import ./report
 import ./shapes
 import ./sketches { careless_sketch, plan_text, started_job, steps_per_tick }
