@@ -123,7 +123,7 @@ fn check_joints(job: Job, chosen: [List<Text>], stage: Int, line: Str) {
   lined_up = most_lined_up(joints, printed)
 
   // A flip that gains about a thousandth of a millimeter isn't made.
-  negligible = 0.0015 * F64(pins.size) / made.solid
+  negligible = 0.0015 * F64(pins.size) / made.length.size
   free = pins.map(pin => if pin.is_empty() { ways } else { pin })
   expect lined_up >= most_lined_up(joints, free) - negligible
   for row, choices in free {
@@ -131,16 +131,17 @@ fn check_joints(job: Job, chosen: [List<Text>], stage: Int, line: Str) {
       if simpler == printed[row][0] { break }
       var changed = copy printed
       changed[row] = [simpler]
-      expect most_lined_up(joints, changed) < lined_up - 1e-5 / made.solid
+      expect most_lined_up(joints, changed) < lined_up - 1e-5 / made.length.size
     }
   }
 
+  kept = F64(made.joints_kept())
   if printed == unaided {
-    check_percent(blanks(line, "Joints: #% lined up")[0], lined_up, F64(joints.size))
+    check_percent(blanks(line, "Joints: #% lined up")[0], lined_up, kept)
   } else {
     shown = blanks(line, "Joints: #% lined up, or #% without the suggested flips")
-    check_percent(shown[0], lined_up, F64(joints.size))
-    check_percent(shown[1], most_lined_up(joints, unaided), F64(joints.size))
+    check_percent(shown[0], lined_up, kept)
+    check_percent(shown[1], most_lined_up(joints, unaided), kept)
   }
 }
 
@@ -170,10 +171,15 @@ pub fn check(job: Job, printed: Str) {
       round_lines(job, stage, chosen[stage - 1])
     }
 
-    has_joints = made.slices.size > 1
+    has_joints = made.joints_kept() > 0
     expect lines.first_items(known.size) == known
     expect lines.size == known.size + (if has_joints { 2 } else { 1 })
-    if has_joints { check_joints(job, chosen, stage, lines[known.size]) }
+    if has_joints {
+      check_joints(job, chosen, stage, lines[known.size])
+    } else {
+      expect not lines.any(line => line.ends_with("(suggested)"))
+    }
+
     check_sizes(job.sketch, lines[lines.size - 1], "Panel: ", made.length.size, made.width.size)
   }
 

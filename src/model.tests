@@ -294,7 +294,8 @@ fn Job.woods_along(self, lying: [List<Text>], stage: Int, from: Spot, to: Spot) 
   stretches
 }
 
-// For each of the four ways, the woods that a row of a round's glue-up would have at a height.
+// For each of the four ways, the woods that a row of a round's glue-up would have at a height,
+// between the ends of its panel.
 fn Job.woods_across(
   self,
   lying: [List<Text>],
@@ -302,9 +303,10 @@ fn Job.woods_across(
   row: Int,
   y: F64,
 ) -> List<List<Stretch>> {
+  kept = @stages[stage].length
   ways.map(way => {
-    left = @unsawn(stage, row, way, Spot { x: 0.0, y })
-    right = @unsawn(stage, row, way, Spot { x: @stages[stage].solid, y })
+    left = @unsawn(stage, row, way, Spot { x: kept.start, y })
+    right = @unsawn(stage, row, way, Spot { x: kept.start + kept.size, y })
     @woods_along(lying, stage - 1, left, right)
   })
 }
@@ -316,10 +318,23 @@ pub data Shares { by_ways: List<List<F64>> }
 // A side is looked at this far into the wood, in case it lies on a glue line.
 const inset = 1e-5
 
-// For each joint of a round's glue-up, from the top down.
+// Whether the panel has wood on both sides of the joint below a row.
+fn Made.keeps_joint(self, row: Int) -> Bool {
+  @width.start < F64(@rows[..=row].sum()) < @width.start + @width.size
+}
+
+pub fn Made.joints_kept(self) -> Int {
+  List.filled_by(max(@slices.size - 1, 0), row => row).count(row => @keeps_joint(row))
+}
+
+// For each joint of a round's glue-up, from the top down. Nothing lines up in one that's not kept.
 pub fn Job.joints(self, lying: [List<Text>], stage: Int) -> List<Shares> {
   rows = @stages[stage].rows
   List.filled_by(rows.size - 1, row => {
+    if not @stages[stage].keeps_joint(row) {
+      return Shares { by_ways: ways.map(_ => ways.map(_ => 0.0)) }
+    }
+
     y = F64(rows[..=row].sum())
     bottoms = @woods_across(lying, stage, row, y - inset)
     tops = @woods_across(lying, stage, row + 1, y + inset)

@@ -44,11 +44,12 @@ fn random_pins(edit rng: Rng, count: Int) -> List<SketchPin> {
 
 fn random_size(edit rng: Rng, have: F64, kerf: Int) -> Int {
   whole = have.floor().to_int() else panic("a panel is small")
-  spare = match rng.below(6) {
+  spare = match rng.below(7) {
     0 => 0
     1 => rng.between(-1, 2 * kerf)
     2 => rng.between(kerf, 2 * kerf)
     3 => rng.between(1, max(kerf - 1, 1))
+    4 => rng.below(whole + 1)
     else => 2 * kerf + rng.below(whole / 3 + 1)
   }
 
@@ -60,6 +61,12 @@ fn random_trim(edit rng: Rng, sketch: Sketch) -> SketchTrim? {
   made = try sketch.follow().stages.get(sketch.rounds.size)
   if rng.below(3) > 0 { return none }
   length = random_size(edit rng, made.length.size, sketch.kerf)
+  if made.slices.size > 2 and rng.below(5) == 0 {
+    // Its sides fall exactly on joints.
+    rows = made.slices.size - 2 * rng.between(1, (made.slices.size - 1) / 2)
+    return SketchTrim { length, width: rows * made.rows[0] }
+  }
+
   SketchTrim { length, width: random_size(edit rng, made.width.size, sketch.kerf) }
 }
 
@@ -224,4 +231,8 @@ test "the random plans use every kind of line, and end in every way" {
   trims = boards.flat_map(job => job.stages.map(made => (made, F64(job.sketch.kerf))))
   expect trims.count(((made, kerf)) => 0.0 < made.length.eaten < kerf) > 10
   expect trims.count(((made, kerf)) => 0.0 < made.width.eaten < kerf) > 10
+
+  // Some keep just a few of their joints, and some keep none.
+  expect trims.count(((made, _)) => 0 < made.joints_kept() < made.slices.size - 1) > 10
+  expect trims.any(((made, _)) => made.joints_kept() == 0 and made.slices.size > 1)
 }

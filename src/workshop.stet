@@ -150,6 +150,10 @@ fn work_round(panel: Panel, round: Round, kerf: Length) -> Stage {
   claim if succeeds { carries_out(result, panel, round, kerf) }
   claim if fails { stage_rules.runs_out(panel, round, kerf) }
 
+  claim if succeeds and result.sawing is some(sawing) {
+    stage_rules.judges_kept_wood(sawing, result.glued, result.trimmed.panel)
+  }
+
   // The stage keeps the flips that were chosen for its own slices and its own pins.
   claim if succeeds and result.sawing is some(sawing) {
     any arranging.arrange(asked, slices, _) returned chosen {

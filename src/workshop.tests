@@ -142,7 +142,7 @@ test "no wood appears or vanishes, and every panel is solid" (seed: u32) {
   }
 }
 
-test "the share that lines up is what a walk along each joint finds" (seed: u32) {
+test "the share that lines up is what a walk along each joint of the panel finds" (seed: u32) {
   var rng = random.new(seed)
   stages = follow(parser.parse(plan_text(started_job(edit rng).sketch))).stages
   stage = stages[stages.size - 1]
@@ -152,11 +152,14 @@ test "the share that lines up is what a walk along each joint finds" (seed: u32)
 
   // A step can be misjudged only where a piece begins or ends in it.
   steps = 200
-  step = F64(stage.glued.solid.length) / F64(steps)
-  var matched = 0.0, doubt = 0.0
+  panel = stage.trimmed.panel
+  step = F64(panel.length) / F64(steps)
+  var matched = 0.0, doubt = 0.0, walked = 0
   for row in 1..arrangement.placements.size {
-    y = F64(row * sawing.round.cut.width) - F64(stage.glued.width) / 2.0
-    near = stage.glued.pieces.filter(piece => piece.shape.corners.any(at => at.y.is_near(y, 1.0)))
+    y = F64(row * sawing.round.cut.width) - F64(stage.glued.width) / 2.0 - stage.trimmed.center.y
+    if y.abs() >= F64(panel.width) / 2.0 { continue }
+    walked += panel.length
+    near = panel.pieces.filter(piece => piece.shape.corners.any(at => at.y.is_near(y, 1.0)))
     doubt += F64(near.size) * step / 2.0
     for at in 0..steps {
       x = (F64(at - steps / 2) + 0.4321) * step
@@ -164,6 +167,7 @@ test "the share that lines up is what a walk along each joint finds" (seed: u32)
     }
   }
 
+  expect arrangement.joint_length == walked
   expect matched.is_near(F64(arrangement.matched), 1.2 * doubt)
 }
 
