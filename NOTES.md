@@ -1,9 +1,6 @@
 # Notes
 
 ## Open questions
-- **Should flips be judged just on the wood that the round's trim keeps?** Today they're judged on
-  the whole glue-up, so a trim never changes them. But a flip can then spoil a joint that's kept, to
-  line up two that are trimmed away, and the share that's printed isn't the trimmed board's.
 - **What does "line up stripes" mean?** Here, that the same wood meets itself across a joint. A
   checkerboard, where unlike woods should meet, is made by pinning the slices.
 - **Are slices ever stood on end?** The spec tracks polygons, so the board is flat and keeps its
@@ -21,6 +18,8 @@
 6. The picture is the board that I'd get in the shop, with no gaps in it.
 7. If my plan uses a slice twice or pins one in two ways, it's refused and nothing is written. That
    holds in any round, however far the wood lasts, and for offcuts too.
+8. No other flips that keep to my pins line up more of the joints that I keep, beyond about a
+   thousandth of a millimeter for each flip.
 
 ## Other rules that a user would notice
 - An angled round begins with a cut that takes off the wedge. Only slices that run from one edge of
@@ -32,8 +31,11 @@
   slice fits if it lies within the panel, and square edges can be trimmed by any amount. Each angled
   cut, and each cut that squares slanted ends, has to lie wholly in solid wood.
 - A trim always keeps the middle.
-- Joints are judged over the whole stretch where the slices are solid, even if a trim keeps less.
-  Wood under 0.0001 mm thick on a slice's side is ignored, and the wood beneath it counts.
+- Flips, and both shares in the "Joints" line, are judged on the panel that the round leaves, after
+  its trim or the squaring of its ends. A joint counts only if that panel has wood on both sides of
+  it, and only over that panel's length. If none does, there's no "Joints" line.
+- A slice that's wholly trimmed away is still listed as a row, and lies as-cut unless it's pinned.
+- At a joint, wood under 0.0001 mm thick on a slice's side is ignored, and the wood beneath it counts.
 - A flip is suggested only if it gains more than about a thousandth of a millimeter. Of equally good
   ways, as-cut comes first, and then flipped, turned and tumbled.
 - Naming a slice that doesn't fit runs out of wood. Naming one past the round's own count is a

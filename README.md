@@ -48,8 +48,9 @@ lies in one of four ways:
 - `turned`: spun half a turn, with the same face up
 - `tumbled`: end over end, so its ends change places
 
-Slices that you don't pin are laid so that the most wood meets its own kind across the joints. To
-have no suggestions, write `pin all`. For a checkerboard, pin them as examples/checkerboard.plan does.
+Slices that you don't pin are laid so that the most wood meets its own kind across the joints that
+the round's trim keeps. To have no suggestions, write `pin all`. For a checkerboard, pin them as
+examples/checkerboard.plan does.
 
 ## What's proved, and what's tested
 
@@ -67,7 +68,9 @@ Proved for every plan, once it has been read:
 - A pinned slice is given the way that it was pinned. The words for the rows, which the cut list and
   the pictures share, name the slices in the plan's order, and give a pinned one its pin's word.
 - No other flips that keep to the pins score more than the suggested ones. The score is the length
-  that's measured to line up before the trim, less at most 0.0012 mm for each slice that isn't as-cut.
+  that's measured to line up, less at most 0.0012 mm for each slice that isn't as-cut.
+- Only the joints that have the round's panel on both sides are measured, and for that panel's length.
+  No flip is suggested for a slice that has no such joint.
 - Once a stage runs out of wood, no later one is started or drawn, and there's no finished board.
 - A plan stops early only if that stage's slices or its trim can't fit, with the whole blade in the
   wood for each angled cut and slanted end.

@@ -1,7 +1,8 @@
 // Decides how each slice of a round lies in its glue-up.
 import ./flips { Flip }
 import ./joints { Sides }
-import ./panels { Row }
+import ./lengths { Length }
+import ./panels { PanelSize, Row }
 import ./plan { Pin, Round }
 import ./selection { Number }
 import ./slicing { Sawn }
@@ -11,7 +12,7 @@ pub data Placement { slice: Number, flip: Flip, is_pinned: Bool }
 
 pub data Arrangement {
   placements: List<Placement>,  // from the top down
-  joint_length: Int,            // of all the joints together
+  joint_length: Int,            // of all the joints that the trim keeps
   matched: Int,                 // how much of that has the same wood on both sides
   matched_unaided: Int,         // how much would have, without the suggested flips
 }
@@ -37,6 +38,25 @@ pub spec fn is_torn(slice: Number, pins: [Pin]) -> Bool {
   }
 }
 
+// Whether a panel that's `width` wide, from the middle of the rows, has wood on both sides of the
+// joint below one of them.
+spec fn keeps_joint(row: Int, rows: Int, row_width: Int, width: Int) -> Bool {
+  top = (rows * row_width - width) / 2
+  0 <= row < rows - 1 and top < (row + 1) * row_width < top + width
+}
+
+// Whether just the joints that are in such a panel were judged, over its length, and no flip was
+// suggested for a slice that has none of them.
+pub spec fn judges_kept_wood(chosen: Arrangement, row_width: Int, length: Int, width: Int) -> Bool {
+  rows = chosen.placements.size
+  kept = range_list(0, rows - 1).count(row => keeps_joint(row, rows, row_width, width))
+  chosen.joint_length == kept * length and every row, placement in chosen.placements {
+    if placement.is_suggested() {
+      keeps_joint(row - 1, rows, row_width, width) or keeps_joint(row, rows, row_width, width)
+    }
+  }
+}
+
 // How the slice is pinned, if it is.
 fn pinned_flip(slice: Number, pins: [Pin]) -> Flip? {
   proved require not is_torn(slice, pins)
@@ -48,25 +68,40 @@ fn pinned_flip(slice: Number, pins: [Pin]) -> Flip? {
   pins.first_where(pin => pin.slices.has(slice))?.flip
 }
 
-fn measure_joints(sawn: Sawn, used: [Number]) -> List<Joint> {
+// For each joint from the top down, whether a trim to `width` leaves wood on both sides of it.
+fn kept_joints(rows: Size, row_width: Length, width: Length) -> List<Bool> {
+  claim result == range_list(0, rows - 1).map(row => keeps_joint(row, rows, row_width, width))
+
+  top = (rows * row_width - width) / 2
+  List.filled_by(rows - 1, at => top < (at + 1) * row_width < top + width)
+}
+
+// Only the middle `length` of a joint counts, and nothing lines up in one that isn't kept.
+fn measure_joints(sawn: Sawn, used: [Number], is_kept: [Bool], length: Length) -> List<Joint> {
+  claim result.size == is_kept.size
+  claim every at, joint in result { is_kept[at] or joint.is_blank() }
+
   // For each slice, its sides in each way that it can lie.
   ways = used.map(slice => {
     sides = Sides.of(sawn.slices[slice - 1])
     Flip.all.map(flip => sides.lying(flip))
   })
 
-  List.filled_by(used.size - 1, at => {
+  List.filled_by(is_kept.size, at => {
+    if not is_kept[at] { return Joint.blank() }
     Joint.measure((above, below) => {
-      joints.matched_length(ways[at][Int(above)], ways[at + 1][Int(below)], sawn.solid.length)
+      joints.matched_length(ways[at][Int(above)], ways[at + 1][Int(below)], length)
     })
   })
 }
 
-pub fn arrange(round: Round, sawn: Sawn, used: [Number]) -> Arrangement {
+// The flips are judged on the panel of this size that will be trimmed from the glue-up.
+pub fn arrange(round: Round, sawn: Sawn, used: [Number], size: PanelSize) -> Arrangement {
   require used.size > 0
   proved require every slice in used { not is_torn(slice, round.pins) }
   claim result.placements.map(placement => placement.slice) == used
   claim obeys_pins(result.placements, round)
+  claim judges_kept_wood(result, round.cut.width, size.length, size.width)
 
   // The slices lie as the search says, and it was free to choose for all that aren't pinned.
   claim any suggesting.suggest(held, _) returned best {
@@ -76,13 +111,20 @@ pub fn arrange(round: Round, sawn: Sawn, used: [Number]) -> Arrangement {
   }
 
   // The search is given the joints just as they were measured, between these slices in this order.
-  claim before measure_joints(slices, order) { identical(slices, sawn) and order == used }
+  claim before measure_joints(slices, order, counted, length) {
+    identical(slices, sawn)
+      and order == used
+      and length == size.length
+      and kept_joints(used.size, round.cut.width, size.width) == counted
+  }
+
   claim before suggesting.suggest(_, given) {
     any measure_joints returned measured { given == measured }
   }
 
   pins = used.map(slice => pinned_flip(slice, round.pins))
-  measured = measure_joints(sawn, used)
+  is_kept = kept_joints(used.size, round.cut.width, size.width)
+  measured = measure_joints(sawn, used, is_kept, size.length)
   suggested = suggesting.suggest(pins, measured)
   placements = List.filled_by(used.size, at => {
     Placement { slice: used[at], flip: suggested[at], is_pinned: pins[at] is not none }
@@ -90,7 +132,7 @@ pub fn arrange(round: Round, sawn: Sawn, used: [Number]) -> Arrangement {
 
   Arrangement {
     placements,
-    joint_length: measured.size * sawn.solid.length,
+    joint_length: is_kept.count(kept => kept) * size.length,
     matched: total_matched(measured, suggested),
     matched_unaided: total_matched(measured, pins.map(pin => pin else Flip.as_cut)),
   }

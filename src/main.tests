@@ -227,14 +227,15 @@ test "naming a slice that doesn't fit runs out of wood" with scenarios {
 }
 
 test "flips are suggested around a pinned slice, to make a chevron" with scenarios {
-  // A joint is 30 * sqrt(2) - 10 long, and unflipped stripes would miss by 10 of that.
+  // Once squared, a joint is 30 * sqrt(2) - 14 long, and unflipped stripes would miss by 10 of
+  // that.
   with_plan(stripes + "cut 10 at 45\npin 2", () => {
     expect run_command("plan out").stdout.contains("""
       Stage 1: Saw 3 slices, each 10 mm wide, across the panel at 45 degrees
         slice 1  flipped  (suggested)
         slice 2  as-cut   (pinned)
         slice 3  flipped  (suggested)
-        Joints: 100.0% lined up, or 69.2% without the suggested flips
+        Joints: 100.0% lined up, or 64.8% without the suggested flips
         Panel: 28.42 x 30 mm
       """)
   })

@@ -11,6 +11,8 @@ pub data Piece { wood: WoodId, shape: Polygon }
 // x.
 pub data Panel { length: Length, width: Length, pieces: List<Piece> }
 
+pub data PanelSize { length: Length, width: Length }
+
 // A strip or a slice, centered on the origin and lying along x.
 pub data Row { width: Length, pieces: List<Piece> }
 

@@ -7,7 +7,7 @@ import ./plan { Plan, Round, Trim }
 import ./saw { Stock, slices_fit }
 import ./selection { Number, Selection }
 import ./slicing { Sawn, sawable, solid_stretch }
-import ./workshop { Sawing, Stage }
+import ./workshop { Stage }
 
 // Whether the round saws this many slices from the stock: its own count, or else as many as fit.
 pub spec fn is_slice_count(count: Int, stock: Stock, round: Round, kerf: Int) -> Bool {
@@ -44,26 +44,6 @@ pub spec fn glues_strips(stage: Stage, plan: Plan) -> Bool {
     and stage.glued.width == plan.strips.sum(strip => Int(strip.width))
     and stage.glued.solid == Stock { length: plan.length, is_rough: false }
     and is_trimmed(stage.trimmed.panel, stage.glued, plan.slab_trim, plan.kerf)
-}
-
-// Whether a panel from the middle of a glue-up has wood on both sides of the line that's `depth`
-// below the glue-up's top.
-spec fn is_inside(depth: Int, glued: GlueUp, panel: Panel) -> Bool {
-  top = (glued.width - panel.width) / 2
-  top < depth < top + panel.width
-}
-
-// Whether just the joints that are in the panel were judged, over its length, and no flip was
-// suggested for a slice that has none of them.
-pub spec fn judges_kept_wood(sawing: Sawing, glued: GlueUp, panel: Panel) -> Bool {
-  width = sawing.round.cut.width
-  placements = sawing.arrangement.placements
-  kept = range_list(1, placements.size).count(row => is_inside(row * width, glued, panel))
-  sawing.arrangement.joint_length == kept * panel.length and every row, placement in placements {
-    if placement.is_suggested() {
-      is_inside(row * width, glued, panel) or is_inside((row + 1) * width, glued, panel)
-    }
-  }
 }
 
 // Whether a stage sawed the panel as the round says, glued just the slices that it names, in its

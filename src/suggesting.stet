@@ -17,6 +17,11 @@ pub fn Joint.measure(matched: fn(Flip, Flip) -> Int) -> Joint {
   Joint { lengths }
 }
 
+// Nothing lines up in it, however its slices lie.
+pub fn Joint.blank() -> Joint { Joint { lengths: [0; 16] } }
+
+pub spec fn Joint.is_blank(self) -> Bool { @lengths == [0; 16] }
+
 pub fn Joint.matched(self, above: Flip, below: Flip) -> Int {
   @lengths[4 * Int(above) + Int(below)]
 }
@@ -36,6 +41,11 @@ spec fn allows(pin: Flip?, flip: Flip) -> Bool { pin is none or pin == flip }
 
 spec fn keeps_pins(flips: [Flip], pins: [Flip?]) -> Bool {
   flips.size == pins.size and every at, pin in pins { allows(pin, flips[at]) }
+}
+
+spec fn is_between_blanks(at: Int, joints: [Joint]) -> Bool {
+  (if joints.get(at - 1) is some(above) { above.is_blank() })
+    and (if joints.get(at) is some(below) { below.is_blank() })
 }
 
 // The length that lines up from one slice down, less the effort of laying those slices.
@@ -64,6 +74,11 @@ pub fn suggest(pins: [Flip?], joints: [Joint]) -> List<Flip> {
   claim result.size == pins.size
   claim every at, pin in pins {
     if pin is some(pinned) { result[at] == pinned }
+  }
+
+  // A slice isn't moved if that can gain nothing.
+  claim every at, pin in pins {
+    if pin is none and is_between_blanks(at, joints) { result[at] is :as_cut }
   }
 
   // No other way of laying the slices, among those that keep to the pins, scores more.
@@ -117,6 +132,10 @@ pub fn suggest(pins: [Flip?], joints: [Joint]) -> List<Flip> {
           best_from(0, flip, pins, joints) <= best_from(0, chosen[0], pins, joints)
         }
       }
+    }
+
+    invariant every row in 0..at {
+      if pins[row] is none and is_between_blanks(row, joints) { chosen[row] is :as_cut }
     }
 
     choice = best_flip(pin, flip => {

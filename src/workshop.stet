@@ -2,7 +2,7 @@
 import ./arranging { Arrangement }
 import ./contradictions
 import ./lengths { Length }
-import ./panels { GlueUp, Panel, Trimmed, Waste }
+import ./panels { GlueUp, Panel, PanelSize, Trimmed, Waste }
 import ./plan { Plan, Round, Trim }
 import ./saw { Stock }
 import ./selection { Selection }
@@ -105,22 +105,25 @@ fn glue_strips(plan: Plan) -> Stage {
 
   rows = plan.strips.map(strip => panels.strip_row(strip, plan.length))
   glued = panels.glue(rows, Stock { length: plan.length, is_rough: false })
-  Stage { sawing: none, glued, trimmed: trim(glued, plan.slab_trim, plan.kerf) }
+  size = panel_size(glued.solid, glued.width, plan.slab_trim, plan.kerf)
+  Stage { sawing: none, glued, trimmed: trim(glued, size, plan.kerf) }
 }
 
-fn trim(glued: GlueUp, wanted: Trim?, kerf: Length) -> Trimmed {
-  claim if succeeds { stage_rules.is_trimmed(result.panel, glued, wanted, kerf) }
-  claim if fails {
-    not stage_rules.has_room(glued.solid, glued.width, wanted, kerf)
+// What a glue-up will be trimmed to, if its rows are `across` wide together.
+fn panel_size(solid: Stock, across: Length, wanted: Trim?, kerf: Length) -> PanelSize {
+  claim if fails { not stage_rules.has_room(solid, across, wanted, kerf) }
+
+  longest = solid.largest_trim(kerf)
+  size = wanted else return PanelSize { length: longest, width: across }
+  if size.length > longest or size.width > across {
+    fail Shortage { line: size.line, lack: :trim(size, longest, across) }
   }
 
-  length = glued.solid.largest_trim(kerf)
-  if wanted is some(size) {
-    glued.trim(kerf, size.length, size.width)
-      else fail Shortage { line: size.line, lack: :trim(size, length, glued.width) }
-  } else {
-    glued.trim(kerf, length, glued.width) else panic("the largest trim fits")
-  }
+  PanelSize { length: size.length, width: size.width }
+}
+
+fn trim(glued: GlueUp, size: PanelSize, kerf: Length) -> Trimmed {
+  glued.trim(kerf, size.length, size.width) else panic("the size was checked")
 }
 
 fn saw_slices(panel: Panel, round: Round, kerf: Length) -> Sawn {
@@ -151,23 +154,29 @@ fn work_round(panel: Panel, round: Round, kerf: Length) -> Stage {
   claim if fails { stage_rules.runs_out(panel, round, kerf) }
 
   claim if succeeds and result.sawing is some(sawing) {
-    stage_rules.judges_kept_wood(sawing, result.glued, result.trimmed.panel)
+    made = result.trimmed.panel
+    arranging.judges_kept_wood(sawing.arrangement, round.cut.width, made.length, made.width)
   }
 
-  // The stage keeps the flips that were chosen for its own slices and its own pins.
+  // The stage keeps the flips that were chosen for its own slices, its own pins and its own panel.
   claim if succeeds and result.sawing is some(sawing) {
-    any arranging.arrange(asked, slices, _) returned chosen {
-      identical(asked, round) and identical(slices, sawing.sawn) and sawing.arrangement == chosen
+    any arranging.arrange(asked, slices, _, kept) returned chosen {
+      identical(asked, round)
+        and identical(slices, sawing.sawn)
+        and sawing.arrangement == chosen
+        and kept.length == result.trimmed.panel.length
+        and kept.width == result.trimmed.panel.width
     }
   }
 
   sawn = saw_slices(panel, round, kerf)
   sorting = sort_slices(round, sawn.slices.size)
-  arrangement = arranging.arrange(round, sawn, sorting.used)
+  if sawn.solid.largest_trim(kerf) < 1 { fail Shortage { line: round.line, lack: :overlap } }
+  size = panel_size(sawn.solid, sorting.used.size * round.cut.width, round.trim, kerf)
+  arrangement = arranging.arrange(round, sawn, sorting.used, size)
   rows = arrangement.placements.map(placement => placement.row(sawn))
   prove every row in rows { row.width == round.cut.width }
   glued = panels.glue(rows, sawn.solid)
-  if glued.solid.largest_trim(kerf) < 1 { fail Shortage { line: round.line, lack: :overlap } }
-  trimmed = trim(glued, round.trim, kerf)
+  trimmed = trim(glued, size, kerf)
   Stage { sawing: Sawing { round, panel, sawn, sorting, arrangement }, glued, trimmed }
 }
