@@ -45,6 +45,31 @@ test "a mistake in the plan or the command exits with 2, and an unreadable plan 
   })
 }
 
+test "a lone carriage return ends a comment" with scenarios {
+  text = "units in\r\nkerf 1/8\nlength 10\nstrip maple 2 # light\rstrip walnut 2\rstrip cherry 1\n"
+    + "cut 2 into 4\n"
+  stdout = """
+    Stage 0: Glue 3 strips, each 10 in long
+      maple   2 in
+      walnut  2 in
+      cherry  1 in
+      Panel: 10 x 5 in
+
+    Stage 1: Saw 4 slices, each 2 in wide, across the panel
+      slice 1  as-cut
+      slice 2  as-cut
+      slice 3  as-cut
+      slice 4  as-cut
+      Joints: 100.0% lined up
+      Panel: 5 x 8 in
+
+    Board: 5 x 8 in
+    Wood: 80.0% board, 15.0% offcuts, 5.0% sawdust
+
+    """
+  with_plan(text, () => { expect run_command("plan out") == CommandResult { stdout } })
+}
+
 fn picture(name: Str) -> Text {
   read_file("out/{name}.svg") else panic("there's no {name}.svg")
 }
