@@ -19,6 +19,32 @@ test "strips are read in order, with their woods" {
     == [(1, 38_100_000), (0, 25_400_000), (1, 12_700_000)]
 }
 
+type Ending = lf | cr | cr_lf
+type Filler = blank | comment | strip | strip_and_comment
+
+test "every line is read and counted, however each of them ends" (lines: List<(Filler, Ending)>) {
+  var text = "strip oak 1\n", strips = 1
+  for (filler, ending) in lines {
+    if filler is :strip | :strip_and_comment { strips += 1 }
+    text.add(match filler {
+      // With nothing between them, a CR and an LF would be one ending.
+      :blank => if text.ends_with("\r") and ending is :lf { " " } else { "" }
+      :comment => "# a note"
+      :strip => "strip oak 1"
+      :strip_and_comment => "strip oak 1 # a note"
+    })
+
+    text.add(match ending {
+      :lf => "\n"
+      :cr => "\r"
+      :cr_lf => "\r\n"
+    })
+  }
+
+  expect parse(heading + text).strips.size == strips
+  expect complaint(text + "kerf 2") == "{5 + lines.size}: \"kerf\" was already given"
+}
+
 test "a well-known wood can be given another color before it's used" {
   expect parse(heading + "wood oak #000001\nstrip oak 1").woods == [Wood { name: "oak", color: 1 }]
   expect complaint("strip oak 1\nwood oak #000001") == "5: oak already has a color"
