@@ -51,3 +51,4 @@
   that, the finest of them are rounded to about a nanometer, as are the sizes that an angle leaves.
 - A length can be up to a kilometer, as can the strips' total width. Sizes are shown rounded down, to
   0.0001 in or 0.01 mm.
+- A line feed, a carriage return or the pair CR LF each ends one line of a plan.

@@ -21,7 +21,8 @@ type Draft {
 }
 
 pub fn parse(text: Str) -> Plan {
-  texts = text.trim_prefix("\u{feff}").lines()
+  with_line_feeds = text.replace("\r\n", "\n").replace("\r", "\n")
+  texts = with_line_feeds.trim_prefix("\u{feff}").lines()
   var lines = List.filled_by(texts.size, at => Words(at + 1, texts[at]))
   var draft = Draft { denominators: lines.flat_map(words => words.denominators()) }
   for edit words in lines {
