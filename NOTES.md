@@ -1,12 +1,7 @@
 # Notes
 
 ## Open questions
-- **What does "line up stripes" mean?** Here, that the same wood meets itself across a joint. A
-  checkerboard, where unlike woods should meet, is made by pinning the slices.
-- **Are slices ever stood on end?** The spec tracks polygons, so the board is flat and keeps its
-  thickness. Rolling a slice a quarter turn, as for an end-grain board, isn't offered.
-- **Should there be a limit on the size of a job?** There's none, so an absurd plan can use up the
-  memory. 300,000 slices take about 1 GB, and 20 rounds of about 80 slices take over 2 GB.
+None.
 
 ## Rules that must always hold
 1. Every slice that I saw is glued in exactly once, or is listed as an offcut.
@@ -22,6 +17,8 @@
    thousandth of a millimeter for each flip.
 
 ## Other rules that a user would notice
+- Stripes line up where the same wood meets itself across a joint.
+- The board is flat and keeps its thickness. Slices can't be stood on end, as for an end-grain board.
 - An angled round begins with a cut that takes off the wedge. Only slices that run from one edge of
   the panel to the opposite edge are made, and the wedges are waste.
 - Slices are centered on each other in a glue-up. They can't be slid along their joints.

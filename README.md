@@ -14,6 +14,9 @@ folder take turns, so it ends up with the pictures of just one.
 It exits with 1 if the wood runs out, after printing and drawing the stages up to there. It exits
 with 2 for a mistake in the plan or the command, and with 3 if a file can't be read or written.
 
+A job's size has no limit, so a huge plan can use up the memory. 300,000 slices take about 1 GB, and
+20 rounds of about 80 slices take over 2 GB.
+
 ## Writing a plan
 
     units in
