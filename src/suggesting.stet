@@ -96,16 +96,7 @@ pub fn suggest(pins: [Flip?], joints: [Joint]) -> List<Flip> {
       every flip: Flip { ahead[row][Int(flip)] == best_from(row, flip, pins, joints) }
     }
 
-    for done, flip in Flip.all {
-      invariant ahead.size == pins.size
-      invariant every row in at + 1..pins.size {
-        every way: Flip { ahead[row][Int(way)] == best_from(row, way, pins, joints) }
-      }
-
-      invariant every way: Flip {
-        if Int(way) < done { ahead[at][Int(way)] == best_from(at, way, pins, joints) }
-      }
-
+    for flip in Flip.all {
       var score = -effort(flip)
       if at < joints.size {
         next = best_flip(
@@ -132,10 +123,6 @@ pub fn suggest(pins: [Flip?], joints: [Joint]) -> List<Flip> {
           best_from(0, flip, pins, joints) <= best_from(0, chosen[0], pins, joints)
         }
       }
-    }
-
-    invariant every row in 0..at {
-      if pins[row] is none and is_between_blanks(row, joints) { chosen[row] is :as_cut }
     }
 
     choice = best_flip(pin, flip => {

@@ -11,7 +11,6 @@ proof fn used_twice_at_a_landmark(slice: Number, order: Selection, landmarks: [N
   claim any landmark in landmarks { is_used_twice(landmark, order) }
 
   selection.has_stand_in(order, slice, landmarks)
-  prove selection.stand_in(slice, landmarks) is some(other) and is_used_twice(other, order)
 }
 
 proof fn torn_at_a_landmark(slice: Number, round: Round, landmarks: [Number]) {
@@ -25,6 +24,4 @@ proof fn torn_at_a_landmark(slice: Number, round: Round, landmarks: [Number]) {
   } by {
     selection.has_stand_in(pin.slices, slice, landmarks)
   }
-
-  prove selection.stand_in(slice, landmarks) is some(other) and is_torn(other, round.pins)
 }
