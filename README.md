@@ -100,4 +100,5 @@ wood, cuts, fading, numbers and labels. Those plans have up to three rounds, at 
 and for crashes. Two runs into one folder are tested together.
 
 Checked only as it runs: that each length that's worked out is in range, and that each polygon has
-three corners or more.
+three corners or more. That no slice is glued twice is checked again as each round is sorted, and so
+is the fit of each trim as it's cut.

@@ -80,6 +80,7 @@ fn kept_joints(rows: Size, row_width: Length, width: Length) -> List<Bool> {
 fn measure_joints(sawn: Sawn, used: [Number], is_kept: [Bool], length: Length) -> List<Joint> {
   claim result.size == is_kept.size
   claim every at, joint in result { is_kept[at] or joint.is_blank() }
+  claim before joints.matched_length(_, _, over) { over == length }
 
   // For each slice, its sides in each way that it can lie.
   ways = used.map(slice => {

@@ -2,7 +2,7 @@
 import vectors { vec2 }
 import ./lengths { Length }
 import ./plan { Strip, WoodId }
-import ./saw { Layout, Part, Stock, keeps, slices_fit }
+import ./saw { Layout, Part, Stock, is_centered, keeps, slices_fit }
 import ./shapes { Point, Polygon }
 
 pub data Piece { wood: WoodId, shape: Polygon }
@@ -127,6 +127,7 @@ pub fn GlueUp.trim(self, kerf: Length, length: Length, width: Length) -> Trimmed
 
   claim before divide(_, feed, layout) {
     layout.kerf == kerf
+      and is_centered(layout)
       and if feed.y == 0.0 {
         layout.stock == @solid and keeps(layout, 1, length)
       } else {

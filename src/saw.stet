@@ -40,6 +40,13 @@ pub spec fn keeps(layout: Layout, count: Int, width: Int) -> Bool {
   }
 }
 
+// Whether the same comes off both ends, to a step.
+pub spec fn is_centered(layout: Layout) -> Bool {
+  every band in layout.bands {
+    if band.part is :kept { 0 <= (layout.stock.length - band.end) - band.start <= 1 }
+  }
+}
+
 // Whether a kept piece can stop this far from the end of the stock.
 spec fn can_leave(stock: Stock, kerf: Int, margin: Int) -> Bool {
   margin >= if stock.is_rough { kerf } else { 0 }
@@ -117,14 +124,7 @@ pub fn Stock.largest_trim(self, kerf: Length) -> Int {
 pub fn Stock.trim(self, kerf: Length, width: Length) -> Layout? {
   claim (result is not none) == slices_fit(self, kerf, width, 1)
   claim if result is some(layout) {
-    keeps(layout, 1, width) and layout.stock == self and layout.kerf == kerf
-  }
-
-  // What comes off the two ends is the same, to a step.
-  claim if result is some(layout) {
-    every band in layout.bands {
-      if band.part is :kept { 0 <= (@length - band.end) - band.start <= 1 }
-    }
+    keeps(layout, 1, width) and layout.stock == self and layout.kerf == kerf and is_centered(layout)
   }
 
   if width > @largest_trim(kerf) { return none }
