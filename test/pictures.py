@@ -1,5 +1,5 @@
 #!/usr/bin/env python3
-# Runs the built program on the examples and on a very large plan, and reads the pictures as XML.
+# Runs the built program on the examples and on very large plans, and reads the pictures as XML.
 import os
 import subprocess
 from pathlib import Path
@@ -42,3 +42,11 @@ large.write_text(
     + "cut 10 at 30\ncut 10 at -10\ncut 12 along at 5\ncut 15 at 15\n"
 )
 check(large, 5, "503.33 x 3600 mm")
+
+# A repeat at the end of a very long order is found at once, though the wood has run out long before.
+long = Path("long.plan")
+order = " ".join(str(at * 7 % 300_000 + 1) for at in range(300_000))
+long.write_text(f"units mm\nkerf 1\nlength 10\nstrip oak 5\ncut 1\norder {order} 7\n")
+run = subprocess.run([os.environ["PROGRAM"], long, "long"], capture_output=True, text=True, timeout=30)
+assert (run.returncode, run.stdout) == (2, "") and not Path("long").exists()
+assert run.stderr == "slice-flip-glue: line 6: slice 7 is used twice\n"
