@@ -9,16 +9,32 @@ None.
    as wide as I asked.
 3. A slice that I pinned lies the way I pinned it, whatever is suggested for the others.
 4. If my plan runs out of wood, it stops at that step, and I'm shown nothing that comes after it.
-5. No wood appears or vanishes: the board, the offcuts and the sawdust add up to my strips.
+5. No wood appears or vanishes: the board, the offcuts and the sawdust add up to my strips, by
+   volume. Standing a slice on end keeps its volume.
 6. The picture is the board that I'd get in the shop, with no gaps in it.
 7. If my plan uses a slice twice or pins one in two ways, it's refused and nothing is written. That
    holds in any round, however far the wood lasts, and for offcuts too.
 8. No other flips that keep to my pins line up more of the joints that I keep, beyond about a
    thousandth of a millimeter for each flip.
+9. The lumber list never leaves me short: each plank, as printed, gives all of that wood's strips, a
+   full blade apart.
+10. With `length auto`, the first round's slices always fit.
 
 ## Other rules that a user would notice
 - Stripes line up where the same wood meets itself across a joint.
-- The board is flat and keeps its thickness. Slices can't be stood on end, as for an end-grain board.
+- `thickness` may be anywhere after `units`. If it's missing, the complaint names the first `flatten`
+  or `on end`.
+- Only a straight cut across can be on end, and only if every earlier round was a straight cut along.
+  Any other `on end` is a mistake, however far the wood lasts.
+- A standing row is as wide as the sawn panel was thick, and its woods run as they would lying flat.
+  If the rows that are glued are over a kilometer wide together, the plan stops there with exit 1,
+  even if a trim would narrow them.
+- The whole glue-up is flattened, with its teeth and what's then trimmed away, but offcut slices
+  aren't. If a stage can be neither flattened nor trimmed, the complaint is about the flattening.
+- `length auto` only makes the first round's slices fit, so its trim or a later round can still run
+  out of wood. Each of its mistakes names the `length` line.
+- A plank's volume is worked out from its exact sizes, and not from the printed ones. A wood that has
+  no strip has no plank. Ripping doesn't count in the "Wood" shares.
 - An angled round begins with a cut that takes off the wedge. Only slices that run from one edge of
   the panel to the opposite edge are made, and the wedges are waste.
 - Slices are centered on each other in a glue-up. They can't be slid along their joints.
@@ -42,10 +58,12 @@ None.
   round: the first that its order repeats, or else the first in its glue-up, or else the lowest.
 - A wood's name of over about 25 letters runs off the picture, and a thin strip's label may be too small
   to read. The cut list has both in full.
-- In the last line of the cut list, "offcuts" covers unused slices, wedges, ends and trimmings.
+- In the "Wood" line of the cut list, "offcuts" covers unused slices, wedges, ends and trimmings, and
+  "sawdust" covers the cuts and the flattening.
 - Fractions and decimals are exact, so three strips of 2/3 in make 2 in, as long as the plan's numbers
   have a common denominator of at most 25.4 million in inches, or a million in millimeters. Past
   that, the finest of them are rounded to about a nanometer, as are the sizes that an angle leaves.
+  In inches, `length auto` counts as a number in sixteenths.
 - A length can be up to a kilometer, as can the strips' total width. Sizes are shown rounded down, to
-  0.0001 in or 0.01 mm.
+  0.0001 in or 0.01 mm, except that the lumber's are rounded up.
 - A line feed, a carriage return or the pair CR LF each ends one line of a plan.
