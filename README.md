@@ -35,6 +35,7 @@ A job's size has no limit, so a huge plan can use up the memory. 300,000 slices 
 |-|-|
 | `units in` or `units mm` | Comes before any length. Write lengths as `2`, `0.75`, `3/4` or `1 1/2`. |
 | `kerf WIDTH`, `length LENGTH` | The blade's width, and the length of the strips. |
+| `thickness SIZE` | The strips' thickness, which is optional. With it, each panel's size ends with its thickness. |
 | `strip WOOD WIDTH` | The next strip, from the top down. |
 | `wood NAME #rrggbb` | A wood's color, before its first strip. It already knows ash, beech, bloodwood, cherry, mahogany, maple, oak, padauk, purpleheart, walnut, wenge and yellowheart. |
 | `cut WIDTH [across or along] [at DEGREES] [into COUNT]` | Starts a round. It cuts across the newest glue lines unless you say `along`, and makes as many slices as fit unless you give a count. The angle is clockwise, between -90 and 90, and 0 is a straight cut. The width is measured square to the cut. |

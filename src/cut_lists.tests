@@ -1,5 +1,5 @@
 // Reads what the program prints, as a woodworker would, and compares every line with the model.
-import ./model { Job, Sketch, most_lined_up, ways }
+import ./model { Job, Made, Sketch, most_lined_up, ways }
 import ./sketches { amount, plan_text, unit }
 
 // The lines of each stage and then of the board, with single spaces between their words.
@@ -64,6 +64,14 @@ fn check_sizes(sketch: Sketch, line: Str, before: Str, length: F64, width: F64) 
   shown = blanks(line, "{before}# x # {unit(sketch)}")
   check_size(sketch, shown[0], length)
   check_size(sketch, shown[1], width)
+}
+
+// It ends with its thickness, if the plan has one.
+fn check_panel(sketch: Sketch, line: Str, before: Str, made: Made) {
+  thickness = if sketch.thickness is none { "" } else { " x {as_shown(sketch, made.thickness)}" }
+  shown = blanks(line, "{before}# x #{thickness} {unit(sketch)}")
+  check_size(sketch, shown[0], made.length.size)
+  check_size(sketch, shown[1], made.width.size)
 }
 
 // It's shown to a tenth.
@@ -148,7 +156,7 @@ fn check_joints(job: Job, chosen: [List<Text>], stage: Int, line: Str) {
 fn check_board(job: Job, lines: [Text]) {
   made = job.stages[job.stages.size - 1]
   expect lines.size == 2
-  check_sizes(job.sketch, lines[0], "Board: ", made.length.size, made.width.size)
+  check_panel(job.sketch, lines[0], "Board: ", made)
 
   all = F64(job.sketch.length * job.stages[0].rows.sum())
   board = made.length.size * made.width.size
@@ -180,7 +188,7 @@ pub fn check(job: Job, printed: Str) {
       expect not lines.any(line => line.ends_with("(suggested)"))
     }
 
-    check_sizes(job.sketch, lines[lines.size - 1], "Panel: ", made.length.size, made.width.size)
+    check_panel(job.sketch, lines[lines.size - 1], "Panel: ", made)
   }
 
   if job.ending is :board { check_board(job, listed[listed.size - 1]) }

@@ -4,13 +4,13 @@ import ./plan { Strip, WoodId }
 import ./saw { Stock }
 import ./shapes { Point, Polygon }
 
-// Strips of woods 0, 1, 2 and so on.
+// Strips of woods 0, 1, 2 and so on, which are one step thick.
 pub fn slab(length: Int, widths: [Int]) -> GlueUp {
   rows = List.filled_by(widths.size, wood => {
     panels.strip_row(Strip { wood, width: widths[wood] }, length)
   })
 
-  panels.glue(rows, Stock { length, is_rough: false })
+  panels.glue(rows, Stock { length, is_rough: false }, 1)
 }
 
 fn covers(shape: Polygon, point: Point) -> Bool {

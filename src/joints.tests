@@ -4,7 +4,13 @@ import ./plan { Cut }
 import ./slicing
 
 fn sides_of_slice(cut: Cut) -> Sides {
-  panel = Panel { length: 100_000, width: 4000, pieces: slab(100_000, [1000, 2000, 1000]).pieces }
+  panel = Panel {
+    length: 100_000,
+    width: 4000,
+    thickness: 1,
+    pieces: slab(100_000, [1000, 2000, 1000]).pieces,
+  }
+
   sawn = slicing.slice(panel, cut, 100, 1) else panic("it fits")
   Sides.of(sawn.slices[0])
 }

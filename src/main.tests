@@ -488,6 +488,20 @@ test "a trim that doesn't fit runs out of wood" with scenarios {
   })
 }
 
+test "with a thickness, each panel and the board end with it, in print and in the pictures"
+    with scenarios {
+  with_plan(stripes + "thickness 18.5\ncut 20", () => {
+    printed = run_command("plan out").stdout
+    (name, size) = each(
+      ("stage-0", "Panel: 100 x 30 x 18.5 mm"),
+      ("stage-1", "Panel: 30 x 80 x 18.5 mm"),
+      ("board", "Board: 30 x 80 x 18.5 mm"),
+    )
+
+    expect printed.contains("{size}\n") and picture(name).contains(">{size}</text>")
+  })
+}
+
 const diamonds: [u8] = embed "../examples/diamonds.plan"
 
 test "a damaged plan is followed or refused, and never crashes" (position: u16, byte: u8)

@@ -13,6 +13,7 @@ pub data Sketch {
   tick: Tick,
   kerf: Int,
   length: Int,
+  thickness: Int? = none,
   strips: List<SketchStrip>,
   trim: SketchTrim? = none,
   rounds: List<SketchRound> = [],
@@ -87,7 +88,8 @@ pub data Made {
   solid: F64,              // the length over which every row has its whole width
   length: Kept,
   width: Kept,
-  sawdust: F64,  // as an area
+  thickness: Int,  // of its panel, which is a tick if the plan has none
+  sawdust: F64,    // as an area
 }
 
 // What a trim keeps in one direction, and how much of the rest the blade eats.
@@ -133,7 +135,14 @@ fn keep(have: F64, wanted: Int?, kerf: F64, teeth: F64) -> Kept? {
   Kept { start: spare / 2.0, size, eaten: min(spare, 2.0 * kerf) }
 }
 
-fn Sketch.glue(self, rows: [Int], solid: F64, is_slanted: Bool, trim: SketchTrim?) -> Made {
+fn Sketch.glue(
+  self,
+  rows: [Int],
+  thickness: Int,
+  solid: F64,
+  is_slanted: Bool,
+  trim: SketchTrim?,
+) -> Made {
   kerf = F64(@kerf)
   teeth = if is_slanted { 2.0 * kerf } else { 0.0 }
   if solid <= teeth { fail Ending.no_overlap }
@@ -141,7 +150,7 @@ fn Sketch.glue(self, rows: [Int], solid: F64, is_slanted: Bool, trim: SketchTrim
   length = keep(solid, trim?.length, kerf, teeth) else fail Ending.bad_trim(solid - teeth, height)
   width = keep(height, trim?.width, kerf, 0.0) else fail Ending.bad_trim(solid - teeth, height)
   sawdust = length.eaten * height + width.eaten * length.size
-  Made { rows, solid, length, width, sawdust }
+  Made { rows, solid, length, width, thickness, sawdust }
 }
 
 fn Sketch.work(self, panel: Made, round: SketchRound) -> Made {
@@ -160,7 +169,8 @@ fn Sketch.work(self, panel: Made, round: SketchRound) -> Made {
   }
 
   solid = breadth / angle.cos() - F64(round.width) * angle.tan().abs()
-  glued = @glue(slices.map(_ => round.width), solid, round.degrees != 0, round.trim)
+  glued =
+    @glue(slices.map(_ => round.width), panel.thickness, solid, round.degrees != 0, round.trim)
   left_over = reach - starts[starts.size - 1] - F64(round.width)
   last_cut = if round.degrees == 0 { min(left_over, F64(@kerf)) } else { F64(@kerf) }
   other_cuts = if round.degrees == 0 { starts.size - 1 } else { starts.size }
@@ -174,7 +184,9 @@ pub fn Sketch.follow(self) -> Job {
 
   var stages = List<Made>()
   {
-    stages.push(@glue(@strips.map(strip => strip.width), F64(@length), false, @trim))
+    stages.push(
+      @glue(@strips.map(strip => strip.width), @thickness else 1, F64(@length), false, @trim)
+    )
     for at, round in @rounds { stages.push(@work(stages[at], round)) }
   } catch ending {
     return Job { sketch: self, stages, ending }

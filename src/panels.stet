@@ -8,8 +8,8 @@ import ./shapes { Point, Polygon }
 pub data Piece { wood: WoodId, shape: Polygon }
 
 // A solid rectangle, centered on the origin. Its newest glue lines run along its length, which is
-// x.
-pub data Panel { length: Length, width: Length, pieces: List<Piece> }
+// x. Each piece goes right through it.
+pub data Panel { length: Length, width: Length, thickness: Length, pieces: List<Piece> }
 
 pub data PanelSize { length: Length, width: Length }
 
@@ -18,7 +18,13 @@ pub data Row { width: Length, pieces: List<Piece> }
 
 // Rows glued edge to edge, from the top down. The stretch where all are solid is centered on the
 // origin.
-pub data GlueUp { solid: Stock, width: Length, row_widths: List<Length>, pieces: List<Piece> }
+pub data GlueUp {
+  solid: Stock,
+  width: Length,
+  thickness: Length,
+  row_widths: List<Length>,
+  pieces: List<Piece>,
+}
 
 // Areas, in square steps.
 pub data Waste { sawdust: F64 = 0.0, scrap: F64 = 0.0 }
@@ -45,9 +51,9 @@ pub fn strip_row(strip: Strip, length: Length) -> Row {
   Row { width: strip.width, pieces: [piece] }
 }
 
-pub fn glue(rows: [Row], solid: Stock) -> GlueUp {
+pub fn glue(rows: [Row], solid: Stock, thickness: Length) -> GlueUp {
   claim result.solid == solid and result.row_widths == rows.map(row => row.width)
-  claim result.width == rows.sum(row => Int(row.width))
+  claim result.width == rows.sum(row => Int(row.width)) and result.thickness == thickness
 
   width = rows.sum(row => Int(row.width))
   var pieces = List<Piece>(), top = -F64(width) / 2.0
@@ -57,7 +63,7 @@ pub fn glue(rows: [Row], solid: Stock) -> GlueUp {
     top += F64(row.width)
   }
 
-  GlueUp { solid, width, row_widths: rows.map(row => row.width), pieces }
+  GlueUp { solid, width, thickness, row_widths: rows.map(row => row.width), pieces }
 }
 
 // The wood in one band of a layout.
@@ -143,5 +149,6 @@ pub fn GlueUp.trim(self, kerf: Length, length: Length, width: Length) -> Trimmed
   pieces = moved(kept_portion(by_sides).pieces, point => point - center)
   lost = (by_ends + by_sides).filter(portion => portion.part is not :kept)
   removed = lost.flat_map(portion => copy portion.pieces)
-  Trimmed { panel: Panel { length, width, pieces }, center, removed, waste: waste_in(lost) }
+  panel = Panel { length, width, thickness: @thickness, pieces }
+  Trimmed { panel, center, removed, waste: waste_in(lost) }
 }

@@ -5,7 +5,7 @@ import ./plan { Angle, Color, Cut, Mistake, Pin, Plan, Round, Species, Strip, Tr
 import ./selection { Selection, read_number }
 import ./words { Words }
 
-type Keyword = units | kerf | length | wood | strip | cut | order | pin | trim
+type Keyword = units | kerf | length | wood | strip | cut | order | pin | trim | thickness
 
 // A plan as far as it has been read.
 type Draft {
@@ -13,6 +13,7 @@ type Draft {
   ruler: Ruler? = none,
   kerf: Length? = none,
   length: Length? = none,
+  thickness: Length? = none,
   woods: List<Wood> = [],
   strips: List<Strip> = [],
   slab_width: Int = 0,
@@ -35,8 +36,8 @@ pub fn parse(text: Str) -> Plan {
   kerf = draft.kerf else fail missing("kerf")
   length = draft.length else fail missing("length")
   if draft.strips.is_empty() { fail missing("strip") }
-  Draft { woods, strips, slab_trim, rounds, .. } = take draft
-  Plan { ruler, kerf, length, woods, strips, slab_trim, rounds }
+  Draft { thickness, woods, strips, slab_trim, rounds, .. } = take draft
+  Plan { ruler, kerf, length, thickness, woods, strips, slab_trim, rounds }
 }
 
 fn missing(keyword: Str) -> Mistake {
@@ -51,6 +52,7 @@ fn Draft.read_line(edit self, edit words: Words) {
     :units => @ruler = Ruler(words.next("in or mm", word => read_unit(word)), @denominators)
     :kerf => @kerf = @read_length(edit words)
     :length => @length = @read_length(edit words)
+    :thickness => @thickness = @read_length(edit words)
     :wood => @read_wood(edit words)
     :strip => @read_strip(edit words)
     :cut => @read_cut(edit words)
@@ -69,6 +71,7 @@ fn Draft.already_has(self, keyword: Keyword) -> Bool {
     :units => @ruler is not none
     :kerf => @kerf is not none
     :length => @length is not none
+    :thickness => @thickness is not none
     :order => @rounds.last()?.order is not none
     :trim => if @rounds.last() is some(round) {
       round.trim is not none

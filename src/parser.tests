@@ -113,3 +113,11 @@ test "a trim belongs to the glue-up above it" {
   expect complaint("cut 1\ntrim 1 x 1\ntrim 1 x 1") == "6: \"trim\" was already given"
   expect complaint("trim 1 x 1\nstrip oak 1").starts_with("5: strips have to come before")
 }
+
+test "a thickness is optional, and can be given once, anywhere" {
+  expect parse(heading + "strip oak 1").thickness is none
+  lines = each("thickness 1 1/2\nstrip oak 1", "strip oak 1\ncut 1\nthickness 1.5")
+  expect parse(heading + lines).thickness == 1_500_000
+  expect complaint("thickness 1\ncut 1\nthickness 1") == "6: \"thickness\" was already given"
+  expect complaint("thickness 0").starts_with("4: \"0\" isn't a length")
+}

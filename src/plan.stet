@@ -6,12 +6,16 @@ import ./selection { Number, Selection }
 pub data Plan {
   ruler: Ruler,
   kerf: Length,
-  length: Length,  // of every strip
+  length: Length,      // of every strip
+  thickness: Length?,  // of every strip
   woods: List<Wood>,
   strips: List<Strip>,
   slab_trim: Trim?,
   rounds: List<Round>,
 }
+
+// A plan that gives no thickness is followed as if it were one step thick, which is never shown.
+pub fn Plan.strip_thickness(self) -> Length { @thickness else 1 }
 
 // As 0xRRGGBB.
 pub type Color = Int where 0 <= it <= 0xff_ffff

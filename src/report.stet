@@ -34,7 +34,8 @@ fn indented_table(rows: [List<Text>]) -> Text {
 }
 
 pub fn panel_size(plan: Plan, panel: Panel) -> Text {
-  plan.ruler.show_size(panel.length, panel.width)
+  if plan.thickness is none { return plan.ruler.show_size(panel.length, panel.width) }
+  "{plan.ruler.number(panel.length)} x {plan.ruler.show_size(panel.width, panel.thickness)}"
 }
 
 pub fn heading(plan: Plan, stage: Stage) -> Text {

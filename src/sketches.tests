@@ -137,6 +137,7 @@ pub fn any_job(edit rng: Rng) -> Job {
     tick: random_tick(edit rng, is_in_inches),
     kerf: rng.between(1, 4),
     length: rng.between(200, 799),
+    thickness: if rng.below(2) == 0 { rng.between(5, 40) } else { none },
     strips: List.filled_by(rng.between(1, woods.size), at => {
       wood = woods[if repeats_woods { rng.below(3) } else { at }]
       SketchStrip { wood, width: rng.between(2, 121) }
@@ -198,6 +199,7 @@ fn trim_line(sketch: Sketch, trim: SketchTrim?) -> Text {
 pub fn plan_text(sketch: Sketch) -> Text {
   var text = "units {unit(sketch)}\nkerf {amount(sketch, sketch.kerf)}\n"
   text.add("length {amount(sketch, sketch.length)}\n")
+  if sketch.thickness is some(ticks) { text.add("thickness {amount(sketch, ticks)}\n") }
   for strip in sketch.strips {
     text.add("strip {strip.wood} {amount(sketch, strip.width)}\n")
   }
@@ -226,6 +228,8 @@ test "the random plans use every kind of line, and end in every way" {
   for words in ["units in", "trim", "into", "along", "order odd", "even", "all", "2-1", "tumbled"] {
     expect boards.any(job => plan_text(job.sketch).contains(words))
   }
+
+  expect 100 < boards.count(job => job.sketch.thickness is not none) < boards.size - 100
 
   // Some trims shave off less than a blade width, at the ends and at the sides.
   trims = boards.flat_map(job => job.stages.map(made => (made, F64(job.sketch.kerf))))

@@ -2,12 +2,13 @@ import ./helpers { sketch, slab, woods_at }
 import ./plan { Direction }
 
 fn striped(length: Int, widths: [Int]) -> Panel {
-  Panel { length, width: widths.sum(), pieces: slab(length, widths).pieces }
+  Panel { length, width: widths.sum(), thickness: 1, pieces: slab(length, widths).pieces }
 }
 
 fn sketch_slice(sawn: Sawn, at: Int, columns: Int, rows: Int) -> List<Text> {
   row = sawn.slices[at]
-  sketch(Panel { length: sawn.solid.length, width: row.width, pieces: row.pieces }, columns, rows)
+  panel = Panel { length: sawn.solid.length, width: row.width, thickness: 1, pieces: row.pieces }
+  sketch(panel, columns, rows)
 }
 
 test "a crosscut slice has every stripe, and is turned a quarter clockwise" {

@@ -42,6 +42,7 @@ pub spec fn glues_strips(stage: Stage, plan: Plan) -> Bool {
   stage.sawing is none
     and stage.glued.row_widths == plan.strips.map(strip => strip.width)
     and stage.glued.width == plan.strips.sum(strip => Int(strip.width))
+    and stage.glued.thickness == (plan.thickness else 1)
     and stage.glued.solid == Stock { length: plan.length, is_rough: false }
     and is_trimmed(stage.trimmed.panel, stage.glued, plan.slab_trim, plan.kerf)
 }
@@ -58,6 +59,7 @@ pub spec fn carries_out(stage: Stage, panel: Panel, round: Round, kerf: Int) -> 
     and sawing.arrangement.placements.map(placement => placement.slice) == sawing.sorting.used
     and obeys_pins(sawing.arrangement.placements, round)
     and stage.glued.width == sawing.sorting.used.size * round.cut.width
+    and stage.glued.thickness == panel.thickness
     and stage.glued.solid == sawing.sawn.solid
     and is_trimmed(stage.trimmed.panel, stage.glued, round.trim, kerf)
 }

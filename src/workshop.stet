@@ -104,7 +104,7 @@ fn glue_strips(plan: Plan) -> Stage {
   claim if succeeds { glues_strips(result, plan) } else { stage_rules.strips_run_out(plan) }
 
   rows = plan.strips.map(strip => panels.strip_row(strip, plan.length))
-  glued = panels.glue(rows, Stock { length: plan.length, is_rough: false })
+  glued = panels.glue(rows, Stock { length: plan.length, is_rough: false }, plan.strip_thickness())
   size = panel_size(glued.solid, glued.width, plan.slab_trim, plan.kerf)
   Stage { sawing: none, glued, trimmed: trim(glued, size, plan.kerf) }
 }
@@ -176,7 +176,7 @@ fn work_round(panel: Panel, round: Round, kerf: Length) -> Stage {
   arrangement = arranging.arrange(round, sawn, sorting.used, size)
   rows = arrangement.placements.map(placement => placement.row(sawn))
   prove every row in rows { row.width == round.cut.width }
-  glued = panels.glue(rows, sawn.solid)
+  glued = panels.glue(rows, sawn.solid, panel.thickness)
   trimmed = trim(glued, size, kerf)
   Stage { sawing: Sawing { round, panel, sawn, sorting, arrangement }, glued, trimmed }
 }
