@@ -56,6 +56,17 @@ Slices that you don't pin are laid so that the most wood meets its own kind acro
 the round's trim keeps. To have no suggestions, write `pin all`. For a checkerboard, pin them as
 examples/checkerboard.plan does.
 
+## Lumber
+
+With a thickness, a finished board's cut list ends with the plank to rip each wood's strips from:
+
+    Lumber:
+      maple   2 strips  24 x 4 1/8 x 1 in  0.69 board feet
+      walnut  1 strip   24 x 3 x 1 in      0.50 board feet
+
+It has the strips' length and starting thickness, and their total width plus a blade between each
+two. Its sizes and its volume are rounded up. In millimeters, the volume is in liters.
+
 ## What's proved, and what's tested
 
 Proved for every plan, once it has been read:

@@ -2,7 +2,7 @@
 import ./model { Job, Made, Sketch, most_lined_up, ways }
 import ./sketches { amount, plan_text, unit }
 
-// The lines of each stage and then of the board, with single spaces between their words.
+// The lines of each stage, of the board and of the lumber, with single spaces between their words.
 pub fn sections(printed: Str) -> List<List<Text>> {
   printed.split_text("\n\n")
     .filter(section => section != "")
@@ -167,8 +167,38 @@ fn check_board(job: Job, lines: [Text]) {
   check_percent(shown[2], sawdust, all)
 }
 
+// A plank's size is rounded up, if it isn't shown as a fraction.
+fn as_bought(sketch: Sketch, ticks: Int) -> Text {
+  (above, below) = (ticks * sketch.tick.above, sketch.tick.below)
+  if sketch.is_in_inches and 64 * above % below == 0 { return amount(sketch, ticks) }
+  scale = if sketch.is_in_inches { 10_000 } else { 100 }
+  "{F64((scale * above).ceil_div(below)) / F64(scale)}"
+}
+
+fn lumber_lines(sketch: Sketch, thickness: Int) -> List<Text> {
+  var woods = List<Text>(), lines: List<Text> = ["Lumber:"]
+  for strip in sketch.strips { woods.push_unique(strip.wood) }
+  for wood in woods {
+    own = sketch.strips.filter(strip => strip.wood == wood)
+    width = own.sum(strip => strip.width + sketch.kerf) - sketch.kerf
+    size = [sketch.length, width, thickness].map(ticks => as_bought(sketch, ticks)).join(" x ")
+
+    (cubes, name) = if sketch.is_in_inches { (144, "board feet") } else { (1_000_000, "liters") }
+    above = i128(100 * sketch.length * width * thickness) * sketch.tick.above.pow(3)
+    below = i128(cubes) * sketch.tick.below.pow(3)
+    volume = (F64(Int((above + below - 1) / below)) / 100.0).to_fixed(2)
+    lines.push("{wood} {counted(own.size, "strip")} {size} {unit(sketch)} {volume} {name}")
+  }
+
+  lines
+}
+
 pub fn check(job: Job, printed: Str) {
-  listed = sections(printed)
+  var listed = sections(printed)
+  if job.ending is :board and job.sketch.thickness is some(thickness) {
+    expect listed.pop() == lumber_lines(job.sketch, thickness)
+  }
+
   expect listed.size == job.stages.size + (if job.ending is :board { 1 } else { 0 })
   chosen = lying(job, printed)
   for stage, made in job.stages {

@@ -9,9 +9,10 @@ const kilometer = 1_000_000_000_000
 // but no round lengthens that diagonal.
 pub type Length = Int where 1 <= it <= 4 * kilometer
 
-pub table Unit | symbol: Str | nanometers: Int | places: Int {
-  inch         | "in"        | 25_400_000      | 4
-  millimeter   | "mm"        | 1_000_000       | 2
+// Lumber is sold by a volume of so many cubic inches or millimeters.
+pub table Unit | symbol: Str | nanometers: Int | places: Int | volume: Str  | cubes: Int {
+  inch         | "in"        | 25_400_000      | 4           | "board feet" | 144
+  millimeter   | "mm"        | 1_000_000       | 2           | "liters"     | 1_000_000
 }
 
 // A unit that's divided into steps of a nanometer or a little less. Whether a slice ends flush
@@ -92,16 +93,29 @@ fn inch_fraction(sixty_fourths: Int) -> Text {
   if whole == 0 { fraction } else { "{whole} {fraction}" }
 }
 
-// Uses a fraction for sixty-fourths of an inch. A decimal is rounded down, so that a size never
-// promises wood that isn't there.
-pub fn Ruler.number(self, length: Int) -> Text {
-  require length >= 0
+// A length as a count of equal parts of the unit.
+fn Ruler.in_parts(self, length: i128, per_unit: Int, rounding: Round) -> Int {
+  claim if rounding is :ceiling { 0 <= result * @steps - length * per_unit < @steps }
 
-  if @unit is :inch and 64 * length % @steps == 0 { return inch_fraction(64 * length / @steps) }
+  Int((length * per_unit).div_round(@steps, rounding) else panic("a unit has some steps"))
+}
+
+// Uses a fraction for sixty-fourths of an inch. A decimal is rounded down unless the caller says
+// otherwise, so that a size never promises wood that isn't there.
+pub fn Ruler.number(self, length: i128, rounding: Round = :floor) -> Text {
+  require length >= 0
+  claim before Ruler.in_parts(_, measured, _, rounded) {
+    measured == length and rounded == rounding
+  }
+
+  if @unit is :inch and 64 * length % @steps == 0 {
+    return inch_fraction(@in_parts(length, 64, rounding))
+  }
 
   places = @unit.places
-  whole = length / @steps
-  rest = length % @steps * 10.pow(places) / @steps
+  parts = @in_parts(length, 10.pow(places), rounding)
+  whole = parts / 10.pow(places)
+  rest = parts % 10.pow(places)
   if rest == 0 { "{whole}" } else { "{whole}.{rest.zero_pad(places)}".without_trailing_zeros() }
 }
 

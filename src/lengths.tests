@@ -24,6 +24,14 @@ test "lengths are shown as a ruler has them, and otherwise rounded down" {
   expect millimeters.show_size(300_000_000, 3_059_000) == "300 x 3.05 mm"
 }
 
+test "a length can be rounded up instead, even to the next whole number" {
+  expect inches.number(38_100_000, :ceiling) == "1 1/2"
+  expect inches.number(2_540_000, :ceiling) == "0.1"
+  expect inches.number(2_540_001, :ceiling) == "0.1001"
+  expect inches.number(25_399_999, :ceiling) == "1"
+  expect millimeters.number(1, :ceiling) == "0.01"
+}
+
 type Nameable = Length where it <= kilometer
 
 test "a shown length reads back as no more than it was" (unit: Unit, length: Nameable) {

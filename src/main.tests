@@ -502,6 +502,31 @@ test "with a thickness, each panel and the board end with it, in print and in th
   })
 }
 
+test "the lumber is listed by each wood's first strip, whenever its color was given"
+    with scenarios {
+  text = """
+    units in
+    kerf 1/8
+    length 24
+    thickness 1
+    wood teak #b9803f
+    wood walnut #000000
+    strip maple 2
+    strip walnut 3
+    strip maple 2
+    """
+  with_plan(text, () => {
+    expect run_command("plan out").stdout.ends_with("""
+      Wood: 100.0% board, 0.0% offcuts, 0.0% sawdust
+
+      Lumber:
+        maple   2 strips  24 x 4 1/8 x 1 in  0.69 board feet
+        walnut  1 strip   24 x 3 x 1 in      0.50 board feet
+
+      """)
+  })
+}
+
 const diamonds: [u8] = embed "../examples/diamonds.plan"
 
 test "a damaged plan is followed or refused, and never crashes" (position: u16, byte: u8)

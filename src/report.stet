@@ -1,6 +1,8 @@
 // The cut list that's printed, and the words that the pictures share with it.
 import unicode
 import ./arranging { Arrangement, Placement }
+import ./lengths { Length }
+import ./lumber
 import ./panels { Panel }
 import ./plan { Plan, Round }
 import ./stage_rules { glue_order }
@@ -9,7 +11,11 @@ import ./workshop { Outcome, Sawing, Shortage, Stage }
 pub fn report(plan: Plan, outcome: Outcome) -> Text {
   var sections = List<Text>()
   for number, stage in outcome.stages { sections.push(stage_section(plan, number, stage)) }
-  if outcome.board() is some(board) { sections.push(board_section(plan, outcome, board)) }
+  if outcome.board() is some(board) {
+    sections.push(board_section(plan, outcome, board))
+    if plan.thickness is some(thickness) { sections.push(lumber_section(plan, thickness)) }
+  }
+
   sections.join("\n")
 }
 
@@ -141,4 +147,16 @@ fn board_section(plan: Plan, outcome: Outcome, board: Panel) -> Text {
   "Board: {panel_size(plan, board)}\n"
     + "Wood: {percent(panels.area(board.pieces), all)} board, {percent(scrap, all)} offcuts, "
     + "{percent(sawdust, all)} sawdust\n"
+}
+
+fn lumber_section(plan: Plan, thickness: Length) -> Text {
+  planks = lumber.planks(plan.strips, plan.length, thickness, plan.kerf)
+  rows: List<List<Text>> = planks.map(plank => [
+    plan.woods[plank.wood].name,
+    plank.strips.with_noun("strip"),
+    plank.show_size(plan.ruler),
+    plank.show_volume(plan.ruler),
+  ])
+
+  "Lumber:\n" + indented_table(rows)
 }
