@@ -35,12 +35,13 @@ A job's size has no limit, so a huge plan can use up the memory. 300,000 slices 
 |-|-|
 | `units in` or `units mm` | Comes before any length. Write lengths as `2`, `0.75`, `3/4` or `1 1/2`. |
 | `kerf WIDTH`, `length LENGTH` | The blade's width, and the length of the strips. |
-| `thickness SIZE` | The strips' thickness, which is optional. With it, each panel's size ends with its thickness. |
+| `thickness SIZE` | The strips' thickness, which is optional. With it, each panel's size ends with its thickness, and the shares of board, offcuts and sawdust are by volume. |
 | `strip WOOD WIDTH` | The next strip, from the top down. |
 | `wood NAME #rrggbb` | A wood's color, before its first strip. It already knows ash, beech, bloodwood, cherry, mahogany, maple, oak, padauk, purpleheart, walnut, wenge and yellowheart. |
 | `cut WIDTH [across or along] [at DEGREES] [into COUNT]` | Starts a round. It cuts across the newest glue lines unless you say `along`, and makes as many slices as fit unless you give a count. The angle is clockwise, between -90 and 90, and 0 is a straight cut. The width is measured square to the cut. |
 | `order SLICES` | The slices to glue, from the top down. The rest are offcuts. Without it, all are glued as they were sawn. |
 | `pin SLICES [WAY]` | Fixes how these slices lie. Without a way, it's `as-cut`. |
+| `flatten to SIZE` | Brings the whole glue-up above it down to this thickness, before it's trimmed. What comes off is sawdust. It needs a `thickness`, and a stage can have one. |
 | `trim LENGTH x WIDTH` | Cuts the glue-up above it down to this size. Its length is along the newest glue lines. Without it, you get the largest rectangle, less a blade width at each slanted end. |
 
 Slices are numbered from 1 as they're sawn, and named like `3`, `2-5`, `5-2`, `odd`, `even` or

@@ -158,8 +158,8 @@ fn check_board(job: Job, lines: [Text]) {
   expect lines.size == 2
   check_panel(job.sketch, lines[0], "Board: ", made)
 
-  all = F64(job.sketch.length * job.stages[0].rows.sum())
-  board = made.length.size * made.width.size
+  all = F64(job.sketch.length * job.stages[0].rows.sum() * job.stages[0].glued_thickness)
+  board = made.length.size * made.width.size * F64(made.thickness)
   sawdust = job.stages.sum(stage => stage.sawdust)
   shown = blanks(lines[1], "Wood: #% board, #% offcuts, #% sawdust")
   check_percent(shown[0], board, all)
@@ -202,7 +202,12 @@ pub fn check(job: Job, printed: Str) {
   expect listed.size == job.stages.size + (if job.ending is :board { 1 } else { 0 })
   chosen = lying(job, printed)
   for stage, made in job.stages {
-    lines = listed[stage]
+    var lines = copy listed[stage]
+    if job.sketch.flatten_in(stage) is some(thickness) {
+      before = as_shown(job.sketch, made.glued_thickness)
+      expect lines.remove(lines.size - 2) == "Flatten: {before} to {measure(job.sketch, thickness)}"
+    }
+
     known = if stage == 0 {
       slab_lines(job.sketch)
     } else {
@@ -241,10 +246,13 @@ pub fn check_complaint(job: Job, complaint: Str) {
   [line, reason] = blanks(complaint, "slice-flip-glue: line #: stage {stage} runs out of wood: #\n")
     else panic("there are two blanks")
 
-  // A stage begins with its cut, and ends with its trim.
-  is_trim = job.ending is :bad_trim(_, _)
-  expect line
-    == "{if is_trim { lines_before(sketch, stage + 1) } else { lines_before(sketch, stage) + 1 }}"
+  // A stage begins with its cut, and ends with its flatten and then its trim.
+  trim = if stage == 0 { sketch.trim } else { sketch.rounds[stage - 1].trim }
+  expect line.to_int() == match job.ending {
+    :bad_trim(_, _) => lines_before(sketch, stage + 1)
+    :too_thin(_) => lines_before(sketch, stage + 1) - (if trim is none { 0 } else { 1 })
+    else => lines_before(sketch, stage) + 1
+  }
 
   blade = measure(sketch, sketch.kerf)
   match job.ending {
@@ -253,11 +261,13 @@ pub fn check_complaint(job: Job, complaint: Str) {
         + "{unit(sketch)} that can be sawn, with {blade} for each cut"
       check_size(sketch, blanks(reason, pattern)[0], room)
     }
+    :too_thin(have) => {
+      wanted = measure(sketch, sketch.flatten_in(stage) else panic("it's in the plan"))
+      expect reason == "it's to be flattened to {wanted}, but is only {measure(sketch, have)} thick"
+    }
     :bad_trim(length, width) => {
-      trim = (if stage == 0 { sketch.trim } else { sketch.rounds[stage - 1].trim })
-        else panic("only a trim in the plan can be refused")
-
-      size = "{as_shown(sketch, trim.length)} x {measure(sketch, trim.width)}"
+      wanted = trim else panic("only a trim in the plan can be refused")
+      size = "{as_shown(sketch, wanted.length)} x {measure(sketch, wanted.width)}"
       check_sizes(sketch, reason, "the trim is {size}, but there's only ", length, width)
     }
     :no_overlap => expect reason.starts_with("nothing would be left of the glued slices")

@@ -527,6 +527,61 @@ test "the lumber is listed by each wood's first strip, whenever its color was gi
   })
 }
 
+test "a glue-up can be flattened to the thickness that it has" with scenarios {
+  text = """
+    units in
+    kerf 1/8
+    length 24
+    strip walnut 1/3
+    strip maple 6
+    strip walnut 1/3
+    flatten to 1
+    thickness 1
+    """
+  stdout = """
+    Stage 0: Glue 3 strips, each 24 in long
+      walnut  0.3333 in
+      maple   6 in
+      walnut  0.3333 in
+      Flatten: 1 to 1 in
+      Panel: 24 x 6.6666 x 1 in
+
+    Board: 24 x 6.6666 x 1 in
+    Wood: 100.0% board, 0.0% offcuts, 0.0% sawdust
+
+    Lumber:
+      walnut  2 strips  24 x 0.7917 x 1 in  0.14 board feet
+      maple   1 strip   24 x 6 x 1 in       1.00 board feet
+
+    """
+  with_plan(text, () => { expect run_command("plan out") == CommandResult { stdout } })
+}
+
+test "the whole glue-up is flattened before it's trimmed, whichever line comes first"
+    with scenarios {
+  lines = each("flatten to 15\ntrim 46 x 30", "trim 46 x 30\nflatten to 15")
+  with_plan(stripes + "thickness 20\n{lines}", () => {
+    // A quarter is flattened away. Of the rest, 46% is kept and 4% is in the trim's two cuts.
+    expect run_command("plan out").stdout.contains("""
+        Flatten: 20 to 15 mm
+        Panel: 46 x 30 x 15 mm
+
+      Board: 46 x 30 x 15 mm
+      Wood: 34.5% board, 37.5% offcuts, 28.0% sawdust
+      """)
+    expect picture("stage-0").contains(">Flatten: 20 to 15 mm</text>")
+  })
+}
+
+test "flattening to more than there is runs out of wood, before any trim does" with scenarios {
+  stderr = "slice-flip-glue: line 8: stage 0 runs out of wood: "
+    + "it's to be flattened to 21 mm, but is only 20 mm thick\n"
+
+  with_plan(stripes + "thickness 20\ntrim {each(100, 101)} x 30\nflatten to 21", () => {
+    expect run_command("plan out") == CommandResult { exit_code: 1, stderr }
+  })
+}
+
 const diamonds: [u8] = embed "../examples/diamonds.plan"
 
 test "a damaged plan is followed or refused, and never crashes" (position: u16, byte: u8)

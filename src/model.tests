@@ -15,6 +15,7 @@ pub data Sketch {
   length: Int,
   thickness: Int? = none,
   strips: List<SketchStrip>,
+  flatten: Int? = none,
   trim: SketchTrim? = none,
   rounds: List<SketchRound> = [],
 }
@@ -30,7 +31,13 @@ pub data SketchRound {
   into: Int? = none,
   order: List<Name> = [],  // Empty for all the slices.
   pins: List<SketchPin> = [],
+  flatten: Int? = none,
   trim: SketchTrim? = none,
+}
+
+// What a stage is flattened to, if it is.
+pub fn Sketch.flatten_in(self, stage: Int) -> Int? {
+  if stage == 0 { @flatten } else { @rounds[stage - 1].flatten }
 }
 
 pub type Name = range(Int, Int) | odd | even | all
@@ -88,8 +95,9 @@ pub data Made {
   solid: F64,              // the length over which every row has its whole width
   length: Kept,
   width: Kept,
+  glued_thickness: Int,
   thickness: Int,  // of its panel, which is a tick if the plan has none
-  sawdust: F64,    // as an area
+  sawdust: F64,    // as a volume
 }
 
 // What a trim keeps in one direction, and how much of the rest the blade eats.
@@ -99,6 +107,7 @@ pub type Ending =
   | board
   | mistake
   | too_few_slices(needed: Int, fit: Int, room: F64)
+  | too_thin(have: Int)
   | no_overlap
   | bad_trim(most_length: F64, most_width: F64)
 
@@ -135,22 +144,22 @@ fn keep(have: F64, wanted: Int?, kerf: F64, teeth: F64) -> Kept? {
   Kept { start: spare / 2.0, size, eaten: min(spare, 2.0 * kerf) }
 }
 
-fn Sketch.glue(
-  self,
-  rows: [Int],
-  thickness: Int,
-  solid: F64,
-  is_slanted: Bool,
-  trim: SketchTrim?,
-) -> Made {
+// Rows as they're laid for gluing. Slanted ones have a tooth of length `slant` at each end.
+data Laid { rows: List<Int>, thickness: Int, solid: F64, slant: F64? = none }
+
+fn Sketch.glue(self, laid: Laid, flatten: Int?, trim: SketchTrim?) -> Made {
+  Laid { rows, solid, .. } = laid
+  thickness = flatten else laid.thickness
+  if thickness > laid.thickness { fail Ending.too_thin(laid.thickness) }
   kerf = F64(@kerf)
-  teeth = if is_slanted { 2.0 * kerf } else { 0.0 }
+  teeth = if laid.slant is none { 0.0 } else { 2.0 * kerf }
   if solid <= teeth { fail Ending.no_overlap }
   height = F64(rows.sum())
   length = keep(solid, trim?.length, kerf, teeth) else fail Ending.bad_trim(solid - teeth, height)
   width = keep(height, trim?.width, kerf, 0.0) else fail Ending.bad_trim(solid - teeth, height)
-  sawdust = length.eaten * height + width.eaten * length.size
-  Made { rows, solid, length, width, thickness, sawdust }
+  sawdust = (solid + (laid.slant else 0.0)) * height * F64(laid.thickness - thickness)
+    + (length.eaten * height + width.eaten * length.size) * F64(thickness)
+  Made { rows, solid, length, width, glued_thickness: laid.thickness, thickness, sawdust }
 }
 
 fn Sketch.work(self, panel: Made, round: SketchRound) -> Made {
@@ -168,13 +177,20 @@ fn Sketch.work(self, panel: Made, round: SketchRound) -> Made {
     named(round.order, starts.size)
   }
 
-  solid = breadth / angle.cos() - F64(round.width) * angle.tan().abs()
-  glued =
-    @glue(slices.map(_ => round.width), panel.thickness, solid, round.degrees != 0, round.trim)
+  slant = F64(round.width) * angle.tan().abs()
+  laid = Laid {
+    rows: slices.map(_ => round.width),
+    thickness: panel.thickness,
+    solid: breadth / angle.cos() - slant,
+    slant: if round.degrees == 0 { none } else { slant },
+  }
+
+  glued = @glue(laid, round.flatten, round.trim)
   left_over = reach - starts[starts.size - 1] - F64(round.width)
   last_cut = if round.degrees == 0 { min(left_over, F64(@kerf)) } else { F64(@kerf) }
   other_cuts = if round.degrees == 0 { starts.size - 1 } else { starts.size }
-  sawdust = glued.sawdust + (F64(other_cuts * @kerf) + last_cut) * breadth / angle.cos()
+  cuts = (F64(other_cuts * @kerf) + last_cut) * breadth / angle.cos()
+  sawdust = glued.sawdust + cuts * F64(panel.thickness)
   Made { ..glued, starts, slices, sawdust }
 }
 
@@ -184,9 +200,9 @@ pub fn Sketch.follow(self) -> Job {
 
   var stages = List<Made>()
   {
-    stages.push(
-      @glue(@strips.map(strip => strip.width), @thickness else 1, F64(@length), false, @trim)
-    )
+    rows = @strips.map(strip => strip.width)
+    slab = Laid { rows, thickness: @thickness else 1, solid: F64(@length) }
+    stages.push(@glue(slab, @flatten, @trim))
     for at, round in @rounds { stages.push(@work(stages[at], round)) }
   } catch ending {
     return Job { sketch: self, stages, ending }

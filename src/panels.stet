@@ -17,7 +17,7 @@ pub data PanelSize { length: Length, width: Length }
 pub data Row { width: Length, pieces: List<Piece> }
 
 // Rows glued edge to edge, from the top down. The stretch where all are solid is centered on the
-// origin.
+// origin. Its thickness is from before any flattening.
 pub data GlueUp {
   solid: Stock,
   width: Length,
@@ -26,7 +26,7 @@ pub data GlueUp {
   pieces: List<Piece>,
 }
 
-// Areas, in square steps.
+// Areas, in square steps, unless they've been multiplied by a depth.
 pub data Waste { sawdust: F64 = 0.0, scrap: F64 = 0.0 }
 
 pub data Trimmed {
@@ -44,6 +44,10 @@ pub fn moved(pieces: [Piece], to: fn(Point) -> Point) -> List<Piece> {
 
 pub fn Waste.plus(self, other: Waste) -> Waste {
   Waste { sawdust: @sawdust + other.sawdust, scrap: @scrap + other.scrap }
+}
+
+pub fn Waste.times(self, depth: F64) -> Waste {
+  Waste { sawdust: @sawdust * depth, scrap: @scrap * depth }
 }
 
 pub fn strip_row(strip: Strip, length: Length) -> Row {
@@ -124,11 +128,20 @@ pub spec fn can_trim(solid: Stock, across: Int, kerf: Int, length: Int, width: I
   slices_fit(solid, kerf, length, 1) and width <= across
 }
 
-// Cuts the ends and then the sides. Returns none if the size doesn't fit.
-pub fn GlueUp.trim(self, kerf: Length, length: Length, width: Length) -> Trimmed? {
+// Cuts the ends and then the sides, once the glue-up has been flattened to `thickness`. Returns
+// none if the length or the width doesn't fit.
+pub fn GlueUp.trim(
+  self,
+  kerf: Length,
+  length: Length,
+  width: Length,
+  thickness: Length,
+) -> Trimmed? {
   claim (result is not none) == can_trim(@solid, @width, kerf, length, width)
   claim if result is some(trimmed) {
-    trimmed.panel.length == length and trimmed.panel.width == width
+    trimmed.panel.length == length
+      and trimmed.panel.width == width
+      and trimmed.panel.thickness == thickness
   }
 
   claim before divide(_, feed, layout) {
@@ -149,6 +162,6 @@ pub fn GlueUp.trim(self, kerf: Length, length: Length, width: Length) -> Trimmed
   pieces = moved(kept_portion(by_sides).pieces, point => point - center)
   lost = (by_ends + by_sides).filter(portion => portion.part is not :kept)
   removed = lost.flat_map(portion => copy portion.pieces)
-  panel = Panel { length, width, thickness: @thickness, pieces }
+  panel = Panel { length, width, thickness, pieces }
   Trimmed { panel, center, removed, waste: waste_in(lost) }
 }

@@ -1,13 +1,13 @@
 import ./helpers { sketch, slab }
 
 test "strips are glued from the top down, and need no trimming" {
-  trimmed = slab(100, [10, 20, 10]).trim(2, 100, 40) else panic("it fits")
+  trimmed = slab(100, [10, 20, 10]).trim(2, 100, 40, 1) else panic("it fits")
   expect sketch(trimmed.panel, 2, 4) == ["00", "11", "11", "22"]
   expect trimmed.waste == Waste {}
 }
 
 test "a trim keeps the middle, and accounts for the rest" {
-  trimmed = slab(100, [10, 20, 10]).trim(2, 50, 30) else panic("it fits")
+  trimmed = slab(100, [10, 20, 10]).trim(2, 50, 30, 1) else panic("it fits")
   expect sketch(trimmed.panel, 1, 6) == ["0", "1", "1", "1", "1", "2"]
   expect area(trimmed.panel.pieces) == 1500.0
   expect trimmed.waste
@@ -15,18 +15,18 @@ test "a trim keeps the middle, and accounts for the rest" {
 }
 
 test "a trim whose cuts hang past the sides keeps the middle, and only wood is sawdust" {
-  trimmed = slab(100, [10, 10]).trim(6, 100, 12) else panic("it fits")
+  trimmed = slab(100, [10, 10]).trim(6, 100, 12, 1) else panic("it fits")
   expect trimmed.center == vec2(0.0, 0.0) and trimmed.waste == Waste { sawdust: 8.0 * 100.0 }
   expect sketch(trimmed.panel, 1, 6) == ["0", "0", "0", "1", "1", "1"]
 }
 
 test "a trim that's too large is refused" {
-  expect slab(100, [10]).trim(2, 101, 10) is none
-  expect slab(100, [10]).trim(2, 100, 11) is none
+  expect slab(100, [10]).trim(2, 101, 10, 1) is none
+  expect slab(100, [10]).trim(2, 100, 11, 1) is none
 }
 
 test "a trim whose cuts hang past the ends keeps the middle" {
-  trimmed = slab(100, [10]).trim(6, 92, 10) else panic("it fits")
+  trimmed = slab(100, [10]).trim(6, 92, 10, 1) else panic("it fits")
   expect trimmed.center == vec2(0.0, 0.0) and trimmed.waste == Waste { sawdust: 8.0 * 10.0 }
   expect trimmed.panel.pieces == [Piece { wood: 0, shape: shapes.rectangle(92, 10) }]
 }
@@ -37,7 +37,7 @@ test "the wood fills its panel after any trim, and is from the middle to the nea
   spare_width = each(0, 1, 2, 3, 4, 5, 9)
   length = 100 - spare_length
   width = 40 - spare_width
-  trimmed = slab(100, [40]).trim(2, length, width) else panic("it fits")
+  trimmed = slab(100, [40]).trim(2, length, width, 1) else panic("it fits")
   [piece] = trimmed.panel.pieces else panic("one strip is one piece")
   expect piece.shape.extent(vec2(1.0, 0.0)) == (-F64(length) / 2.0, F64(length) / 2.0)
   expect piece.shape.extent(vec2(0.0, 1.0)) == (-F64(width) / 2.0, F64(width) / 2.0)

@@ -1,11 +1,13 @@
 // Reads a plan from text. README.md describes the format.
 import ./flips { Flip }
 import ./lengths { Denominator, Length, Ruler, Unit }
-import ./plan { Angle, Color, Cut, Mistake, Pin, Plan, Round, Species, Strip, Trim, Wood, WoodId }
+import ./plan {
+  Angle, Color, Cut, Flatten, Mistake, Pin, Plan, Round, Species, Strip, Trim, Wood, WoodId,
+}
 import ./selection { Selection, read_number }
 import ./words { Words }
 
-type Keyword = units | kerf | length | wood | strip | cut | order | pin | trim | thickness
+type Keyword = units | kerf | length | wood | strip | cut | order | pin | trim | thickness | flatten
 
 // A plan as far as it has been read.
 type Draft {
@@ -17,8 +19,10 @@ type Draft {
   woods: List<Wood> = [],
   strips: List<Strip> = [],
   slab_width: Int = 0,
+  slab_flatten: Flatten? = none,
   slab_trim: Trim? = none,
   rounds: List<Round> = [],
+  without_thickness: Mistake? = none,  // what's wrong if no line turns out to give one
 }
 
 pub fn parse(text: Str) -> Plan {
@@ -36,8 +40,9 @@ pub fn parse(text: Str) -> Plan {
   kerf = draft.kerf else fail missing("kerf")
   length = draft.length else fail missing("length")
   if draft.strips.is_empty() { fail missing("strip") }
-  Draft { thickness, woods, strips, slab_trim, rounds, .. } = take draft
-  Plan { ruler, kerf, length, thickness, woods, strips, slab_trim, rounds }
+  if draft.thickness is none and draft.without_thickness is some(mistake) { fail mistake }
+  Draft { thickness, woods, strips, slab_flatten, slab_trim, rounds, .. } = take draft
+  Plan { ruler, kerf, length, thickness, woods, strips, slab_flatten, slab_trim, rounds }
 }
 
 fn missing(keyword: Str) -> Mistake {
@@ -61,6 +66,7 @@ fn Draft.read_line(edit self, edit words: Words) {
       @latest_round().order = order
     }
     :pin => @read_pin(edit words)
+    :flatten => @read_flatten(edit words)
     :trim => @read_trim(edit words)
   }
 }
@@ -73,6 +79,11 @@ fn Draft.already_has(self, keyword: Keyword) -> Bool {
     :length => @length is not none
     :thickness => @thickness is not none
     :order => @rounds.last()?.order is not none
+    :flatten => if @rounds.last() is some(round) {
+      round.flatten is not none
+    } else {
+      @slab_flatten is not none
+    }
     :trim => if @rounds.last() is some(round) {
       round.trim is not none
     } else {
@@ -125,6 +136,8 @@ fn Draft.read_strip(edit self, edit words: Words) {
   if not @rounds.is_empty() or @slab_trim is not none {
     fail words.mistake("strips have to come before the first cut or trim")
   }
+
+  if @slab_flatten is not none { fail words.mistake("strips have to come before \"flatten\"") }
 
   name = words.word("the name of a wood")
   wood = @find_wood(name)
@@ -180,6 +193,20 @@ fn Draft.read_pin(edit self, edit words: Words) {
   }
 
   @latest_round().pins.push(pin)
+}
+
+// The thickness may be given further down.
+fn Draft.need_thickness(edit self, words: Words, purpose: Str) {
+  if @without_thickness is not none { return }
+  @without_thickness = words.mistake("\"{purpose}\" needs a \"thickness\" line in the plan")
+}
+
+// flatten to THICKNESS
+fn Draft.read_flatten(edit self, edit words: Words) {
+  if not words.skip("to") { fail words.expected("\"to\" and a thickness") }
+  flatten = Flatten { line: words.line, thickness: @read_length(edit words) }
+  @need_thickness(words, "flatten")
+  if @rounds.is_empty() { @slab_flatten = flatten } else { @latest_round().flatten = flatten }
 }
 
 // trim LENGTH x WIDTH

@@ -121,3 +121,20 @@ test "a thickness is optional, and can be given once, anywhere" {
   expect complaint("thickness 1\ncut 1\nthickness 1") == "6: \"thickness\" was already given"
   expect complaint("thickness 0").starts_with("4: \"0\" isn't a length")
 }
+
+test "a flatten belongs to the glue-up above it, which has one at most" {
+  read =
+    parse(heading + "strip oak 1\nflatten to 2\ncut 1\ntrim 1 x 1\nflatten to 1 1/2\nthickness 3")
+  expect read.slab_flatten == Flatten { line: 5, thickness: 2_000_000 }
+  expect read.rounds[0].flatten == Flatten { line: 8, thickness: 1_500_000 }
+  expect complaint("flatten 1") == "4: expected \"to\" and a thickness, but found \"1\""
+  expect complaint(each("", "cut 1") + "\nflatten to 2\nflatten to 1")
+    == "6: \"flatten\" was already given"
+  expect complaint("strip oak 1\nflatten to 1\nstrip oak 1")
+    == "6: strips have to come before \"flatten\""
+}
+
+test "a flatten needs a thickness" {
+  expect complaint("strip oak 1\nflatten to 2\ncut 1\nflatten to 1")
+    == "5: \"flatten\" needs a \"thickness\" line in the plan"
+}

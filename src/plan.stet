@@ -10,6 +10,7 @@ pub data Plan {
   thickness: Length?,  // of every strip
   woods: List<Wood>,
   strips: List<Strip>,
+  slab_flatten: Flatten?,
   slab_trim: Trim?,
   rounds: List<Round>,
 }
@@ -42,6 +43,7 @@ pub data Round {
   count: Number? = none,     // or else as many slices as fit
   order: Selection? = none,  // or else all of them, as they were sawn
   pins: List<Pin> = [],
+  flatten: Flatten? = none,
   trim: Trim? = none,  // or else the largest rectangle
 }
 
@@ -62,6 +64,9 @@ pub fn Round.fewest_slices(self) -> Number {
 }
 
 pub data Pin { slices: Selection, flip: Flip = :as_cut }
+
+// The thickness that a whole glue-up is brought down to, before it's trimmed.
+pub data Flatten { line: Int, thickness: Length }
 
 // The size that a glue-up is cut down to. Its length is along the newest glue lines.
 pub data Trim { line: Int, length: Length, width: Length }

@@ -25,6 +25,9 @@ pub fn shortage_message(plan: Plan, stage: Int, shortage: Shortage) -> Text {
       "it needs {needed.with_noun("slice")}, but has room for {fit} in the {plan.ruler.show(room)} "
         + "that can be sawn, with {plan.ruler.show(plan.kerf)} for each cut"
     }
+    :thickness(wanted, have) => {
+      "it's to be flattened to {plan.ruler.show(wanted)}, but is only {plan.ruler.show(have)} thick"
+    }
     :trim(wanted, length, width) => {
       most = plan.ruler.show_size(length, width)
       "the trim is {plan.ruler.show_size(wanted.length, wanted.width)}, but there's only {most}"
@@ -121,6 +124,11 @@ pub fn summary(plan: Plan, stage: Stage) -> List<Text> {
     lines.push(joints_line(sawing.arrangement))
   }
 
+  if stage.is_flattened {
+    before = plan.ruler.number(stage.glued.thickness)
+    lines.push("Flatten: {before} to {plan.ruler.show(stage.trimmed.panel.thickness)}")
+  }
+
   lines.push("Panel: {panel_size(plan, stage.trimmed.panel)}")
   lines
 }
@@ -141,11 +149,14 @@ fn stage_section(plan: Plan, number: Int, stage: Stage) -> Text {
 fn percent(part: F64, whole: F64) -> Text { "{(100.0 * part / whole).to_fixed(1)}%" }
 
 fn board_section(plan: Plan, outcome: Outcome, board: Panel) -> Text {
+  // Each volume is the area that it would cover if it were as thick as the strips.
+  layer = plan.strip_thickness()
   all = panels.area(outcome.stages[0].glued.pieces)
-  sawdust = outcome.stages.sum(stage => stage.waste().sawdust)
-  scrap = outcome.stages.sum(stage => stage.waste().scrap)
+  kept = panels.area(board.pieces) * (F64(board.thickness) / F64(layer))
+  sawdust = outcome.stages.sum(stage => stage.waste(layer).sawdust)
+  scrap = outcome.stages.sum(stage => stage.waste(layer).scrap)
   "Board: {panel_size(plan, board)}\n"
-    + "Wood: {percent(panels.area(board.pieces), all)} board, {percent(scrap, all)} offcuts, "
+    + "Wood: {percent(kept, all)} board, {percent(scrap, all)} offcuts, "
     + "{percent(sawdust, all)} sawdust\n"
 }
 

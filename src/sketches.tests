@@ -70,6 +70,17 @@ fn random_trim(edit rng: Rng, sketch: Sketch) -> SketchTrim? {
   SketchTrim { length, width: random_size(edit rng, made.width.size, sketch.kerf) }
 }
 
+// Perhaps a thickness to flatten the last glue-up of a sketch to.
+fn random_flatten(edit rng: Rng, sketch: Sketch) -> Int? {
+  made = try sketch.follow().stages.get(sketch.rounds.size)
+  if sketch.thickness is none or rng.below(2) == 0 { return none }
+  match rng.below(12) {
+    0 => made.thickness + 1
+    1 | 2 => made.thickness
+    else => rng.between(1, made.thickness)
+  }
+}
+
 fn random_round(edit rng: Rng, sketch: Sketch) -> SketchRound {
   var round = SketchRound {
     width: rng.between(5, 34),
@@ -144,9 +155,11 @@ pub fn any_job(edit rng: Rng) -> Job {
     }),
   }
 
+  sketch.flatten = random_flatten(edit rng, sketch)
   sketch.trim = random_trim(edit rng, sketch)
   for at in 0..rng.below(4) {
     sketch.rounds.push(random_round(edit rng, sketch))
+    sketch.rounds[at].flatten = random_flatten(edit rng, sketch)
     sketch.rounds[at].trim = random_trim(edit rng, sketch)
   }
 
@@ -191,6 +204,11 @@ fn names_text(names: [Name]) -> Text {
   words.join(" ")
 }
 
+fn flatten_line(sketch: Sketch, thickness: Int?) -> Text {
+  ticks = thickness else return ""
+  "flatten to {amount(sketch, ticks)}\n"
+}
+
 fn trim_line(sketch: Sketch, trim: SketchTrim?) -> Text {
   size = trim else return ""
   "trim {amount(sketch, size.length)} x {amount(sketch, size.width)}\n"
@@ -204,13 +222,13 @@ pub fn plan_text(sketch: Sketch) -> Text {
     text.add("strip {strip.wood} {amount(sketch, strip.width)}\n")
   }
 
-  text.add(trim_line(sketch, sketch.trim))
+  text.add(flatten_line(sketch, sketch.flatten) + trim_line(sketch, sketch.trim))
   for round in sketch.rounds {
     text.add("cut {amount(sketch, round.width)} {if round.is_along { "along" } else { "across" }}")
     text.add(" at {round.degrees}{if round.into is some(count) { " into {count}" } else { "" }}\n")
     if round.order.size > 0 { text.add("order {names_text(round.order)}\n") }
     for pin in round.pins { text.add("pin {names_text(pin.slices)} {pin.way}\n") }
-    text.add(trim_line(sketch, round.trim))
+    text.add(flatten_line(sketch, round.flatten) + trim_line(sketch, round.trim))
   }
 
   text
@@ -221,7 +239,7 @@ test "the random plans use every kind of line, and end in every way" {
   jobs = List.filled_by(500, _ => any_job(edit rng))
   expect jobs.any(job => job.ending is :mistake) and jobs.any(job => job.ending is :bad_trim(_, _))
   expect jobs.any(job => job.ending is :too_few_slices(_, _, _))
-  expect jobs.any(job => job.ending is :no_overlap)
+  expect jobs.any(job => job.ending is :no_overlap) and jobs.any(job => job.ending is :too_thin(_))
 
   boards = jobs.filter(job => job.ending is :board)
   expect boards.size > 250 and boards.count(job => job.stages.size == 4) > 25
@@ -230,6 +248,8 @@ test "the random plans use every kind of line, and end in every way" {
   }
 
   expect 100 < boards.count(job => job.sketch.thickness is not none) < boards.size - 100
+
+  expect boards.count(job => job.sketch.rounds.any(round => round.flatten is not none)) > 25
 
   // Some trims shave off less than a blade width, at the ends and at the sides.
   trims = boards.flat_map(job => job.stages.map(made => (made, F64(job.sketch.kerf))))

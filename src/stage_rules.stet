@@ -3,7 +3,7 @@
 import ./arranging { is_torn, obeys_pins }
 import ./lengths { Length }
 import ./panels { GlueUp, Panel, can_trim }
-import ./plan { Plan, Round, Trim }
+import ./plan { Flatten, Plan, Round, Trim }
 import ./saw { Stock, slices_fit }
 import ./selection { Number, Selection }
 import ./slicing { Sawn, sawable, solid_stretch }
@@ -38,17 +38,26 @@ pub spec fn is_trimmed(panel: Panel, glued: GlueUp, wanted: Trim?, kerf: Int) ->
   }
 }
 
+// Whether the stage's panel is as thick as was wanted, or else as its glue-up, and no thicker than
+// that glue-up.
+spec fn flattens(stage: Stage, wanted: Flatten?) -> Bool {
+  stage.is_flattened == (wanted is not none)
+    and stage.trimmed.panel.thickness == (wanted?.thickness else stage.glued.thickness)
+    and stage.trimmed.panel.thickness <= stage.glued.thickness
+}
+
 pub spec fn glues_strips(stage: Stage, plan: Plan) -> Bool {
   stage.sawing is none
     and stage.glued.row_widths == plan.strips.map(strip => strip.width)
     and stage.glued.width == plan.strips.sum(strip => Int(strip.width))
     and stage.glued.thickness == (plan.thickness else 1)
     and stage.glued.solid == Stock { length: plan.length, is_rough: false }
+    and flattens(stage, plan.slab_flatten)
     and is_trimmed(stage.trimmed.panel, stage.glued, plan.slab_trim, plan.kerf)
 }
 
 // Whether a stage sawed the panel as the round says, glued just the slices that it names, in its
-// order and keeping to its pins, and trimmed them to its size.
+// order and keeping to its pins, and flattened and trimmed them to its size.
 pub spec fn carries_out(stage: Stage, panel: Panel, round: Round, kerf: Int) -> Bool {
   stage.sawing is some(sawing)
     and identical(sawing.round, round)
@@ -61,6 +70,7 @@ pub spec fn carries_out(stage: Stage, panel: Panel, round: Round, kerf: Int) -> 
     and stage.glued.width == sawing.sorting.used.size * round.cut.width
     and stage.glued.thickness == panel.thickness
     and stage.glued.solid == sawing.sawn.solid
+    and flattens(stage, round.flatten)
     and is_trimmed(stage.trimmed.panel, stage.glued, round.trim, kerf)
 }
 
@@ -82,20 +92,31 @@ pub spec fn has_room(solid: Stock, across: Int, wanted: Trim?, kerf: Int) -> Boo
   }
 }
 
-// Whether there's no way to saw the round's slices from the panel, and trim them once they're
-// glued.
+pub spec fn is_too_thin(have: Int, wanted: Flatten?) -> Bool {
+  wanted is some(flatten) and flatten.thickness > have
+}
+
+// Whether there's no way to saw the round's slices from the panel, and to flatten and trim them
+// once they're glued.
 pub spec fn runs_out(panel: Panel, round: Round, kerf: Int) -> Bool {
   every count: Size {
     if is_slice_count(count, sawable(panel, round.cut), round, kerf) {
       across = glue_order(round, count).size * round.cut.width
-      not has_room(solid_stretch(panel, round.cut), across, round.trim, kerf)
+      is_too_thin(panel.thickness, round.flatten)
+        or not has_room(solid_stretch(panel, round.cut), across, round.trim, kerf)
     }
   }
 }
 
 pub spec fn strips_run_out(plan: Plan) -> Bool {
   across = plan.strips.sum(strip => Int(strip.width))
-  not has_room(Stock { length: plan.length, is_rough: false }, across, plan.slab_trim, plan.kerf)
+  is_too_thin(plan.thickness else 1, plan.slab_flatten)
+    or not has_room(
+      Stock { length: plan.length, is_rough: false },
+      across,
+      plan.slab_trim,
+      plan.kerf,
+    )
 }
 
 // Whether there's too little wood for the stage that comes after these.

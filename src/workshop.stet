@@ -3,15 +3,16 @@ import ./arranging { Arrangement }
 import ./contradictions
 import ./lengths { Length }
 import ./panels { GlueUp, Panel, PanelSize, Trimmed, Waste }
-import ./plan { Plan, Round, Trim }
+import ./plan { Flatten, Plan, Round, Trim }
 import ./saw { Stock }
 import ./selection { Selection }
 import ./slicing { Sawn }
 import ./sorting { Sorting }
 import ./stage_rules { carries_out, contradicts_itself, follows, glues_strips, next_runs_out }
 
-// Each stage ends by gluing rows together and trimming them to a rectangle.
-pub data Stage { sawing: Sawing?, glued: GlueUp, trimmed: Trimmed }
+// Each stage ends by gluing rows together, perhaps flattening them, and trimming them to a
+// rectangle.
+pub data Stage { sawing: Sawing?, glued: GlueUp, is_flattened: Bool, trimmed: Trimmed }
 
 pub data Sawing {
   round: Round,
@@ -26,6 +27,7 @@ pub data Shortage { line: Int, lack: Lack }
 
 pub type Lack =
   | slices(needed: Int, fit: Int, room: Size)
+  | thickness(wanted: Length, have: Length)
   | trim(wanted: Trim, most_length: Length, most_width: Length)
   | overlap  // Too little of the glue-up is solid to square its ends.
 
@@ -39,11 +41,21 @@ pub fn Outcome.board(self) -> read Panel? {
   @stages.last()?.trimmed.panel
 }
 
-// Slices that weren't used count as scrap.
-pub fn Stage.waste(self) -> Waste {
-  sawing = @sawing else return @trimmed.waste
+// By volume, as the area that it would cover in a layer that's this thick. Slices that weren't used
+// count as scrap.
+pub fn Stage.waste(self, layer: Length) -> Waste {
+  depth = F64(@trimmed.panel.thickness) / F64(layer)
+  var waste = @trimmed.waste.times(depth)
+  if @is_flattened {
+    shaved = F64(@glued.thickness - @trimmed.panel.thickness) / F64(layer)
+    waste.sawdust += panels.area(@glued.pieces) * shaved
+  }
+
+  sawing = @sawing else return waste
   unused = sawing.sorting.offcuts.sum(number => panels.area(sawing.sawn.slices[number - 1].pieces))
-  @trimmed.waste.plus(sawing.sawn.waste).plus(Waste { scrap: unused })
+  waste
+    .plus(sawing.sawn.waste.times(F64(sawing.panel.thickness) / F64(layer)))
+    .plus(Waste { scrap: unused * (F64(@glued.thickness) / F64(layer)) })
 }
 
 pub fn follow(plan: Plan) -> Outcome {
@@ -105,8 +117,22 @@ fn glue_strips(plan: Plan) -> Stage {
 
   rows = plan.strips.map(strip => panels.strip_row(strip, plan.length))
   glued = panels.glue(rows, Stock { length: plan.length, is_rough: false }, plan.strip_thickness())
+  thickness = panel_thickness(glued.thickness, plan.slab_flatten)
   size = panel_size(glued.solid, glued.width, plan.slab_trim, plan.kerf)
-  Stage { sawing: none, glued, trimmed: trim(glued, size, plan.kerf) }
+  trimmed = trim(glued, size, thickness, plan.kerf)
+  Stage { sawing: none, glued, is_flattened: plan.slab_flatten is not none, trimmed }
+}
+
+// What a glue-up will be flattened to.
+fn panel_thickness(have: Length, wanted: Flatten?) -> Length {
+  claim fails == stage_rules.is_too_thin(have, wanted)
+
+  flatten = wanted else return have
+  if flatten.thickness > have {
+    fail Shortage { line: flatten.line, lack: :thickness(flatten.thickness, have) }
+  }
+
+  flatten.thickness
 }
 
 // What a glue-up will be trimmed to, if its rows are `across` wide together.
@@ -122,8 +148,8 @@ fn panel_size(solid: Stock, across: Length, wanted: Trim?, kerf: Length) -> Pane
   PanelSize { length: size.length, width: size.width }
 }
 
-fn trim(glued: GlueUp, size: PanelSize, kerf: Length) -> Trimmed {
-  glued.trim(kerf, size.length, size.width) else panic("the size was checked")
+fn trim(glued: GlueUp, size: PanelSize, thickness: Length, kerf: Length) -> Trimmed {
+  glued.trim(kerf, size.length, size.width, thickness) else panic("the size was checked")
 }
 
 fn saw_slices(panel: Panel, round: Round, kerf: Length) -> Sawn {
@@ -171,12 +197,14 @@ fn work_round(panel: Panel, round: Round, kerf: Length) -> Stage {
 
   sawn = saw_slices(panel, round, kerf)
   sorting = sort_slices(round, sawn.slices.size)
+  thickness = panel_thickness(panel.thickness, round.flatten)
   if sawn.solid.largest_trim(kerf) < 1 { fail Shortage { line: round.line, lack: :overlap } }
   size = panel_size(sawn.solid, sorting.used.size * round.cut.width, round.trim, kerf)
   arrangement = arranging.arrange(round, sawn, sorting.used, size)
   rows = arrangement.placements.map(placement => placement.row(sawn))
   prove every row in rows { row.width == round.cut.width }
   glued = panels.glue(rows, sawn.solid, panel.thickness)
-  trimmed = trim(glued, size, kerf)
-  Stage { sawing: Sawing { round, panel, sawn, sorting, arrangement }, glued, trimmed }
+  trimmed = trim(glued, size, thickness, kerf)
+  sawing = Sawing { round, panel, sawn, sorting, arrangement }
+  Stage { sawing, glued, is_flattened: round.flatten is not none, trimmed }
 }

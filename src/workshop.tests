@@ -132,13 +132,14 @@ test "no wood appears or vanishes, and every panel is solid" (seed: u32) {
   drawn = started_job(edit rng).sketch
   written = parser.parse(plan_text(drawn))
   tick = steps_per_tick(drawn, written.ruler.steps)
-  var left = F64(drawn.length * drawn.strips.sum(strip => strip.width)) * tick * tick
+  thickness = drawn.thickness.map(ticks => F64(ticks) * tick) else 1.0
+  var left = F64(drawn.length * drawn.strips.sum(strip => strip.width)) * tick * tick * thickness
   tolerance = left * 1e-9
   for stage in follow(written).stages {
     panel = stage.trimmed.panel
-    left -= stage.waste().sawdust + stage.waste().scrap
-    expect panels.area(panel.pieces).is_near(left, tolerance)
-    expect (F64(panel.length) * F64(panel.width)).is_near(left, tolerance)
+    left -= stage.waste(1).sawdust + stage.waste(1).scrap
+    expect (panels.area(panel.pieces) * F64(panel.thickness)).is_near(left, tolerance)
+    expect (F64(panel.length) * F64(panel.width) * F64(panel.thickness)).is_near(left, tolerance)
   }
 }
 
@@ -226,7 +227,7 @@ test "from a nanometer to a kilometer and at any angle, no wood is lost and it c
   for stage in outcome.stages {
     panel = stage.trimmed.panel
     kept = panels.area(panel.pieces)
-    waste = stage.waste()
+    waste = stage.waste(1)
     expect (kept + waste.sawdust + waste.scrap).is_near(before, before * 1e-6)
 
     // An edge may be snapped to a corner that's within the slack of it.
