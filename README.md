@@ -11,8 +11,9 @@ The folder gets `stage-0.svg` for the strips, `stage-1.svg` and so on for the ro
 `board.svg`. Any files with such names that were there before are removed. Runs that share a
 folder take turns, so it ends up with the pictures of just one.
 
-It exits with 1 if the wood runs out, after printing and drawing the stages up to there. It exits
-with 2 for a mistake in the plan or the command, and with 3 if a file can't be read or written.
+It exits with 1 if the wood runs out, or if standing rows are over a kilometer wide together, after
+printing and drawing the stages up to there. It exits with 2 for a mistake in the plan or the
+command, and with 3 if a file can't be read or written.
 
 A job's size has no limit, so a huge plan can use up the memory. 300,000 slices take about 1 GB, and
 20 rounds of about 80 slices take over 2 GB.
@@ -38,7 +39,7 @@ A job's size has no limit, so a huge plan can use up the memory. 300,000 slices 
 | `thickness SIZE` | The strips' thickness, which is optional. With it, each panel's size ends with its thickness, and the shares of board, offcuts and sawdust are by volume. |
 | `strip WOOD WIDTH` | The next strip, from the top down. |
 | `wood NAME #rrggbb` | A wood's color, before its first strip. It already knows ash, beech, bloodwood, cherry, mahogany, maple, oak, padauk, purpleheart, walnut, wenge and yellowheart. |
-| `cut WIDTH [across or along] [at DEGREES] [into COUNT]` | Starts a round. It cuts across the newest glue lines unless you say `along`, and makes as many slices as fit unless you give a count. The angle is clockwise, between -90 and 90, and 0 is a straight cut. The width is measured square to the cut. |
+| `cut WIDTH [across or along] [at DEGREES] [into COUNT] [on end]` | Starts a round. It cuts across the newest glue lines unless you say `along`, and makes as many slices as fit unless you give a count. The angle is clockwise, between -90 and 90, and 0 is a straight cut. The width is measured square to the cut. For `on end`, see "End grain". |
 | `order SLICES` | The slices to glue, from the top down. The rest are offcuts. Without it, all are glued as they were sawn. |
 | `pin SLICES [WAY]` | Fixes how these slices lie. Without a way, it's `as-cut`. |
 | `flatten to SIZE` | Brings the whole glue-up above it down to this thickness, before it's trimmed. What comes off is sawdust. It needs a `thickness`, and a stage can have one. |
@@ -56,6 +57,16 @@ lies in one of four ways:
 Slices that you don't pin are laid so that the most wood meets its own kind across the joints that
 the round's trim keeps. To have no suggestions, write `pin all`. For a checkerboard, pin them as
 examples/checkerboard.plan does.
+
+## End grain
+
+With `on end`, the slices are sawn as usual, and each is rolled a quarter turn so that a sawn face is
+up. Each row is then as wide as the sawn panel was thick, and the glue-up is as thick as the slices
+were wide. Orders, pins, flips and trims work on the standing rows, and later rounds saw the new
+panel as usual.
+
+It needs a `thickness`. Only a straight cut across can be on end, and only if every earlier round was
+a straight cut along, since otherwise the board's two faces could differ.
 
 ## Lumber
 

@@ -102,7 +102,7 @@ pub fn arrange(round: Round, sawn: Sawn, used: [Number], size: PanelSize) -> Arr
   proved require every slice in used { not is_torn(slice, round.pins) }
   claim result.placements.map(placement => placement.slice) == used
   claim obeys_pins(result.placements, round)
-  claim judges_kept_wood(result, round.cut.width, size.length, size.width)
+  claim judges_kept_wood(result, sawn.row_width, size.length, size.width)
 
   // The slices lie as the search says, and it was free to choose for all that aren't pinned.
   claim any suggesting.suggest(held, _) returned best {
@@ -116,7 +116,7 @@ pub fn arrange(round: Round, sawn: Sawn, used: [Number], size: PanelSize) -> Arr
     identical(slices, sawn)
       and order == used
       and length == size.length
-      and kept_joints(used.size, round.cut.width, size.width) == counted
+      and kept_joints(used.size, sawn.row_width, size.width) == counted
   }
 
   claim before suggesting.suggest(_, given) {
@@ -124,7 +124,7 @@ pub fn arrange(round: Round, sawn: Sawn, used: [Number], size: PanelSize) -> Arr
   }
 
   pins = used.map(slice => pinned_flip(slice, round.pins))
-  is_kept = kept_joints(used.size, round.cut.width, size.width)
+  is_kept = kept_joints(used.size, sawn.row_width, size.width)
   measured = measure_joints(sawn, used, is_kept, size.length)
   suggested = suggesting.suggest(pins, measured)
   placements = List.filled_by(used.size, at => {

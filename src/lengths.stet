@@ -6,7 +6,8 @@
 const kilometer = 1_000_000_000_000
 
 // There can be two steps to a nanometer. An angled slice can be as long as its panel's diagonal,
-// but no round lengthens that diagonal.
+// but only standing slices on end can lengthen that diagonal, and to under one and a half
+// kilometers.
 pub type Length = Int where 1 <= it <= 4 * kilometer
 
 // Lumber is sold by a volume of so many cubic inches or millimeters.
@@ -35,8 +36,14 @@ pub fn Ruler.new(unit: Unit, denominators: [Denominator]) -> Ruler {
   Ruler { unit, steps: unit.nanometers.round_up(common) }
 }
 
+pub spec fn Ruler.is_over_a_kilometer(self, length: Int) -> Bool {
+  length * @unit.nanometers > kilometer * @steps
+}
+
 // A kilometer.
 pub fn Ruler.longest(self) -> Int {
+  claim not @is_over_a_kilometer(result) and @is_over_a_kilometer(result + 1)
+
   kilometer.mul_div(@steps, @unit.nanometers, :floor) else panic("a step is about a nanometer")
 }
 

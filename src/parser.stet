@@ -157,7 +157,7 @@ fn read_angle(word: Str) -> Angle? {
   Angle.of(if word.starts_with("-") { -degrees } else { degrees })
 }
 
-// cut WIDTH [across | along] [at DEGREES] [into COUNT]
+// cut WIDTH [across | along] [at DEGREES] [into COUNT] [on end]
 fn Draft.read_cut(edit self, edit words: Words) {
   var round = Round { line: words.line, cut: Cut { width: @read_length(edit words) } }
   if words.skip("along") { round.cut.direction = :along } else { _ = words.skip("across") }
@@ -169,7 +169,27 @@ fn Draft.read_cut(edit self, edit words: Words) {
     round.count = words.next("a count from 1", word => read_number(word))
   }
 
+  if words.skip("on") {
+    if not words.skip("end") { fail words.expected("\"end\" after \"on\"") }
+    @check_on_end(words, round.cut)
+    @need_thickness(words, "on end")
+    round.cut.is_on_end = true
+  }
+
   @rounds.push(round)
+}
+
+// A slice's two sawn faces are sure to match only if every glue line runs square through it.
+fn Draft.check_on_end(self, words: Words, cut: Cut) {
+  if not cut.is_straight(:across) {
+    fail words.mistake("only a straight cut across can be on end")
+  }
+
+  if @rounds.first_where(round => not round.cut.is_straight(:along)) is some(earlier) {
+    fail words.mistake(
+      "slices can be on end only if every earlier cut is straight along, and line {earlier.line}'s isn't"
+    )
+  }
 }
 
 fn Draft.latest_round(self) -> edit Round { @rounds[@rounds.size - 1] }

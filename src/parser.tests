@@ -138,3 +138,21 @@ test "a flatten needs a thickness" {
   expect complaint("strip oak 1\nflatten to 2\ncut 1\nflatten to 1")
     == "5: \"flatten\" needs a \"thickness\" line in the plan"
 }
+
+test "a straight cut across can be on end, after any straight cuts along" {
+  earlier = each("", "cut 2 along\n", "cut 2 along at -0\ncut 1 along\n")
+  cut = each("cut 1 1/2 on end", "cut 1.5 across at 0 into 3 on end")
+  expect last_round("{earlier}{cut}\nthickness 1").cut == Cut { width: 1_500_000, is_on_end: true }
+}
+
+test "any other cut on end is a mistake" {
+  expect complaint("thickness 1\ncut 1 {each("along", "at 0.001", "along at 30")} on end")
+    == "5: only a straight cut across can be on end"
+
+  earlier = each("cut 2", "cut 2 on end", "cut 2 along at 1")
+  expect complaint("thickness 1\n{earlier}\ncut 2 along\ncut 1 on end")
+    == "7: slices can be on end only if every earlier cut is straight along, and line 5's isn't"
+
+  expect complaint("cut 1 on edge") == "4: expected \"end\" after \"on\", but found \"edge\""
+  expect complaint("cut 1 on end into 2").starts_with("4: expected the end of the line")
+}

@@ -34,7 +34,16 @@ pub type Direction = across | along
 // In degrees, clockwise from the cut's direction.
 pub type Angle = F64 where -90.0 < it < 90.0
 
-pub data Cut { width: Length, direction: Direction = :across, angle: Angle = 0.0 }
+pub data Cut {
+  width: Length,
+  direction: Direction = :across,
+  angle: Angle = 0.0,
+  is_on_end: Bool = false,  // Each slice is rolled a quarter turn, so that a sawn face is up.
+}
+
+pub fn Cut.is_straight(self, direction: Direction) -> Bool {
+  @direction == direction and @angle == 0.0
+}
 
 // One sawing, and the glue-up that follows it.
 pub data Round {

@@ -25,6 +25,10 @@ pub fn shortage_message(plan: Plan, stage: Int, shortage: Shortage) -> Text {
       "it needs {needed.with_noun("slice")}, but has room for {fit} in the {plan.ruler.show(room)} "
         + "that can be sawn, with {plan.ruler.show(plan.kerf)} for each cut"
     }
+    :space(rows, row_width) => {
+      return "stage {stage} is too wide: its {rows} standing rows of {plan.ruler.show(row_width)} "
+        + "add up to over a kilometer"
+    }
     :thickness(wanted, have) => {
       "it's to be flattened to {plan.ruler.show(wanted)}, but is only {plan.ruler.show(have)} thick"
     }
@@ -53,8 +57,9 @@ pub fn heading(plan: Plan, stage: Stage) -> Text {
 
   cut = sawing.round.cut
   angle = if cut.angle == 0.0 { "" } else { " at {cut.angle.without_exponent()} degrees" }
+  standing = if cut.is_on_end { ", and stand them on end" } else { "" }
   "Saw {sawing.sawn.slices.size.with_noun("slice")}, each {plan.ruler.show(cut.width)} wide, "
-    + "{cut.direction.name} the panel{angle}"
+    + "{cut.direction.name} the panel{angle}{standing}"
 }
 
 // Whether a row's words name its slice, the way that it lies, and who chose that.

@@ -8,8 +8,10 @@ import ./shapes { Point }
 
 pub data Sawn {
   // From the left, or from the top for cuts along the panel. Each is turned to lie along x, with
-  // the side that was sawn first at the top.
+  // the side that was sawn first at the top, unless it's standing on end.
   slices: List<Row>,
+  row_width: Length,
+  thickness: Length,
   solid: Stock,          // the stretch of a slice that has its whole width
   centers: List<Point>,  // where the slices were in the panel
   map: List<Portion>,    // the panel's outline, divided as its wood was
@@ -68,6 +70,12 @@ pub fn solid_stretch(panel: Panel, cut: Cut) -> Stock {
   rough_stock((F64(setup.breadth) - F64(cut.width) * setup.sin.abs()) / setup.cos)
 }
 
+// Where a corner goes when its slice is stood on end. Each piece of such a slice runs from one sawn
+// face to the other, so it fills the standing row from side to side.
+fn stood(corner: Point, row_width: Length) -> Point {
+  vec2(corner.x, (if corner.y < 0.0 { -0.5 } else { 0.5 }) * F64(row_width))
+}
+
 // Returns none if the slices don't fit.
 pub fn slice(panel: Panel, cut: Cut, kerf: Length, count: Int) -> Sawn? {
   require count >= 1
@@ -79,7 +87,14 @@ pub fn slice(panel: Panel, cut: Cut, kerf: Length, count: Int) -> Sawn? {
   claim if result is some(sawn) {
     sawn.slices.size == count
       and sawn.solid == solid_stretch(panel, cut)
-      and every row in sawn.slices { row.width == cut.width }
+      and sawn.row_width == (if cut.is_on_end { panel.thickness } else { cut.width })
+      and sawn.thickness == (if cut.is_on_end { cut.width } else { panel.thickness })
+      and every row in sawn.slices { row.width == sawn.row_width }
+  }
+
+  // However a slice lies, it has the cross section that it was sawn with, and so the same volume.
+  claim if result is some(sawn) {
+    every row in sawn.slices { row.width * sawn.thickness == cut.width * panel.thickness }
   }
 
   layout = try sawable(panel, cut).slice(kerf, cut.width, count)
@@ -87,6 +102,7 @@ pub fn slice(panel: Panel, cut: Cut, kerf: Length, count: Int) -> Sawn? {
   feed = setup.feed()
   lengthwise = vec2(feed.y, -feed.x)
   portions = panels.divide(panel.pieces, feed, layout)
+  row_width = if cut.is_on_end { panel.thickness } else { cut.width }
   var slices = List<Row>(), centers = List<Point>()
   for at, portion in portions {
     invariant slices.size == layout.bands[..at].count(band => band.part is :kept)
@@ -94,16 +110,19 @@ pub fn slice(panel: Panel, cut: Cut, kerf: Length, count: Int) -> Sawn? {
     if portion.part is not :kept { continue }
     center = setup.axis.scale(portion.middle / setup.cos)
     pieces = panels.moved(portion.pieces, point => {
-      vec2((point - center).dot(lengthwise), (point - center).dot(feed))
+      flat = vec2((point - center).dot(lengthwise), (point - center).dot(feed))
+      if cut.is_on_end { stood(flat, row_width) } else { flat }
     })
 
-    slices.push(Row { width: cut.width, pieces })
+    slices.push(Row { width: row_width, pieces })
     centers.push(center)
   }
 
   outline = Piece { wood: 0, shape: shapes.rectangle(panel.length, panel.width) }
   Sawn {
     slices,
+    row_width,
+    thickness: if cut.is_on_end { cut.width } else { panel.thickness },
     solid: solid_stretch(panel, cut),
     centers,
     map: panels.divide([outline], feed, layout),

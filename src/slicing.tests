@@ -20,6 +20,18 @@ test "a crosscut slice has every stripe, and is turned a quarter clockwise" {
   expect sawn.waste.scrap.is_near(25.0 * 30.0, 1e-9)
 }
 
+test "a slice on end swaps its width and its thickness, and keeps its stripes and its volume" {
+  panel = Panel { ..striped(100, [10, 20]), thickness: each(1, 7, 1_000_000_000_000) }
+  cut = Cut { width: each(1, 20), is_on_end: true }
+  sawn = slice(panel, cut, 5, 3) else panic("they fit")
+  expect (sawn.row_width, sawn.thickness) == (panel.thickness, cut.width)
+  for at, row in sawn.slices {
+    expect sketch_slice(sawn, at, 3, 2) == ["110", "110"]
+    volume = F64(30 * cut.width * panel.thickness)
+    expect (panels.area(row.pieces) * F64(sawn.thickness)).is_near(volume, volume * 1e-12)
+  }
+}
+
 test "a cut along the panel can eat a whole stripe" {
   cut = Cut { width: 20, direction: :along }
   sawn = slice(striped(100, [10, 10, 5, 20]), cut, 5, 2) else panic("they fit")

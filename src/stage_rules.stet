@@ -1,7 +1,7 @@
 // What it means for a stage to follow the plan. The claims in workshop.stet use these terms, and
 // none of them is run.
 import ./arranging { is_torn, obeys_pins }
-import ./lengths { Length }
+import ./lengths { Length, Ruler }
 import ./panels { GlueUp, Panel, can_trim }
 import ./plan { Flatten, Plan, Round, Trim }
 import ./saw { Stock, slices_fit }
@@ -17,10 +17,25 @@ pub spec fn is_slice_count(count: Int, stock: Stock, round: Round, kerf: Int) ->
   }
 }
 
+// Standing a slice on end swaps its width and its thickness.
+pub spec fn row_width(panel: Panel, round: Round) -> Int {
+  if round.cut.is_on_end { panel.thickness } else { round.cut.width }
+}
+
+spec fn row_thickness(panel: Panel, round: Round) -> Int {
+  if round.cut.is_on_end { round.cut.width } else { panel.thickness }
+}
+
+spec fn stands_too_wide(round: Round, across: Int, ruler: Ruler) -> Bool {
+  round.cut.is_on_end and ruler.is_over_a_kilometer(across)
+}
+
 pub spec fn saws(sawn: Sawn, panel: Panel, round: Round, kerf: Int) -> Bool {
   is_slice_count(sawn.slices.size, sawable(panel, round.cut), round, kerf)
     and sawn.solid == solid_stretch(panel, round.cut)
-    and every row in sawn.slices { row.width == round.cut.width }
+    and sawn.row_width == row_width(panel, round)
+    and sawn.thickness == row_thickness(panel, round)
+    and every row in sawn.slices { row.width == row_width(panel, round) }
 }
 
 // The slices to glue, from the top down, when `count` were sawn.
@@ -58,7 +73,7 @@ pub spec fn glues_strips(stage: Stage, plan: Plan) -> Bool {
 
 // Whether a stage sawed the panel as the round says, glued just the slices that it names, in its
 // order and keeping to its pins, and flattened and trimmed them to its size.
-pub spec fn carries_out(stage: Stage, panel: Panel, round: Round, kerf: Int) -> Bool {
+pub spec fn carries_out(stage: Stage, panel: Panel, round: Round, kerf: Int, ruler: Ruler) -> Bool {
   stage.sawing is some(sawing)
     and identical(sawing.round, round)
     and identical(sawing.panel, panel)
@@ -67,8 +82,9 @@ pub spec fn carries_out(stage: Stage, panel: Panel, round: Round, kerf: Int) -> 
     and sawing.sorting.used == glue_order(round, sawing.sawn.slices.size)
     and sawing.arrangement.placements.map(placement => placement.slice) == sawing.sorting.used
     and obeys_pins(sawing.arrangement.placements, round)
-    and stage.glued.width == sawing.sorting.used.size * round.cut.width
-    and stage.glued.thickness == panel.thickness
+    and stage.glued.width == sawing.sorting.used.size * row_width(panel, round)
+    and not stands_too_wide(round, stage.glued.width, ruler)
+    and stage.glued.thickness == row_thickness(panel, round)
     and stage.glued.solid == sawing.sawn.solid
     and flattens(stage, round.flatten)
     and is_trimmed(stage.trimmed.panel, stage.glued, round.trim, kerf)
@@ -79,7 +95,13 @@ pub spec fn follows(stages: [Stage], plan: Plan) -> Bool {
   stages.size <= plan.rounds.size + 1
     and (if stages.size > 0 { glues_strips(stages[0], plan) })
     and every at in 1..stages.size {
-      carries_out(stages[at], stages[at - 1].trimmed.panel, plan.rounds[at - 1], plan.kerf)
+      carries_out(
+        stages[at],
+        stages[at - 1].trimmed.panel,
+        plan.rounds[at - 1],
+        plan.kerf,
+        plan.ruler,
+      )
     }
 }
 
@@ -98,11 +120,12 @@ pub spec fn is_too_thin(have: Int, wanted: Flatten?) -> Bool {
 
 // Whether there's no way to saw the round's slices from the panel, and to flatten and trim them
 // once they're glued.
-pub spec fn runs_out(panel: Panel, round: Round, kerf: Int) -> Bool {
+pub spec fn runs_out(panel: Panel, round: Round, kerf: Int, ruler: Ruler) -> Bool {
   every count: Size {
     if is_slice_count(count, sawable(panel, round.cut), round, kerf) {
-      across = glue_order(round, count).size * round.cut.width
-      is_too_thin(panel.thickness, round.flatten)
+      across = glue_order(round, count).size * row_width(panel, round)
+      stands_too_wide(round, across, ruler)
+        or is_too_thin(row_thickness(panel, round), round.flatten)
         or not has_room(solid_stretch(panel, round.cut), across, round.trim, kerf)
     }
   }
@@ -124,7 +147,7 @@ pub spec fn next_runs_out(done: [Stage], plan: Plan) -> Bool {
   match done.last() {
     none => strips_run_out(plan)
     some(last) => done.size <= plan.rounds.size
-      and runs_out(last.trimmed.panel, plan.rounds[done.size - 1], plan.kerf)
+      and runs_out(last.trimmed.panel, plan.rounds[done.size - 1], plan.kerf, plan.ruler)
   }
 }
 

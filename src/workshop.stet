@@ -1,7 +1,7 @@
 // Follows a plan, a stage at a time. Stage 0 glues the strips, and each round is a stage after it.
 import ./arranging { Arrangement }
 import ./contradictions
-import ./lengths { Length }
+import ./lengths { Length, Ruler }
 import ./panels { GlueUp, Panel, PanelSize, Trimmed, Waste }
 import ./plan { Flatten, Plan, Round, Trim }
 import ./saw { Stock }
@@ -22,11 +22,12 @@ pub data Sawing {
   arrangement: Arrangement,
 }
 
-// How the wood ran out, and at which line of the plan.
+// How the wood ran out, or what else stopped the plan, and at which line of the plan.
 pub data Shortage { line: Int, lack: Lack }
 
 pub type Lack =
   | slices(needed: Int, fit: Int, room: Size)
+  | space(rows: Size, row_width: Length)  // Standing rows are over a kilometer wide together.
   | thickness(wanted: Length, have: Length)
   | trim(wanted: Trim, most_length: Length, most_width: Length)
   | overlap  // Too little of the glue-up is solid to square its ends.
@@ -74,7 +75,7 @@ pub fn follow(plan: Plan) -> Outcome {
   claim if succeeds { follows(result.stages, plan) }
   claim before panels.divide(_, _, layout) { layout.kerf == plan.kerf }
 
-  // It stops early only if the wood has really run out.
+  // It stops early only if the wood has really run out, or standing rows are too wide.
   claim if succeeds and result.shortage is not none { next_runs_out(result.stages, plan) }
 
   // A plan is refused exactly when one of its rounds contradicts itself, however far the wood
@@ -104,12 +105,13 @@ fn next_stage(plan: Plan, done: [Stage]) -> Stage {
   claim if succeeds {
     match done.last() {
       none => glues_strips(result, plan)
-      some(last) => carries_out(result, last.trimmed.panel, plan.rounds[done.size - 1], plan.kerf)
+      some(last) =>
+        carries_out(result, last.trimmed.panel, plan.rounds[done.size - 1], plan.kerf, plan.ruler)
     }
   }
 
   previous = done.last() else return glue_strips(plan)
-  work_round(previous.trimmed.panel, plan.rounds[done.size - 1], plan.kerf)
+  work_round(previous.trimmed.panel, plan.rounds[done.size - 1], plan.kerf, plan.ruler)
 }
 
 fn glue_strips(plan: Plan) -> Stage {
@@ -174,14 +176,19 @@ fn sort_slices(round: Round, count: Size) -> Sorting {
   Sorting(count, order.numbers(count)) catch _ { panic("the order was checked") }
 }
 
-fn work_round(panel: Panel, round: Round, kerf: Length) -> Stage {
+fn work_round(panel: Panel, round: Round, kerf: Length, ruler: Ruler) -> Stage {
   proved require not contradicts_itself(round)
-  claim if succeeds { carries_out(result, panel, round, kerf) }
-  claim if fails { stage_rules.runs_out(panel, round, kerf) }
+  claim if succeeds { carries_out(result, panel, round, kerf, ruler) }
+  claim if fails { stage_rules.runs_out(panel, round, kerf, ruler) }
 
   claim if succeeds and result.sawing is some(sawing) {
     made = result.trimmed.panel
-    arranging.judges_kept_wood(sawing.arrangement, round.cut.width, made.length, made.width)
+    arranging.judges_kept_wood(
+      sawing.arrangement,
+      stage_rules.row_width(panel, round),
+      made.length,
+      made.width,
+    )
   }
 
   // The stage keeps the flips that were chosen for its own slices, its own pins and its own panel.
@@ -197,13 +204,17 @@ fn work_round(panel: Panel, round: Round, kerf: Length) -> Stage {
 
   sawn = saw_slices(panel, round, kerf)
   sorting = sort_slices(round, sawn.slices.size)
-  thickness = panel_thickness(panel.thickness, round.flatten)
+  if round.cut.is_on_end and i128(sorting.used.size) * sawn.row_width > ruler.longest() {
+    fail Shortage { line: round.line, lack: :space(sorting.used.size, sawn.row_width) }
+  }
+
+  thickness = panel_thickness(sawn.thickness, round.flatten)
   if sawn.solid.largest_trim(kerf) < 1 { fail Shortage { line: round.line, lack: :overlap } }
-  size = panel_size(sawn.solid, sorting.used.size * round.cut.width, round.trim, kerf)
+  size = panel_size(sawn.solid, sorting.used.size * sawn.row_width, round.trim, kerf)
   arrangement = arranging.arrange(round, sawn, sorting.used, size)
   rows = arrangement.placements.map(placement => placement.row(sawn))
-  prove every row in rows { row.width == round.cut.width }
-  glued = panels.glue(rows, sawn.solid, panel.thickness)
+  prove every row in rows { row.width == sawn.row_width }
+  glued = panels.glue(rows, sawn.solid, sawn.thickness)
   trimmed = trim(glued, size, thickness, kerf)
   sawing = Sawing { round, panel, sawn, sorting, arrangement }
   Stage { sawing, glued, is_flattened: round.flatten is not none, trimmed }
