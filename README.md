@@ -66,7 +66,8 @@ were wide. Orders, pins, flips and trims work on the standing rows, and later ro
 panel as usual.
 
 It needs a `thickness`. Only a straight cut across can be on end, and only if every earlier round was
-a straight cut along, since otherwise the board's two faces could differ.
+a straight cut along, since otherwise the board's two faces could differ. See
+examples/end-grain.plan.
 
 ## Lumber
 

@@ -98,9 +98,10 @@ fn round_lines(job: Job, stage: Int, chosen: [Text]) -> List<Text> {
   round = job.sketch.rounds[stage - 1]
   direction = if round.is_along { "along" } else { "across" }
   angle = if round.degrees == 0 { "" } else { " at {round.degrees} degrees" }
+  standing = if round.is_on_end { ", and stand them on end" } else { "" }
   var lines: List<Text> = [
     "Stage {stage}: Saw {counted(made.starts.size, "slice")}, "
-      + "each {measure(job.sketch, round.width)} wide, {direction} the panel{angle}",
+      + "each {measure(job.sketch, round.width)} wide, {direction} the panel{angle}{standing}",
   ]
 
   for row, slice in made.slices {

@@ -29,6 +29,7 @@ pub data SketchRound {
   is_along: Bool,
   degrees: Int,
   into: Int? = none,
+  is_on_end: Bool = false,
   order: List<Name> = [],  // Empty for all the slices.
   pins: List<SketchPin> = [],
   flatten: Int? = none,
@@ -85,6 +86,21 @@ fn SketchRound.has_mistake(self) -> Bool {
   (@into is some(count) and @highest_named() > count)
     or @first_used_twice() is not none
     or @first_pinned_two_ways() is not none
+}
+
+pub fn Sketch.can_stand(self, at: Int) -> Bool {
+  @thickness is not none
+    and not @rounds[at].is_along
+    and @rounds[..at].all(round => round.is_along)
+    and @rounds[..=at].all(round => round.degrees == 0)
+}
+
+fn Sketch.has_mistake(self) -> Bool {
+  for at, round in @rounds {
+    if round.has_mistake() or (round.is_on_end and not @can_stand(at)) { return true }
+  }
+
+  false
 }
 
 // A finished stage. A point of its glue-up is measured from the top left of the solid stretch.
@@ -179,8 +195,8 @@ fn Sketch.work(self, panel: Made, round: SketchRound) -> Made {
 
   slant = F64(round.width) * angle.tan().abs()
   laid = Laid {
-    rows: slices.map(_ => round.width),
-    thickness: panel.thickness,
+    rows: slices.map(_ => if round.is_on_end { panel.thickness } else { round.width }),
+    thickness: if round.is_on_end { round.width } else { panel.thickness },
     solid: breadth / angle.cos() - slant,
     slant: if round.degrees == 0 { none } else { slant },
   }
@@ -196,7 +212,7 @@ fn Sketch.work(self, panel: Made, round: SketchRound) -> Made {
 
 // The stages that get finished, and why there are no more.
 pub fn Sketch.follow(self) -> Job {
-  if @rounds.any(round => round.has_mistake()) { return Job { sketch: self, ending: :mistake } }
+  if @has_mistake() { return Job { sketch: self, ending: :mistake } }
 
   var stages = List<Made>()
   {
@@ -238,9 +254,14 @@ fn Job.unsawn(self, stage: Int, row: Int, way: Str, spot: Spot) -> Spot {
   width = F64(round.width)
 
   // From the middle of the slice.
-  var right = spot.x - made.solid / 2.0, down = spot.y - (F64(row) + 0.5) * width
+  var right = spot.x - made.solid / 2.0, down = spot.y - (F64(row) + 0.5) * F64(made.rows[row])
   if way is "turned" | "tumbled" { right = -right }
   if way is "turned" | "flipped" { down = -down }
+
+  // A standing slice shows one of its sawn faces, and the other if it has been turned over.
+  if round.is_on_end {
+    down = (if way is "flipped" | "tumbled" { 1.0 } else { -1.0 }) * (width / 2.0 - inset)
+  }
 
   // At the saw, the slice's right end was at the top.
   panel = @stages[stage - 1]

@@ -21,12 +21,13 @@ fn random_order(edit rng: Rng, count: Int) -> List<Name> {
   rng.shuffle(edit shuffled)
   if shuffled.size > 2 { shuffled.truncate(shuffled.size - rng.below(3)) }
   middle = rng.between(1, count)
-  match rng.below(12) {
+  match rng.below(13) {
     0..=3 => []
     4..=6 => shuffled
     7 => [:even, :odd]
     8 => if middle < count { [:range(count, middle + 1), :range(1, middle)] } else { [:all] }
     9 | 10 => [random_name(edit rng, count)]
+    11 => [:range(min(middle, rng.between(2, 4)), 1)]
     else => [random_name(edit rng, count), random_name(edit rng, count)]
   }
 }
@@ -81,11 +82,17 @@ fn random_flatten(edit rng: Rng, sketch: Sketch) -> Int? {
   }
 }
 
-fn random_round(edit rng: Rng, sketch: Sketch) -> SketchRound {
+// `to_end_grain` counts down to the round that's on end, if one is planned.
+fn random_round(edit rng: Rng, sketch: Sketch, to_end_grain: Int) -> SketchRound {
   var round = SketchRound {
     width: rng.between(5, 34),
     is_along: rng.below(3) == 0,
     degrees: rng.below(2) * rng.between(-75, 75),
+    is_on_end: to_end_grain == 0 or rng.below(50) == 0,
+  }
+
+  if to_end_grain >= 0 {
+    round = SketchRound { ..round, is_along: to_end_grain > 0, degrees: 0 }
   }
 
   panel = sketch.follow().stages.get(sketch.rounds.size) else return round
@@ -157,8 +164,9 @@ pub fn any_job(edit rng: Rng) -> Job {
 
   sketch.flatten = random_flatten(edit rng, sketch)
   sketch.trim = random_trim(edit rng, sketch)
+  end_grain = if sketch.thickness is none { -1 } else { [-1, -1, 0, 0, 1, 2][rng.below(6)] }
   for at in 0..rng.below(4) {
-    sketch.rounds.push(random_round(edit rng, sketch))
+    sketch.rounds.push(random_round(edit rng, sketch, end_grain - at))
     sketch.rounds[at].flatten = random_flatten(edit rng, sketch)
     sketch.rounds[at].trim = random_trim(edit rng, sketch)
   }
@@ -225,7 +233,8 @@ pub fn plan_text(sketch: Sketch) -> Text {
   text.add(flatten_line(sketch, sketch.flatten) + trim_line(sketch, sketch.trim))
   for round in sketch.rounds {
     text.add("cut {amount(sketch, round.width)} {if round.is_along { "along" } else { "across" }}")
-    text.add(" at {round.degrees}{if round.into is some(count) { " into {count}" } else { "" }}\n")
+    text.add(" at {round.degrees}{if round.into is some(count) { " into {count}" } else { "" }}")
+    text.add(if round.is_on_end { " on end\n" } else { "\n" })
     if round.order.size > 0 { text.add("order {names_text(round.order)}\n") }
     for pin in round.pins { text.add("pin {names_text(pin.slices)} {pin.way}\n") }
     text.add(flatten_line(sketch, round.flatten) + trim_line(sketch, round.trim))
@@ -250,6 +259,15 @@ test "the random plans use every kind of line, and end in every way" {
   expect 100 < boards.count(job => job.sketch.thickness is not none) < boards.size - 100
 
   expect boards.count(job => job.sketch.rounds.any(round => round.flatten is not none)) > 25
+
+  // Each round is on end in some, and some of those are sawn again at an angle.
+  for at in 0..3 {
+    expect boards.any(job => job.sketch.rounds.get(at)?.is_on_end == true)
+  }
+
+  standing = boards.filter(job => job.sketch.rounds.any(round => round.is_on_end))
+  expect standing.size > 25
+  expect standing.any(job => job.sketch.rounds.any(round => round.degrees != 0))
 
   // Some trims shave off less than a blade width, at the ends and at the sides.
   trims = boards.flat_map(job => job.stages.map(made => (made, F64(job.sketch.kerf))))

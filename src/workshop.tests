@@ -157,7 +157,9 @@ test "the share that lines up is what a walk along each joint of the panel finds
   step = F64(panel.length) / F64(steps)
   var matched = 0.0, doubt = 0.0, walked = 0
   for row in 1..arrangement.placements.size {
-    y = F64(row * sawing.round.cut.width) - F64(stage.glued.width) / 2.0 - stage.trimmed.center.y
+    y = F64(stage.glued.row_widths[..row].sum(width => Int(width)))
+      - F64(stage.glued.width) / 2.0
+      - stage.trimmed.center.y
     if y.abs() >= F64(panel.width) / 2.0 { continue }
     walked += panel.length
     near = panel.pieces.filter(piece => piece.shape.corners.any(at => at.y.is_near(y, 1.0)))
@@ -207,6 +209,15 @@ fn extreme_plan(edit rng: random.Rng) -> Text {
     text.add("strip oak {extreme_length(edit rng, digits - 1)}\n")
   }
 
+  if rng.below(3) == 0 {
+    thickness = extreme_length(edit rng, digits)
+    width = extreme_length(edit rng, digits - 2)
+    text.add("thickness {thickness}\ncut {width} into {rng.between(1, 4)} on end\n")
+    if rng.below(2) == 0 {
+      text.add("flatten to {extreme_length(edit rng, digits - 3)}\n")
+    }
+  }
+
   angles = ["0", "0", "0.0000001", "0.01", "30", "45", "60", "89", "89.9999"]
   for _ in 0..rng.between(1, 3) {
     text.add("cut {extreme_length(edit rng, digits - 2)} {["across", "along"][rng.below(2)]}")
@@ -224,16 +235,18 @@ test "from a nanometer to a kilometer and at any angle, no wood is lost and it c
   written = parser.parse(extreme_plan(edit rng))
   outcome = follow(written)
   var before = F64(written.length) * F64(written.strips.sum(strip => Int(strip.width)))
+  before *= F64(written.thickness else 1)
   for stage in outcome.stages {
     panel = stage.trimmed.panel
     kept = panels.area(panel.pieces)
     waste = stage.waste(1)
-    expect (kept + waste.sawdust + waste.scrap).is_near(before, before * 1e-6)
+    volume = kept * F64(panel.thickness)
+    expect (volume + waste.sawdust + waste.scrap).is_near(before, before * 1e-6)
 
     // An edge may be snapped to a corner that's within the slack of it.
     edges = 2.0 * F64(panel.length + panel.width)
     expect kept.is_near(F64(panel.length) * F64(panel.width), shapes.slack * edges)
-    before = kept
+    before = volume
   }
 
   shown = pictures.draw(written, outcome).map(picture => copy picture.svg)

@@ -33,6 +33,7 @@ def check(plan, stages, size):
 check(EXAMPLES / "checkerboard.plan", 2, "320 x 400 mm")
 check(EXAMPLES / "chevron.plan", 2, "11 x 17 1/2 in")
 check(EXAMPLES / "diamonds.plan", 3, "14 x 13 7/16 in")
+check(EXAMPLES / "end-grain.plan", 2, "12 x 17 7/8 x 1 1/8 in")
 
 # 300 strips and four angled rounds, which leave well over 100,000 pieces.
 large = Path("large.plan")
