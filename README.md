@@ -36,6 +36,7 @@ A job's size has no limit, so a huge plan can use up the memory. 300,000 slices 
 |-|-|
 | `units in` or `units mm` | Comes before any length. Write lengths as `2`, `0.75`, `3/4` or `1 1/2`. |
 | `kerf WIDTH`, `length LENGTH` | The blade's width, and the length of the strips. |
+| `length auto [plus SIZE]` | Picks the shortest strips, in whole sixteenths of an inch or whole millimeters, from which the first round's slices fit, and then adds SIZE to spare. That round has to cut across with a count, and the strips can't have a trim. |
 | `thickness SIZE` | The strips' thickness, which is optional. With it, each panel's size ends with its thickness, and the shares of board, offcuts and sawdust are by volume. |
 | `strip WOOD WIDTH` | The next strip, from the top down. |
 | `wood NAME #rrggbb` | A wood's color, before its first strip. It already knows ash, beech, bloodwood, cherry, mahogany, maple, oak, padauk, purpleheart, walnut, wenge and yellowheart. |

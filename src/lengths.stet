@@ -10,10 +10,10 @@ const kilometer = 1_000_000_000_000
 // kilometers.
 pub type Length = Int where 1 <= it <= 4 * kilometer
 
-// Lumber is sold by a volume of so many cubic inches or millimeters.
-pub table Unit | symbol: Str | nanometers: Int | places: Int | volume: Str  | cubes: Int {
-  inch         | "in"        | 25_400_000      | 4           | "board feet" | 144
-  millimeter   | "mm"        | 1_000_000       | 2           | "liters"     | 1_000_000
+// A tape measure has so many marks to the unit.
+pub table Unit | symbol: Str | nanometers: Int | places: Int | marks: Denominator {
+  inch         | "in"        | 25_400_000      | 4           | 16
+  millimeter   | "mm"        | 1_000_000       | 2           | 1
 }
 
 // A unit that's divided into steps of a nanometer or a little less. Whether a slice ends flush
@@ -45,6 +45,14 @@ pub fn Ruler.longest(self) -> Int {
   claim not @is_over_a_kilometer(result) and @is_over_a_kilometer(result + 1)
 
   kilometer.mul_div(@steps, @unit.nanometers, :floor) else panic("a step is about a nanometer")
+}
+
+// A sixteenth of an inch or a millimeter. The ruler has to have been made with the unit's marks.
+pub fn Ruler.mark(self) -> Length {
+  require @steps % @unit.marks == 0
+  claim result * @unit.marks == @steps
+
+  @steps / @unit.marks
 }
 
 // Reads a number with no sign or exponent, such as 3, 1.25 or .5.

@@ -1,6 +1,6 @@
 // The planks that the strips are ripped from, one for each wood.
 import big { Integer }
-import ./lengths { Length, Ruler }
+import ./lengths { Length, Ruler, Unit }
 import ./plan { Strip, WoodId }
 
 // A plan can have any number of strips, so with the blades between them, the width may not fit in
@@ -39,13 +39,20 @@ pub fn Plank.show_size(self, ruler: Ruler) -> Text {
   "{length} x {width} x {thickness} {ruler.unit.symbol}"
 }
 
+// What lumber is sold by, and how many cubic inches or millimeters that is.
+table measure(unit: Unit) -> (Str, Int) {
+  :inch       => ("board feet", 144)
+  :millimeter => ("liters", 1_000_000)
+}
+
 // In board feet or liters, rounded up to a hundredth.
 pub fn Plank.show_volume(self, ruler: Ruler) -> Text {
+  (name, cubes) = measure(ruler.unit)
   cubic_steps = Integer.from_i128(@width).mul_int(@length).mul_int(@thickness)
-  measure = Integer.from_int(ruler.steps).pow(3).mul_int(ruler.unit.cubes)
+  per_measure = Integer.from_int(ruler.steps).pow(3).mul_int(cubes)
   hundredths =
-    cubic_steps.mul_int(100).div_rounded(measure, :ceiling) else panic("a unit has some steps")
+    cubic_steps.mul_int(100).div_rounded(per_measure, :ceiling) else panic("a unit has some steps")
 
   digits = hundredths.decimal().pad_start(3, '0')
-  "{digits[..digits.size - 2]}.{digits[digits.size - 2..]} {ruler.unit.volume}"
+  "{digits[..digits.size - 2]}.{digits[digits.size - 2..]} {name}"
 }

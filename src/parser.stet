@@ -5,16 +5,20 @@ import ./plan {
   Angle, Color, Cut, Flatten, Mistake, Pin, Plan, Round, Species, Strip, Trim, Wood, WoodId,
 }
 import ./selection { Selection, read_number }
+import ./strip_length { Demand }
 import ./words { Words }
 
 type Keyword = units | kerf | length | wood | strip | cut | order | pin | trim | thickness | flatten
 
+type StripLength = given(Length) | auto(line: Int, spare: Size)
+
 // A plan as far as it has been read.
 type Draft {
   denominators: List<Denominator>,  // from the whole plan, since they decide its ruler
+  has_auto_length: Bool,            // which decides it too
   ruler: Ruler? = none,
   kerf: Length? = none,
-  length: Length? = none,
+  length: StripLength? = none,
   thickness: Length? = none,
   woods: List<Wood> = [],
   strips: List<Strip> = [],
@@ -29,7 +33,11 @@ pub fn parse(text: Str) -> Plan {
   with_line_feeds = text.replace("\r\n", "\n").replace("\r", "\n")
   texts = with_line_feeds.trim_prefix("\u{feff}").lines()
   var lines = List.filled_by(texts.size, at => Words(at + 1, texts[at]))
-  var draft = Draft { denominators: lines.flat_map(words => words.denominators()) }
+  var draft = Draft {
+    denominators: lines.flat_map(words => words.denominators()),
+    has_auto_length: lines.any(words => words.is_auto_length()),
+  }
+
   for edit words in lines {
     if words.is_done() { continue }
     draft.read_line(edit words)
@@ -38,9 +46,14 @@ pub fn parse(text: Str) -> Plan {
 
   ruler = draft.ruler else fail missing("units")
   kerf = draft.kerf else fail missing("kerf")
-  length = draft.length else fail missing("length")
+  wanted = draft.length else fail missing("length")
   if draft.strips.is_empty() { fail missing("strip") }
   if draft.thickness is none and draft.without_thickness is some(mistake) { fail mistake }
+  length = match wanted {
+    :given(given) => given
+    :auto(line, spare) => draft.auto_length(line, spare, ruler, kerf)
+  }
+
   Draft { thickness, woods, strips, slab_flatten, slab_trim, rounds, .. } = take draft
   Plan { ruler, kerf, length, thickness, woods, strips, slab_flatten, slab_trim, rounds }
 }
@@ -49,14 +62,33 @@ fn missing(keyword: Str) -> Mistake {
   Mistake { line: none, message: "the plan has no \"{keyword}\" line" }
 }
 
+fn Draft.auto_length(self, line: Int, spare: Size, ruler: Ruler, kerf: Length) -> Length {
+  if @slab_trim is not none {
+    fail Mistake { line, message: "with \"length auto\", the strips can't have a trim" }
+  }
+
+  [Round { cut, count: some(count), .. }, ..] = @rounds else fail needs_count(line)
+  if cut.direction is not :across { fail needs_count(line) }
+  demand = Demand { slab_width: @slab_width, kerf, cut, count }
+  demand.strip_length(ruler.mark(), spare, ruler.longest())
+    else fail Mistake { line, message: "the strips would be over a kilometer long" }
+}
+
+fn needs_count(line: Int) -> Mistake {
+  Mistake {
+    line,
+    message: "\"length auto\" needs a first cut that's across, with \"into\" and a count",
+  }
+}
+
 fn Draft.read_line(edit self, edit words: Words) {
   keywords = Keyword.all.map(keyword => keyword.name).join(", ")
   keyword = words.next("one of {keywords}", word => Keyword.from_name(word))
   if @already_has(keyword) { fail words.mistake("\"{keyword.name}\" was already given") }
   match keyword {
-    :units => @ruler = Ruler(words.next("in or mm", word => read_unit(word)), @denominators)
+    :units => @read_units(edit words)
     :kerf => @kerf = @read_length(edit words)
-    :length => @length = @read_length(edit words)
+    :length => @length = @read_strip_length(edit words)
     :thickness => @thickness = @read_length(edit words)
     :wood => @read_wood(edit words)
     :strip => @read_strip(edit words)
@@ -101,11 +133,24 @@ fn read_unit(word: Str) -> Unit? {
   none
 }
 
+fn Draft.read_units(edit self, edit words: Words) {
+  unit = words.next("in or mm", word => read_unit(word))
+  if @has_auto_length { @denominators.push(unit.marks) }
+  @ruler = Ruler(unit, @denominators)
+}
+
 fn Draft.ruler_for(self, words: Words) -> Ruler {
   @ruler else fail words.mistake("put \"units in\" or \"units mm\" before the first length")
 }
 
 fn Draft.read_length(self, edit words: Words) -> Length { words.length(@ruler_for(words)) }
+
+// length LENGTH, or length auto [plus LENGTH]
+fn Draft.read_strip_length(self, edit words: Words) -> StripLength {
+  ruler = @ruler_for(words)
+  if not words.skip("auto") { return :given(words.length(ruler)) }
+  :auto(words.line, if words.skip("plus") { words.length(ruler) } else { 0 })
+}
 
 fn read_color(word: Str) -> Color? {
   digits = try word.strip_prefix("#")

@@ -156,3 +156,43 @@ test "any other cut on end is a mistake" {
   expect complaint("cut 1 on edge") == "4: expected \"end\" after \"on\", but found \"edge\""
   expect complaint("cut 1 on end into 2").starts_with("4: expected the end of the line")
 }
+
+// The length that's picked, or else what's wrong. The length is on line 3.
+fn picked(unit: Str, lines: Str) -> Text {
+  read = parse("units {unit}\nkerf 1/7\nlength auto{lines}") catch mistake {
+    return "{mistake.line else 0}: {mistake.message}"
+  }
+
+  read.ruler.show(read.length)
+}
+
+test "an automatic length is in exact sixteenths or millimeters, whatever the other fractions" {
+  expect picked("in", "\nstrip oak 1\ncut 1/3 into 2") == "13/16 in"
+  expect picked("in", "\nstrip oak 1\ncut 3/7 into 2") == "1 in"
+  expect picked("in", " plus 1 1/3\nstrip oak 1\ncut 3/7 into 2") == "2.3333 in"
+  expect picked("mm", "\nstrip oak 1\ncut 10 into 2") == "21 mm"
+}
+
+test "an automatic length needs a first cut across with a count, and strips with no trim" {
+  rounds = each("", "cut 1", "cut 1 along into 2", "cut 1\norder 1-2\ncut 1 into 2")
+  expect picked("mm", "\nstrip oak 9\n{rounds}").starts_with("3: \"length auto\" needs a first cut")
+  expect picked("mm", "\nstrip oak 9\ntrim 9 x 9\ncut 1 into 2")
+    == "3: with \"length auto\", the strips can't have a trim"
+  expect picked("mm", " plus") == "3: expected a length"
+  expect picked("mm", "\nlength 5") == "4: \"length\" was already given"
+}
+
+test "an automatic length can be up to a kilometer" {
+  expect picked("mm", " plus 999999\nstrip oak 9\ncut 1 into 1") == "1000000 mm"
+  expect picked("in", "\nstrip oak 9\ncut 39370 1/16 into 1") == "39370 1/16 in"
+
+  (unit, spare, cut) = each(
+    ("mm", " plus 999999.01", "1 into 1"),
+    ("in", "", "39370.07 into 1"),
+    ("mm", "", "1 at 89.9999 into 1"),
+    ("mm", "", "1 into {Int.max_value()}"),
+  )
+
+  expect picked(unit, "{spare}\nstrip oak 9\ncut {cut}")
+    == "3: the strips would be over a kilometer long"
+}

@@ -22,6 +22,8 @@ pub fn Words.denominators(self) -> List<Denominator> {
   @words.filter_map(word => lengths.read_denominator(word))
 }
 
+pub fn Words.is_auto_length(self) -> Bool { @words is ["length", "auto", ..] }
+
 pub fn Words.mistake(self, message: Str) -> Mistake { Mistake { line: @line, message } }
 
 pub fn Words.is_done(self) -> Bool { @at >= @words.size }
