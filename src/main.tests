@@ -5,7 +5,7 @@ import server/scenarios {
 import ./cut_lists
 import ./drawings
 import ./model { Job, Sketch, SketchRound, SketchStrip, Tick }
-import ./sketches { any_job, plan_text }
+import ./sketches { any_job, auto_job, plan_text }
 
 const stripes = """
   units mm
@@ -885,6 +885,13 @@ fn check_run(job: Job) {
 test "a random plan prints, draws and exits as the model says" (seed: u32) with scenarios {
   var rng = random.new(seed)
   check_run(any_job(edit rng))
+}
+
+test "a random plan with an automatic length goes on as if the model's length were written" (
+  seed: u32,
+) with scenarios {
+  var rng = random.new(seed)
+  check_run(auto_job(edit rng))
 }
 
 // Its stripes repeat, as a random plan's seldom do, so that many ways of lying nearly tie.

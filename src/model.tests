@@ -13,6 +13,7 @@ pub data Sketch {
   tick: Tick,
   kerf: Int,
   length: Int,
+  spare: Int? = none,  // If there's one, the plan says "length auto" in place of the length.
   thickness: Int? = none,
   strips: List<SketchStrip>,
   flatten: Int? = none,
@@ -225,6 +226,24 @@ pub fn Sketch.follow(self) -> Job {
   }
 
   Job { sketch: self, stages }
+}
+
+// Tries each length in turn, so a tick has to be a sixteenth of an inch or a millimeter.
+pub fn Sketch.with_auto_length(self, spare: Int) -> Sketch {
+  round = @rounds[0]
+  count = round.into else panic("an automatic length needs a count")
+  rows = @strips.map(strip => strip.width)
+  var length = 1
+  loop {
+    slab = @glue(Laid { rows, thickness: 1, solid: F64(length) }, none, none) catch _ {
+      panic("strips can always be glued")
+    }
+
+    if slab.slice_starts(round, @kerf).size >= count { break }
+    length += 1
+  }
+
+  Sketch { ..self, length: length + spare, spare }
 }
 
 // To the right and down.

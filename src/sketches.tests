@@ -182,6 +182,18 @@ pub fn started_job(edit rng: Rng) -> Job {
   }
 }
 
+// Its length is automatic, and it may end in any way.
+pub fn auto_job(edit rng: Rng) -> Job {
+  loop {
+    sketch = any_job(edit rng).sketch
+    first = sketch.rounds.first() else continue
+    if first.is_along or first.into is none { continue }
+    tick = Tick { above: 1, below: if sketch.is_in_inches { 16 } else { 1 } }
+    spare = rng.below(2) * rng.between(1, 60)
+    return Sketch { ..sketch, tick, trim: none }.with_auto_length(spare).follow()
+  }
+}
+
 pub fn steps_per_tick(sketch: Sketch, steps_per_unit: Int) -> F64 {
   F64(steps_per_unit) * F64(sketch.tick.above) / F64(sketch.tick.below)
 }
@@ -224,7 +236,12 @@ fn trim_line(sketch: Sketch, trim: SketchTrim?) -> Text {
 
 pub fn plan_text(sketch: Sketch) -> Text {
   var text = "units {unit(sketch)}\nkerf {amount(sketch, sketch.kerf)}\n"
-  text.add("length {amount(sketch, sketch.length)}\n")
+  text.add(match sketch.spare {
+    none => "length {amount(sketch, sketch.length)}\n"
+    some(0) => "length auto\n"
+    some(spare) => "length auto plus {amount(sketch, spare)}\n"
+  })
+
   if sketch.thickness is some(ticks) { text.add("thickness {amount(sketch, ticks)}\n") }
   for strip in sketch.strips {
     text.add("strip {strip.wood} {amount(sketch, strip.width)}\n")
