@@ -50,7 +50,23 @@ fn Demand.shortest(self, mark: Length, longest: Length) -> Length? {
 pub fn Demand.strip_length(self, mark: Length, spare: Size, longest: Length) -> Length? {
   claim if result is some(length) { length <= longest and @is_met_by(length) }
 
+  // Before the spare is added, it's a whole number of marks that fits, and one mark less doesn't.
+  claim if result is some(length) {
+    (length - spare) % mark == 0
+      and @is_met_by(length - spare)
+      and (length - spare == mark or not @is_met_by(length - spare - mark))
+  }
+
+  // Straight slices need just their widths and the cuts between them.
+  claim if @cut.is_straight(:across) {
+    needed = (@count * @cut.width + (@count - 1) * @kerf).ceil_div(mark) * mark + spare
+    if result is some(length) { length == needed } else { needed > longest }
+  }
+
   length = (try @shortest(mark, longest)) + spare
   if length > longest { return none }
+
+  // At an angle this rests on a cosine being positive, which the prover can't see.
+  if not @is_met_by(length) { panic("longer strips never give fewer slices") }
   length
 }
