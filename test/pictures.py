@@ -44,6 +44,14 @@ large.write_text(
 )
 check(large, 5, "503.33 x 3600 mm")
 
+# 100,000 standing rows that are exactly a kilometer wide together, from strips of a picked length.
+standing = Path("standing.plan")
+standing.write_text(
+    "units mm\nkerf 1\nlength auto\nthickness 10\nstrip maple 300000\n"
+    "cut 8 into 100000 on end\nflatten to 7\ntrim 300 x 200\n"
+)
+check(standing, 2, "300 x 200 x 7 mm")
+
 # A repeat at the end of a very long order is found at once, though the wood has run out long before.
 long = Path("long.plan")
 order = " ".join(str(at * 7 % 300_000 + 1) for at in range(300_000))
