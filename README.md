@@ -94,6 +94,9 @@ Proved for every plan, once it has been read:
 - Each round saws the panel that the last stage made. It makes the plan's count of slices, or else as
   many as fit, and puts them in the plan's order. Its panel is the size of the plan's trim, or else
   the largest. That includes which slices `odd`, `even`, `all` and `2-5` stand for.
+- A standing row is as wide as the sawn panel was thick, and its glue-up is as thick as the slices
+  were wide, so a slice keeps its cross section. Each panel is as thick as its stage's `flatten` says,
+  or else as its glue-up, and is never thicker than that glue-up.
 - A pinned slice is given the way that it was pinned. The words for the rows, which the cut list and
   the pictures share, name the slices in the plan's order, and give a pinned one its pin's word.
 - No other flips that keep to the pins score more than the suggested ones. The score is the length
@@ -102,7 +105,13 @@ Proved for every plan, once it has been read:
   No flip is suggested for a slice that has no such joint.
 - Once a stage runs out of wood, no later one is started or drawn, and there's no finished board.
 - A plan stops early only if that stage's slices or its trim can't fit, with the whole blade in the
-  wood for each angled cut and slanted end.
+  wood for each angled cut and slanted end, or if its glue-up is thinner than its `flatten`, or if its
+  standing rows are over a kilometer wide together. Such rows are never glued.
+- Each strip's wood has a plank, with the length and the thickness that it's asked for, and exactly as
+  wide as that wood's strips with a blade between each two. Its sizes are rounded up, and never down.
+- Before its spare is added, the length that's picked for `length auto` fits the slices that it's
+  asked for, and a sixteenth or a millimeter less doesn't. For a straight cut, it's exactly the
+  slices and the cuts between them, rounded up, and is refused only if it's too long with its spare.
 - A plan is refused exactly when a round's order names a slice twice, or its pins hold one in two
   ways, even an offcut or a slice that's never sawn. Then no file is written and no cut list is printed.
 
@@ -110,21 +119,27 @@ The proofs are about runs that finish, and don't rule out a crash. They stop sho
 are only tested:
 
 - Reading the plan, keeping its fractions exact, and the mistakes that are found while reading it.
+  That includes which cuts can be on end, and handing the first round to `length auto`.
 - Which slice and which lines a complaint names.
 - How much wood can be sawn at an angle, and how much of an angled slice is solid. For a straight
   cut, both are proved.
 - Cutting and moving the polygons to follow those choices, and that no wood appears or vanishes.
+  That includes the polygons of a standing slice, and the volumes in the "Wood" line.
+- That no still shorter length fits an angled first round.
+- Handing the plan's sizes to the lumber list, its order and its volumes, and writing out its digits.
 - Measuring how much of a joint lines up, though it's proved never to be more than the whole joint.
 - Putting the rows' words on the page, the rest of the cut list, what the pictures show, saving them
   and the exit code.
 
-Random plans with trims, counts, pins and any fractions of both units are run through the command,
-and compared with a separate model that traces points back to their strips. Each line that's printed
-is checked against it, and so are the suggested flips. The pictures are read back, to check their
-wood, cuts, fading, numbers and labels. Those plans have up to three rounds, at whole angles up to
-75 degrees. Steeper angles, and sizes from a nanometer to a kilometer, are tested just for lost wood
-and for crashes. Two runs into one folder are tested together.
+Random plans with trims, counts, pins, flattening, end grain, automatic lengths and any fractions of
+both units are run through the command, and compared with a separate model that traces points back
+to their strips. Each line that's printed is checked against it, and so are the suggested flips. The
+pictures are read back, to check their wood, cuts, fading, numbers and labels. Those plans have up
+to three rounds, at whole angles up to 75 degrees. Steeper angles, and sizes from a nanometer to a
+kilometer, are tested just for lost wood, for crashes, for the fit of an automatic length and for
+the sizes of planks. Two runs into one folder are tested together.
 
 Checked only as it runs: that each length that's worked out is in range, and that each polygon has
 three corners or more. That no slice is glued twice is checked again as each round is sorted, and so
-is the fit of each trim as it's cut.
+is the fit of each trim as it's cut. That the first round's slices still fit once the spare is added
+to an automatic length is checked on every call, and is proved only for a straight cut.
