@@ -1,7 +1,9 @@
 # Notes
 
 ## Open questions
-None.
+1. Should a slid row that a trim's sides take off altogether still limit the trim's length? For now
+   it does, since it counts toward the middle and the ends are cut first. Leaving it out would allow
+   a longer trim only if the rows that lie farthest left and farthest right were both taken off.
 
 ## Rules that must always hold
 1. Every slice that I saw is glued in exactly once, or is listed as an offcut.
@@ -19,6 +21,8 @@ None.
 9. The lumber list never leaves me short: each plank, as printed, gives all of that wood's strips, a
    full blade apart.
 10. With `length auto`, the first round's slices always fit.
+11. Each slice is slid just as far as I said, in the direction that I said, however it's flipped.
+12. A plan with no `slide` prints and draws exactly as it did before slices could be slid.
 
 ## Other rules that a user would notice
 - Stripes line up where the same wood meets itself across a joint.
@@ -37,17 +41,23 @@ None.
   no strip has no plank. Ripping doesn't count in the "Wood" shares.
 - An angled round begins with a cut that takes off the wedge. Only slices that run from one edge of
   the panel to the opposite edge are made, and the wedges are waste.
-- Slices are centered on each other in a glue-up. They can't be slid along their joints.
+- Slices are centered on each other in a glue-up, and are slid from there once they're flipped.
+- A panel has to lie where all of its glue-up's rows overlap. If that leaves nothing, the round runs
+  out of wood, and the complaint names its `cut` line.
+- The steps that straight slices leave when they're slid are square edges. So squaring them takes
+  nothing from the overlap, and each cut eats up to a blade width of the rows that stick out.
 - Every glue-up is trimmed to a rectangle before the next round. Squaring slanted ends takes the
   teeth, and a blade width of solid wood at each end.
 - A straight cut may hang past a square edge, and only the wood in its path is sawdust. So a straight
   slice fits if it lies within the panel, and square edges can be trimmed by any amount. Each angled
   cut, and each cut that squares slanted ends, has to lie wholly in solid wood.
-- A trim always keeps the middle.
+- A trim always keeps the middle, which is halfway between the glued row that lies farthest left and
+  the one that lies farthest right.
 - Flips, and both shares in the "Joints" line, are judged on the panel that the round leaves, after
-  its trim or the squaring of its ends. A joint counts only if that panel has wood on both sides of
-  it, and only over that panel's length. If none does, there's no "Joints" line.
-- A slice that's wholly trimmed away is still listed as a row, and lies as-cut unless it's pinned.
+  its slides and its trim or the squaring of its ends. A joint counts only if that panel has wood on
+  both sides of it, and only over that panel's length. If none does, there's no "Joints" line.
+- A slice that's wholly trimmed away is still listed as a row, with its slide, and lies as-cut unless
+  it's pinned.
 - At a joint, wood under 0.0001 mm thick on a slice's side is ignored, and the wood beneath it counts.
 - A flip is suggested only if it gains more than about a thousandth of a millimeter. Of equally good
   ways, as-cut comes first, and then flipped, turned and tumbled.
@@ -66,4 +76,6 @@ None.
   In inches, `length auto` counts as a number in sixteenths.
 - A length can be up to a kilometer, as can the strips' total width. Sizes are shown rounded down, to
   0.0001 in or 0.01 mm, except that the lumber's are rounded up.
+- A slice's slides can add up to any distance. Their total is shown rounded down like a size, so a
+  tiny one is listed as 0.
 - A line feed, a carriage return or the pair CR LF each ends one line of a plan.
