@@ -20,6 +20,7 @@ pub data Row { width: Length, pieces: List<Piece> }
 // origin. Its thickness is from before any flattening.
 pub data GlueUp {
   solid: Stock,
+  overhang: Size,  // how far slid rows reach past each end of the solid stretch, without any teeth
   width: Length,
   thickness: Length,
   row_widths: List<Length>,
@@ -55,8 +56,9 @@ pub fn strip_row(strip: Strip, length: Length) -> Row {
   Row { width: strip.width, pieces: [piece] }
 }
 
-pub fn glue(rows: [Row], solid: Stock, thickness: Length) -> GlueUp {
-  claim result.solid == solid and result.row_widths == rows.map(row => row.width)
+pub fn glue(rows: [Row], solid: Stock, thickness: Length, overhang: Size = 0) -> GlueUp {
+  claim result.solid == solid and result.overhang == overhang
+  claim result.row_widths == rows.map(row => row.width)
   claim result.width == rows.sum(row => Int(row.width)) and result.thickness == thickness
 
   width = rows.sum(row => Int(row.width))
@@ -67,7 +69,7 @@ pub fn glue(rows: [Row], solid: Stock, thickness: Length) -> GlueUp {
     top += F64(row.width)
   }
 
-  GlueUp { solid, width, thickness, row_widths: rows.map(row => row.width), pieces }
+  GlueUp { solid, overhang, width, thickness, row_widths: rows.map(row => row.width), pieces }
 }
 
 // The wood in one band of a layout.
@@ -148,13 +150,16 @@ pub fn GlueUp.trim(
     layout.kerf == kerf
       and is_centered(layout)
       and if feed.y == 0.0 {
-        layout.stock == @solid and keeps(layout, 1, length)
+        layout.stock == Stock { ..@solid, length: @solid.length + 2 * @overhang }
+          and keeps(layout, 1, length)
       } else {
         layout.stock == Stock { length: @width, is_rough: false } and keeps(layout, 1, width)
       }
   }
 
-  ends = try @solid.trim(kerf, length)
+  // The panel has to be solid, but the blade also goes through the rows that stick out.
+  if length > @solid.largest_trim(kerf) { return none }
+  ends = try Stock { ..@solid, length: @solid.length + 2 * @overhang }.trim(kerf, length)
   sides = try Stock { length: @width, is_rough: false }.trim(kerf, width)
   by_ends = divide(@pieces, vec2(1.0, 0.0), ends)
   by_sides = divide(kept_portion(by_ends).pieces, vec2(0.0, 1.0), sides)
