@@ -1,4 +1,5 @@
 // Decides how each slice of a round lies in its glue-up.
+import vectors { vec2 }
 import ./flips { Flip }
 import ./joints { Sides }
 import ./lengths { Length }
@@ -6,6 +7,7 @@ import ./panels { PanelSize, Row }
 import ./plan { Pin, Round }
 import ./selection { Number }
 import ./slicing { Sawn }
+import ./sliding { Stagger }
 import ./suggesting { Joint }
 
 pub data Placement { slice: Number, flip: Flip, is_pinned: Bool }
@@ -77,15 +79,21 @@ fn kept_joints(rows: Size, row_width: Length, width: Length) -> List<Bool> {
 }
 
 // Only the middle `length` of a joint counts, and nothing lines up in one that isn't kept.
-fn measure_joints(sawn: Sawn, used: [Number], is_kept: [Bool], length: Length) -> List<Joint> {
+fn measure_joints(
+  sawn: Sawn,
+  used: [Number],
+  stagger: Stagger,
+  is_kept: [Bool],
+  length: Length,
+) -> List<Joint> {
   claim result.size == is_kept.size
   claim every at, joint in result { is_kept[at] or joint.is_blank() }
   claim before joints.matched_length(_, _, over) { over == length }
 
-  // For each slice, its sides in each way that it can lie.
-  ways = used.map(slice => {
-    sides = Sides.of(sawn.slices[slice - 1])
-    Flip.all.map(flip => sides.lying(flip))
+  // For each slice, its sides in each way that it can lie, and slid to the nearest step.
+  ways = List.filled_by(used.size, row => {
+    sides = Sides.of(sawn.slices[used[row] - 1])
+    Flip.all.map(flip => sides.lying(flip).slid(stagger.indent(row) - stagger.spread() / 2))
   })
 
   List.filled_by(is_kept.size, at => {
@@ -97,7 +105,13 @@ fn measure_joints(sawn: Sawn, used: [Number], is_kept: [Bool], length: Length) -
 }
 
 // The flips are judged on the panel of this size that will be trimmed from the glue-up.
-pub fn arrange(round: Round, sawn: Sawn, used: [Number], size: PanelSize) -> Arrangement {
+pub fn arrange(
+  round: Round,
+  sawn: Sawn,
+  used: [Number],
+  stagger: Stagger,
+  size: PanelSize,
+) -> Arrangement {
   require used.size > 0
   proved require every slice in used { not is_torn(slice, round.pins) }
   claim result.placements.map(placement => placement.slice) == used
@@ -112,9 +126,10 @@ pub fn arrange(round: Round, sawn: Sawn, used: [Number], size: PanelSize) -> Arr
   }
 
   // The search is given the joints just as they were measured, between these slices in this order.
-  claim before measure_joints(slices, order, counted, length) {
+  claim before measure_joints(slices, order, slid, counted, length) {
     identical(slices, sawn)
       and order == used
+      and slid == stagger
       and length == size.length
       and kept_joints(used.size, sawn.row_width, size.width) == counted
   }
@@ -125,7 +140,7 @@ pub fn arrange(round: Round, sawn: Sawn, used: [Number], size: PanelSize) -> Arr
 
   pins = used.map(slice => pinned_flip(slice, round.pins))
   is_kept = kept_joints(used.size, sawn.row_width, size.width)
-  measured = measure_joints(sawn, used, is_kept, size.length)
+  measured = measure_joints(sawn, used, stagger, is_kept, size.length)
   suggested = suggesting.suggest(pins, measured)
   placements = List.filled_by(used.size, at => {
     Placement { slice: used[at], flip: suggested[at], is_pinned: pins[at] is not none }
@@ -145,7 +160,11 @@ fn total_matched(measured: [Joint], lying: [Flip]) -> Int {
   total
 }
 
-pub fn Placement.row(self, sawn: Sawn) -> Row {
+// The slice is slid once it's flipped, so that right is always right. The origin is halfway between
+// the farthest rows.
+pub fn Placement.row(self, sawn: Sawn, stagger: Stagger, row: Size) -> Row {
   slice = sawn.slices[@slice - 1]
-  Row { width: slice.width, pieces: panels.moved(slice.pieces, point => @flip.apply(point)) }
+  shift = vec2(F64(stagger.indent(row)) - F64(stagger.spread()) / 2.0, 0.0)
+  pieces = panels.moved(slice.pieces, point => @flip.apply(point) + shift)
+  Row { width: slice.width, pieces }
 }

@@ -7,6 +7,11 @@ import ./plan { WoodId }
 // A stretch of one wood along a slice's side, in whole steps.
 data Stripe { start: Int, end: Int, wood: WoodId }
 
+fn Stripe.slide(edit self, to_right: Int) {
+  @start += to_right
+  @end += to_right
+}
+
 // The stripes on a slice's two sides, each from left to right.
 pub type Sides { top: List<Stripe>, bottom: List<Stripe> }
 
@@ -61,6 +66,12 @@ pub fn Sides.lying(self, flip: Flip) -> Sides {
   } else {
     sides
   }
+}
+
+pub fn Sides.slid(take self, to_right: Int) -> Sides {
+  for edit stripe in @top { stripe.slide(to_right) }
+  for edit stripe in @bottom { stripe.slide(to_right) }
+  self
 }
 
 // How much of a joint has the same wood on both sides. The joint is `length` long, around x = 0.

@@ -2,13 +2,26 @@
 import ./flips { Flip }
 import ./lengths { Denominator, Length, Ruler, Unit }
 import ./plan {
-  Angle, Color, Cut, Flatten, Mistake, Pin, Plan, Round, Species, Strip, Trim, Wood, WoodId,
+  Angle, Color, Cut, Flatten, Mistake, Pin, Plan, Round, Side, Slide, Species, Strip, Trim, Wood,
+  WoodId,
 }
 import ./selection { Selection, read_number }
 import ./strip_length { Demand }
 import ./words { Words }
 
-type Keyword = units | kerf | length | wood | strip | cut | order | pin | trim | thickness | flatten
+type Keyword =
+  | units
+  | kerf
+  | length
+  | wood
+  | strip
+  | cut
+  | order
+  | pin
+  | trim
+  | thickness
+  | flatten
+  | slide
 
 type StripLength = given(Length) | auto(line: Int, spare: Size)
 
@@ -98,6 +111,7 @@ fn Draft.read_line(edit self, edit words: Words) {
       @latest_round().order = order
     }
     :pin => @read_pin(edit words)
+    :slide => @read_slide(edit words)
     :flatten => @read_flatten(edit words)
     :trim => @read_trim(edit words)
   }
@@ -121,7 +135,7 @@ fn Draft.already_has(self, keyword: Keyword) -> Bool {
     } else {
       @slab_trim is not none
     }
-    :wood | :strip | :cut | :pin => false
+    :wood | :strip | :cut | :pin | :slide => false
   }
 }
 
@@ -258,6 +272,14 @@ fn Draft.read_pin(edit self, edit words: Words) {
   }
 
   @latest_round().pins.push(pin)
+}
+
+// slide SLICES left SIZE, or slide SLICES right SIZE
+fn Draft.read_slide(edit self, edit words: Words) {
+  slices = @read_slices(edit words)
+  side = words.next("left or right", word => Side.from_name(word))
+  size = @read_length(edit words)
+  @latest_round().slides.push(Slide { slices, side, size })
 }
 
 // The thickness may be given further down.

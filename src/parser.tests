@@ -105,6 +105,32 @@ test "a pin keeps a slice as it was cut, unless it says otherwise" {
   expect complaint("cut 1\npin 1 over").starts_with("5: expected as-cut, flipped,")
 }
 
+test "a round can have several slides, each with its slices, its side and its size" {
+  expect last_round(
+    "cut 1\nslide 9 left 9\ncut 1\nslide even right 1 1/2\nslide 3 1-2 left .25"
+  ).slides
+    == [
+      Slide { slices: Selection { line: 8, groups: [:even] }, side: :right, size: 1_500_000 },
+      Slide {
+        slices: Selection { line: 9, groups: [:run(3, 3), :run(1, 2)] },
+        side: :left,
+        size: 250_000,
+      },
+    ]
+}
+
+test "a mistake in a slide is reported" {
+  expect complaint("slide 1 left 1") == "4: there are no slices before the first cut"
+  expect complaint("cut 1 into 3\nslide 4 left 1") == "5: there's no slice 4, since the cut makes 3"
+  expect complaint("cut 1\nslide {each("", "left 1", "0 left 1")}")
+    .starts_with("5: expected slices like")
+  expect complaint("cut 1\nslide 1 {each("", "2", "up 1", "1/2 left")}")
+    .starts_with("5: expected left or right")
+  expect complaint("cut 1\nslide 1 left") == "5: expected a length"
+  expect complaint("cut 1\nslide 1 left {each("0", "-1", "1000001")}").contains("isn't a length")
+  expect complaint("cut 1\nslide 1 left 1 right 1").starts_with("5: expected the end of the line")
+}
+
 test "a trim belongs to the glue-up above it" {
   expect last_round("trim 9 x 9\ncut 1\ntrim 1 1/2 x 1/2").trim
     == Trim { line: 7, length: 1_500_000, width: 500_000 }

@@ -52,6 +52,7 @@ pub data Round {
   count: Number? = none,     // or else as many slices as fit
   order: Selection? = none,  // or else all of them, as they were sawn
   pins: List<Pin> = [],
+  slides: List<Slide> = [],
   flatten: Flatten? = none,
   trim: Trim? = none,  // or else the largest rectangle
 }
@@ -61,18 +62,25 @@ pub spec fn Round.names_within(self, count: Int) -> Bool {
   count >= 1
     and (if @order is some(order) { order.is_within(count) })
     and every pin in @pins { pin.slices.is_within(count) }
+    and every slide in @slides { slide.slices.is_within(count) }
 }
 
-// How many slices there have to be for the order and the pins to name real ones.
+// How many slices there have to be for the order, the pins and the slides to name real ones.
 pub fn Round.fewest_slices(self) -> Number {
   claim every count: Size { @names_within(count) == (count >= result) }
 
   var fewest = @order?.fewest_slices() else 1
   for pin in @pins { fewest = max(fewest, pin.slices.fewest_slices()) }
+  for slide in @slides { fewest = max(fewest, slide.slices.fewest_slices()) }
   fewest
 }
 
 pub data Pin { slices: Selection, flip: Flip = :as_cut }
+
+// As in the glue-up's picture, whichever way a slice lies.
+pub type Side = left | right
+
+pub data Slide { slices: Selection, side: Side, size: Length }
 
 // The thickness that a whole glue-up is brought down to, before it's trimmed.
 pub data Flatten { line: Int, thickness: Length }

@@ -7,6 +7,7 @@ import ./plan { Flatten, Plan, Round, Trim }
 import ./saw { Stock }
 import ./selection { Selection }
 import ./slicing { Sawn }
+import ./sliding { Stagger }
 import ./sorting { Sorting }
 import ./stage_rules { carries_out, contradicts_itself, follows, glues_strips, next_runs_out }
 
@@ -19,6 +20,7 @@ pub data Sawing {
   panel: Panel,
   sawn: Sawn,
   sorting: Sorting,
+  stagger: Stagger,
   arrangement: Arrangement,
 }
 
@@ -191,11 +193,12 @@ fn work_round(panel: Panel, round: Round, kerf: Length, ruler: Ruler) -> Stage {
     )
   }
 
-  // The stage keeps the flips that were chosen for its own slices, its own pins and its own panel.
+  // The stage keeps the flips that were chosen for its own slices, pins, slides and panel.
   claim if succeeds and result.sawing is some(sawing) {
-    any arranging.arrange(asked, slices, _, kept) returned chosen {
+    any arranging.arrange(asked, slices, _, slid, kept) returned chosen {
       identical(asked, round)
         and identical(slices, sawing.sawn)
+        and slid == sawing.stagger
         and sawing.arrangement == chosen
         and kept.length == result.trimmed.panel.length
         and kept.width == result.trimmed.panel.width
@@ -209,13 +212,15 @@ fn work_round(panel: Panel, round: Round, kerf: Length, ruler: Ruler) -> Stage {
   }
 
   thickness = panel_thickness(sawn.thickness, round.flatten)
-  if sawn.solid.largest_trim(kerf) < 1 { fail Shortage { line: round.line, lack: :overlap } }
-  size = panel_size(sawn.solid, sorting.used.size * sawn.row_width, round.trim, kerf)
-  arrangement = arranging.arrange(round, sawn, sorting.used, size)
-  rows = arrangement.placements.map(placement => placement.row(sawn))
+  stagger = Stagger(round.slides, sawn.slices.size, sorting.used)
+  solid = stagger.overlap(sawn.solid)
+  if solid.largest_trim(kerf) < 1 { fail Shortage { line: round.line, lack: :overlap } }
+  size = panel_size(solid, sorting.used.size * sawn.row_width, round.trim, kerf)
+  arrangement = arranging.arrange(round, sawn, sorting.used, stagger, size)
+  rows = List.filled_by(sorting.used.size, at => arrangement.placements[at].row(sawn, stagger, at))
   prove every row in rows { row.width == sawn.row_width }
-  glued = panels.glue(rows, sawn.solid, sawn.thickness)
+  glued = panels.glue(rows, solid, sawn.thickness, stagger.spread())
   trimmed = trim(glued, size, thickness, kerf)
-  sawing = Sawing { round, panel, sawn, sorting, arrangement }
+  sawing = Sawing { round, panel, sawn, sorting, stagger, arrangement }
   Stage { sawing, glued, is_flattened: round.flatten is not none, trimmed }
 }

@@ -48,6 +48,61 @@ test "a pin follows its slice, wherever that's glued" {
   expect board_of(two_stripes + "cut 10\norder 3 1\npin 1\npin 2-3 turned", 2, 2) == ["01", "10"]
 }
 
+// Its slices are 50 long, and have one walnut block, which is second from the left as they're cut.
+const one_block = "length 34\nstrip maple 30\nstrip walnut 10\nstrip maple 10\ncut 10\n"
+
+test "a slice is slid the way that the plan says, however it lies" {
+  standing = each("", " on end\nthickness 7")
+  (way, side, rows) = each(
+    ("as-cut", "right", "1000 0100"),
+    ("flipped", "right", "1000 0100"),
+    ("turned", "right", "1000 0001"),
+    ("tumbled", "right", "1000 0001"),
+    ("as-cut", "left", "0100 1000"),
+    ("flipped", "left", "0100 1000"),
+    ("turned", "left", "0100 0010"),
+    ("tumbled", "left", "0100 0010"),
+  )
+
+  lines = "{one_block.trim_end()}{standing}\norder 1 2\npin 1\npin 2 {way}\nslide 2 {side} 10"
+  expect board_of(lines, 4, 2).join(" ") == rows
+}
+
+test "slides add up, follow their slice, and move it once for each line" {
+  lines = each(
+    "slide 1 left 10",
+    "slide 1 1 odd left 10\nslide 3 right 10",
+    "slide 1 left 25\nslide 1 right 15",
+  )
+  expect board_of(one_block + "order 2 1 3\npin all\n{lines}", 4, 3) == ["0100", "1000", "0100"]
+}
+
+test "sliding an offcut, or all the rows alike, leaves the board as it was" {
+  lines = each("slide 3 left 900", "slide 1-2 right 1000000\n".repeat(9))
+  expect board_of(one_block + "order 1 2\n{lines}", 5, 2) == ["01000", "01000"]
+}
+
+test "a trim keeps what's halfway between the farthest rows, even if it takes one off" {
+  // The rows lie at 0, 0 and 20, so the middle is 10 to the right of the second row's.
+  expect board_of(one_block + "pin all\nslide 3 right 20\ntrim 30 x 10", 3, 1) == ["000"]
+  expect board_of(one_block + "pin all\nslide 3 left 20\ntrim 30 x 10", 3, 1) == ["010"]
+}
+
+test "a slid slice isn't pinned, and its flip is judged where it's slid to" {
+  expect board_of(one_block + "order 1 2\npin 1\nslide 2 left 20", 3, 2) == ["010", "010"]
+}
+
+test "slid rows have to overlap, by a blade width at each end if they're slanted" {
+  expect outcome_of(one_block + "slide 2 left 49.999999").board()?.length == 1
+  expect outcome_of(one_block + "slide 2 left {each(50, 51, 1_000_000)}").shortage
+    == Shortage { line: 7, lack: :overlap }
+
+  // Each slice is solid for 30 * sqrt(2) - 10.
+  slanted = "length 100\nstrip oak 30\ncut 10 at 45\nslide 2 right "
+  expect outcome_of(slanted + "28").board()?.length == 426_406
+  expect outcome_of(slanted + "28.5").shortage == Shortage { line: 5, lack: :overlap }
+}
+
 test "a slice can't be pinned in two ways" {
   expect outcome_of(two_stripes + "cut 10\npin all\npin 1\npin 3 turned") fails Mistake {
     line: some(9),

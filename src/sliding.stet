@@ -1,0 +1,44 @@
+// Slides a round's slices along their joints. Distances are to the right, so left is negative.
+import ./plan { Slide }
+import ./saw { Stock }
+import ./selection { Number }
+
+// How far each row of a glue-up is slid, from the top down. Any number of lines can add up.
+pub type Stagger {
+  pub readonly slides: List<i128>,
+  pub readonly leftmost: i128,
+  pub readonly rightmost: i128,
+}
+
+// For each slice that was sawn. A line moves a slice once, however often it names it.
+fn totals(slides: [Slide], count: Size) -> List<i128> {
+  var moved = List.filled(count, i128(0))
+  for slide in slides {
+    distance = if slide.side is :left { -slide.size } else { slide.size }
+    for slice in Set.of(slide.slices.numbers(count)) { moved[slice - 1] += distance }
+  }
+
+  moved
+}
+
+// `count` slices were sawn, and `used` are the rows.
+pub fn Stagger.new(lines: [Slide], count: Size, used: [Number]) -> Stagger {
+  require used.size > 0
+
+  by_slice = totals(lines, count)
+  slides = used.map(slice => by_slice[slice - 1])
+  leftmost = slides.min() else panic("there's a row")
+  rightmost = slides.max() else panic("there's a row")
+  Stagger { slides, leftmost, rightmost }
+}
+
+// The stretch where all the rows are solid, if each is solid over `solid`. It may have no length.
+pub fn Stagger.overlap(self, solid: Stock) -> Stock {
+  Stock { ..solid, length: Size(max(solid.length - (@rightmost - @leftmost), 0)) }
+}
+
+// How far apart the farthest rows are. This and `indent` are for rows that overlap.
+pub fn Stagger.spread(self) -> Size { Size(@rightmost - @leftmost) }
+
+// How far a row lies to the right of the one that's farthest left.
+pub fn Stagger.indent(self, row: Size) -> Size { Size(@slides[row] - @leftmost) }
