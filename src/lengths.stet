@@ -134,7 +134,7 @@ pub fn Ruler.number(self, length: i128, rounding: Round = :floor) -> Text {
   if rest == 0 { "{whole}" } else { "{whole}.{rest.zero_pad(places)}".without_trailing_zeros() }
 }
 
-pub fn Ruler.show(self, length: Int) -> Text { "{@number(length)} {@unit.symbol}" }
+pub fn Ruler.show(self, length: i128) -> Text { "{@number(length)} {@unit.symbol}" }
 
 pub fn Ruler.show_size(self, length: Int, width: Int) -> Text {
   "{@number(length)} x {@show(width)}"

@@ -1,10 +1,11 @@
 // The cut list that's printed, and the words that the pictures share with it.
 import unicode
 import ./arranging { Arrangement, Placement }
-import ./lengths { Length }
+import ./lengths { Length, Ruler }
 import ./lumber
 import ./panels { Panel }
 import ./plan { Plan, Round }
+import ./selection { Number }
 import ./stage_rules { glue_order }
 import ./workshop { Outcome, Sawing, Shortage, Stage }
 
@@ -121,6 +122,11 @@ fn slice_labels(sawing: Sawing) -> List<List<Text>> {
 // What there is to say of a stage after its rows.
 pub fn summary(plan: Plan, stage: Stage) -> List<Text> {
   var lines = List<Text>()
+  if stage.sawing is some(sawing) {
+    slid = slide_words(plan.ruler, sawing.sorting.used, sawing.stagger.slides)
+    if not slid.is_empty() { lines.push("Slide: {slid.join(", ")}") }
+  }
+
   if stage.sawing is some(sawing) and not sawing.sorting.offcuts.is_empty() {
     lines.push("Offcuts: {sawing.sorting.offcuts.map(number => "slice {number}").join(", ")}")
   }
@@ -136,6 +142,18 @@ pub fn summary(plan: Plan, stage: Stage) -> List<Text> {
 
   lines.push("Panel: {panel_size(plan, stage.trimmed.panel)}")
   lines
+}
+
+// For each row that's slid, from the top down.
+fn slide_words(ruler: Ruler, used: [Number], slides: [i128]) -> List<Text> {
+  var words = List<Text>()
+  for row, distance in slides {
+    if distance == 0 { continue }
+    side = if distance < 0 { "left" } else { "right" }
+    words.push("slice {used[row]} {side} {ruler.show(distance.abs())}")
+  }
+
+  words
 }
 
 fn joints_line(arrangement: Arrangement) -> Text {
