@@ -113,6 +113,13 @@ fn round_lines(job: Job, stage: Int, chosen: [Text]) -> List<Text> {
     })
   }
 
+  slid = made.slices.filter(slice => round.slid(slice) != 0).map(slice => {
+    ticks = round.slid(slice)
+    "slice {slice} {if ticks > 0 { "right" } else { "left" }} {measure(job.sketch, ticks.abs())}"
+  })
+
+  if slid.size > 0 { lines.push("Slide: {slid.join(", ")}") }
+
   offcuts = List.filled_by(made.starts.size, at => at + 1).filter(n => not made.slices.has(n))
   if offcuts.size > 0 {
     lines.push("Offcuts: {offcuts.map(n => "slice {n}").join(", ")}")

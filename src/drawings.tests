@@ -197,13 +197,19 @@ fn check_glue_up(job: Job, chosen: [List<Text>], stage: Int, rows: [Text], drawi
   height = F64(made.rows.sum())
   degrees = if stage == 0 { 0 } else { job.sketch.rounds[stage - 1].degrees }
   teeth = F64(made.rows[0]) * F64(degrees).to_radians().tan().abs()
-  whole = drawing.frame(drawing.figures.size - 1, made.solid + 2.0 * teeth, height)
-  frame = Frame { ..whole, corner: whole.pixel(Spot { x: teeth, y: 0.0 }) }
+  left = made.spans.map(span => span.left).min() else panic("there's a row")
+  right = made.spans.map(span => span.right).max() else panic("there's a row")
+  whole = drawing.frame(drawing.figures.size - 1, right - left + 2.0 * teeth, height)
+  frame = Frame { ..whole, corner: whole.pixel(Spot { x: teeth - left, y: 0.0 }) }
 
   low = made.untrimmed(Spot { x: 0.0, y: 0.0 })
   high = made.untrimmed(Spot { x: made.length.size, y: made.width.size })
-  for spot in scatter(made.solid, height) {
+  all_over = scatter(right - left, height).map(spot => Spot { ..spot, x: spot.x + left })
+  for spot in scatter(made.solid, height) + all_over {
     paints = drawing.paints_at(frame.pixel(spot)) else continue
+    span = made.spans[made.row_at(spot.y) else continue]
+    if spot.x < span.left - teeth or spot.x > span.right + teeth { expect paints.is_empty() }
+    if spot.x < span.left or spot.x > span.right { continue }
     wood = job.wood_at(chosen, stage, spot) else continue
     is_kept = low.x < spot.x < high.x and low.y < spot.y < high.y
     expected: List<Text> = if is_kept { [color(wood)] } else { [color(wood), faded] }

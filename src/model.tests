@@ -24,6 +24,7 @@ pub data Sketch {
 pub data SketchStrip { wood: Text, width: Int }
 pub data SketchTrim { length: Int, width: Int }
 pub data SketchPin { slices: List<Name>, way: Text }
+pub data SketchSlide { slices: List<Name>, is_left: Bool, size: Int }
 
 pub data SketchRound {
   width: Int,
@@ -33,6 +34,7 @@ pub data SketchRound {
   is_on_end: Bool = false,
   order: List<Name> = [],  // Empty for all the slices.
   pins: List<SketchPin> = [],
+  slides: List<SketchSlide> = [],
   flatten: Int? = none,
   trim: SketchTrim? = none,
 }
@@ -57,7 +59,8 @@ fn named(names: [Name], sawn: Int) -> List<Int> {
 }
 
 fn SketchRound.highest_named(self) -> Int {
-  named(@order + @pins.flat_map(pin => copy pin.slices), 0).max() else 1
+  slid = @slides.flat_map(slide => copy slide.slices)
+  named(@order + @pins.flat_map(pin => copy pin.slices) + slid, 0).max() else 1
 }
 
 pub fn SketchPin.holds(self, slice: Int) -> Bool { named(@slices, slice).has(slice) }
@@ -65,6 +68,12 @@ pub fn SketchPin.holds(self, slice: Int) -> Bool { named(@slices, slice).has(sli
 // The different ways in which a slice is pinned.
 pub fn SketchRound.pinned_ways(self, slice: Int) -> List<Text> {
   ways.filter(way => @pins.any(pin => pin.way == way and pin.holds(slice)))
+}
+
+// How far a slice ends up to the right.
+pub fn SketchRound.slid(self, slice: Int) -> Int {
+  own = @slides.filter(slide => named(slide.slices, slice).has(slice))
+  own.sum(slide => if slide.is_left { -slide.size } else { slide.size })
 }
 
 // Slices are counted off one by one, until well past the last that the round names.
@@ -110,6 +119,7 @@ pub data Made {
   slices: List<Int> = [],  // those that were glued, from the top down
   rows: List<Int>,         // their widths, or the strips'
   solid: F64,              // the length over which every row has its whole width
+  spans: List<Span>,       // where each row has its own whole width
   length: Kept,
   width: Kept,
   glued_thickness: Int,
@@ -117,7 +127,9 @@ pub data Made {
   sawdust: F64,    // as a volume
 }
 
-// What a trim keeps in one direction, and how much of the rest the blade eats.
+pub data Span { left: F64, right: F64 }
+
+// What a trim keeps in one direction, and how much of the rest the blade eats, on average.
 pub data Kept { start: F64, size: F64, eaten: F64 }
 
 pub type Ending =
@@ -162,21 +174,41 @@ fn keep(have: F64, wanted: Int?, kerf: F64, teeth: F64) -> Kept? {
 }
 
 // Rows as they're laid for gluing. Slanted ones have a tooth of length `slant` at each end.
-data Laid { rows: List<Int>, thickness: Int, solid: F64, slant: F64? = none }
+data Laid {
+  rows: List<Int>,
+  thickness: Int,
+  solid: F64,
+  slides: List<Int> = [],
+  slant: F64? = none,
+}
 
 fn Sketch.glue(self, laid: Laid, flatten: Int?, trim: SketchTrim?) -> Made {
-  Laid { rows, solid, .. } = laid
+  rows = laid.rows
+  slides = if laid.slides.is_empty() { rows.map(_ => 0) } else { laid.slides }
+  farthest_right = slides.max() else panic("there's a row")
+  spans = slides.map(slide => {
+    left = F64(slide - farthest_right)
+    Span { left, right: left + laid.solid }
+  })
+
+  solid = spans.map(span => span.right).min() else panic("there's a row")
   thickness = flatten else laid.thickness
   if thickness > laid.thickness { fail Ending.too_thin(laid.thickness) }
   kerf = F64(@kerf)
   teeth = if laid.slant is none { 0.0 } else { 2.0 * kerf }
   if solid <= teeth { fail Ending.no_overlap }
   height = F64(rows.sum())
-  length = keep(solid, trim?.length, kerf, teeth) else fail Ending.bad_trim(solid - teeth, height)
+  var length =
+    keep(solid, trim?.length, kerf, teeth) else fail Ending.bad_trim(solid - teeth, height)
   width = keep(height, trim?.width, kerf, 0.0) else fail Ending.bad_trim(solid - teeth, height)
-  sawdust = (solid + (laid.slant else 0.0)) * height * F64(laid.thickness - thickness)
+
+  // The blade eats as much of each row as sticks out into its path. Slid rows are equally wide.
+  end = length.start + length.size
+  bites = spans.map(span => min(length.start - span.left, kerf) + min(span.right - end, kerf))
+  length.eaten = bites.sum() / F64(rows.size)
+  sawdust = (laid.solid + (laid.slant else 0.0)) * height * F64(laid.thickness - thickness)
     + (length.eaten * height + width.eaten * length.size) * F64(thickness)
-  Made { rows, solid, length, width, glued_thickness: laid.thickness, thickness, sawdust }
+  Made { rows, solid, spans, length, width, glued_thickness: laid.thickness, thickness, sawdust }
 }
 
 fn Sketch.work(self, panel: Made, round: SketchRound) -> Made {
@@ -199,6 +231,7 @@ fn Sketch.work(self, panel: Made, round: SketchRound) -> Made {
     rows: slices.map(_ => if round.is_on_end { panel.thickness } else { round.width }),
     thickness: if round.is_on_end { round.width } else { panel.thickness },
     solid: breadth / angle.cos() - slant,
+    slides: slices.map(slice => round.slid(slice)),
     slant: if round.degrees == 0 { none } else { slant },
   }
 
@@ -255,7 +288,7 @@ pub fn Made.untrimmed(self, spot: Spot) -> Spot {
 }
 
 // The row of the glue-up that's at a height, or none if that's in doubt.
-fn Made.row_at(self, y: F64) -> Int? {
+pub fn Made.row_at(self, y: F64) -> Int? {
   var top = 0.0
   for row, width in @rows {
     if top + doubt < y < top + F64(width) - doubt { return row }
@@ -273,7 +306,8 @@ fn Job.unsawn(self, stage: Int, row: Int, way: Str, spot: Spot) -> Spot {
   width = F64(round.width)
 
   // From the middle of the slice.
-  var right = spot.x - made.solid / 2.0, down = spot.y - (F64(row) + 0.5) * F64(made.rows[row])
+  var right = spot.x - (made.spans[row].left + made.spans[row].right) / 2.0
+  var down = spot.y - (F64(row) + 0.5) * F64(made.rows[row])
   if way is "turned" | "tumbled" { right = -right }
   if way is "turned" | "flipped" { down = -down }
 

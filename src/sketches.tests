@@ -1,7 +1,9 @@
 // Random plans for the model, and their text. Sizes are drawn near the wood that's really there, so
 // that many cuts and trims only just fit, or only just don't.
 import random { Rng }
-import ./model { Job, Name, Sketch, SketchPin, SketchRound, SketchStrip, SketchTrim, Tick, ways }
+import ./model {
+  Job, Name, Sketch, SketchPin, SketchRound, SketchSlide, SketchStrip, SketchTrim, Tick, ways,
+}
 
 const woods: List<Text> = ["ash", "beech", "cherry", "oak", "wenge"]
 
@@ -41,6 +43,22 @@ fn random_pins(edit rng: Rng, count: Int) -> List<SketchPin> {
   }
 
   slices.map(names => SketchPin { slices: names, way: ways[rng.below(ways.size)] })
+}
+
+// Some are less than a blade width, some cancel out, and some leave the rows barely overlapping.
+fn random_slides(edit rng: Rng, count: Int, breadth: Int, kerf: Int) -> List<SketchSlide> {
+  usual = rng.between(1, breadth / 6 + 1)
+  highest = if rng.below(4) == 0 { count } else { max(count - 1, 1) }  // A name may be one past it.
+  List.filled_by(max(rng.between(-4, 3), 0), _ => SketchSlide {
+    slices: List.filled_by(rng.between(1, 2), _ => random_name(edit rng, highest)),
+    is_left: rng.below(2) == 0,
+    size: match rng.below(20) {
+      0 => max(breadth - rng.below(3), 1)
+      1..=6 => rng.between(1, 2 * kerf)
+      7..=11 => rng.between(1, usual)
+      else => usual
+    },
+  })
 }
 
 fn random_size(edit rng: Rng, have: F64, kerf: Int) -> Int {
@@ -114,6 +132,8 @@ fn random_round(edit rng: Rng, sketch: Sketch, to_end_grain: Int) -> SketchRound
 
   round.order = random_order(edit rng, round.into else fit)
   round.pins = random_pins(edit rng, round.into else fit)
+  breadth = panel.at_the_saw(round).1.floor().to_int() else panic("a panel is small")
+  round.slides = random_slides(edit rng, round.into else fit, breadth, sketch.kerf)
   round
 }
 
@@ -165,7 +185,7 @@ pub fn any_job(edit rng: Rng) -> Job {
   sketch.flatten = random_flatten(edit rng, sketch)
   sketch.trim = random_trim(edit rng, sketch)
   end_grain = if sketch.thickness is none { -1 } else { [-1, -1, 0, 0, 1, 2][rng.below(6)] }
-  for at in 0..rng.below(4) {
+  for at in 0..[0, 1, 1, 2, 3, 3][rng.below(6)] {
     sketch.rounds.push(random_round(edit rng, sketch, end_grain - at))
     sketch.rounds[at].flatten = random_flatten(edit rng, sketch)
     sketch.rounds[at].trim = random_trim(edit rng, sketch)
@@ -254,6 +274,11 @@ pub fn plan_text(sketch: Sketch) -> Text {
     text.add(if round.is_on_end { " on end\n" } else { "\n" })
     if round.order.size > 0 { text.add("order {names_text(round.order)}\n") }
     for pin in round.pins { text.add("pin {names_text(pin.slices)} {pin.way}\n") }
+    for slide in round.slides {
+      side = if slide.is_left { "left" } else { "right" }
+      text.add("slide {names_text(slide.slices)} {side} {amount(sketch, slide.size)}\n")
+    }
+
     text.add(flatten_line(sketch, round.flatten) + trim_line(sketch, round.trim))
   }
 
@@ -285,6 +310,20 @@ test "the random plans use every kind of line, and end in every way" {
   standing = boards.filter(job => job.sketch.rounds.any(round => round.is_on_end))
   expect standing.size > 25
   expect standing.any(job => job.sketch.rounds.any(round => round.degrees != 0))
+
+  // Straight, slanted and standing rows are slid out of line, and some are then sawn again.
+  var staggered = List<SketchRound>(), sawn_again = 0
+  for job in boards {
+    for at, round in job.sketch.rounds {
+      if job.stages[at + 1].spans.all(span => span.left == 0.0) { continue }
+      staggered.push(round)
+      if at + 1 < job.sketch.rounds.size { sawn_again += 1 }
+    }
+  }
+
+  expect staggered.count(round => round.degrees == 0) > 25 and sawn_again > 10
+  expect staggered.count(round => round.degrees != 0) > 10
+  expect staggered.any(round => round.is_on_end) and staggered.any(round => round.trim is not none)
 
   // Some trims shave off less than a blade width, at the ends and at the sides.
   trims = boards.flat_map(job => job.stages.map(made => (made, F64(job.sketch.kerf))))

@@ -278,6 +278,11 @@ fn extreme_plan(edit rng: random.Rng) -> Text {
     text.add("cut {extreme_length(edit rng, digits - 2)} {["across", "along"][rng.below(2)]}")
     text.add(" at {["", "-"][rng.below(2)]}{angles[rng.below(angles.size)]}")
     text.add(" into {rng.between(1, 4)}\n")
+    if rng.below(3) == 0 {
+      text.add(
+        "slide odd {["left", "right"][rng.below(2)]} {extreme_length(edit rng, digits - 2)}\n"
+      )
+    }
   }
 
   text
