@@ -43,6 +43,7 @@ A job's size has no limit, so a huge plan can use up the memory. 300,000 slices 
 | `cut WIDTH [across or along] [at DEGREES] [into COUNT] [on end]` | Starts a round. It cuts across the newest glue lines unless you say `along`, and makes as many slices as fit unless you give a count. The angle is clockwise, between -90 and 90, and 0 is a straight cut. The width is measured square to the cut. For `on end`, see "End grain". |
 | `order SLICES` | The slices to glue, from the top down. The rest are offcuts. Without it, all are glued as they were sawn. |
 | `pin SLICES [WAY]` | Fixes how these slices lie. Without a way, it's `as-cut`. |
+| `slide SLICES left SIZE` or `slide SLICES right SIZE` | Slides these slices along their joints. See "Sliding slices". |
 | `flatten to SIZE` | Brings the whole glue-up above it down to this thickness, before it's trimmed. What comes off is sawdust. It needs a `thickness`, and a stage can have one. |
 | `trim LENGTH x WIDTH` | Cuts the glue-up above it down to this size. Its length is along the newest glue lines. Without it, you get the largest rectangle, less a blade width at each slanted end. |
 
@@ -59,12 +60,28 @@ Slices that you don't pin are laid so that the most wood meets its own kind acro
 the round's trim keeps. To have no suggestions, write `pin all`. For a checkerboard, pin them as
 examples/checkerboard.plan does.
 
+## Sliding slices
+
+Rows are centered on each other unless you slide them, as examples/brick.plan does:
+
+    slide even right 1 1/2
+
+Left and right are as in the glue-up's picture, whichever way the slice lies, and it works for
+straight, angled and standing slices. Each line moves the slices that it names once, and a round's
+lines add up. Sliding a slice doesn't pin it, and sliding an offcut has no effect. The stage lists
+each glued slice whose total isn't zero:
+
+    Slide: slice 2 right 1 1/2 in, slice 5 left 3/4 in
+
+The panel is cut from where all the rows overlap, so it's shorter by the distance between the row
+that lies farthest left and the one that lies farthest right. A trim keeps the middle of that.
+
 ## End grain
 
 With `on end`, the slices are sawn as usual, and each is rolled a quarter turn so that a sawn face is
 up. Each row is then as wide as the sawn panel was thick, and the glue-up is as thick as the slices
-were wide. Orders, pins, flips and trims work on the standing rows, and later rounds saw the new
-panel as usual.
+were wide. Orders, pins, flips, slides and trims work on the standing rows, and later rounds saw the
+new panel as usual.
 
 It needs a `thickness`. Only a straight cut across can be on end, and only if every earlier round was
 a straight cut along, since otherwise the board's two faces could differ. See

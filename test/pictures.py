@@ -30,6 +30,7 @@ def check(plan, stages, size):
     assert abs(drawn / area(shadow.get("d").strip("Z")) - 1) < 0.001, plan
 
 
+check(EXAMPLES / "brick.plan", 2, "16 1/4 x 11 1/4 x 1 3/8 in")
 check(EXAMPLES / "checkerboard.plan", 2, "320 x 400 mm")
 check(EXAMPLES / "chevron.plan", 2, "11 x 17 1/2 in")
 check(EXAMPLES / "diamonds.plan", 3, "14 x 13 7/16 in")
@@ -51,6 +52,14 @@ standing.write_text(
     "cut 8 into 100000 on end\nflatten to 7\ntrim 300 x 200\n"
 )
 check(standing, 2, "300 x 200 x 7 mm")
+
+# 100,000 slices that are each slid by a line of their own.
+slid = Path("slid.plan")
+slid.write_text(
+    "units mm\nkerf 1\nlength auto\nstrip maple 300000\ncut 2 into 100000\n"
+    + "".join(f"slide {number} left {number}\n" for number in range(1, 100_001))
+)
+check(slid, 2, "200001 x 200000 mm")
 
 # A repeat at the end of a very long order is found at once, though the wood has run out long before.
 long = Path("long.plan")
