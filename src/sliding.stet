@@ -9,13 +9,38 @@ pub type Stagger {
   pub readonly leftmost: i128,
   pub readonly rightmost: i128,
 }
+  claim @slides.has(@leftmost) and @slides.has(@rightmost)
+  claim every slide in @slides { @leftmost <= slide <= @rightmost }
+
+// What the lines add up to for one of `count` slices.
+pub spec fn slid(slice: Int, lines: [Slide], count: Int) -> Int {
+  lines.sum(line => {
+    if not line.slices.named(count).has(slice) { return 0 }
+    if line.side is :right { line.size } else { -line.size }
+  })
+}
 
 // For each slice that was sawn. A line moves a slice once, however often it names it.
 fn totals(slides: [Slide], count: Size) -> List<i128> {
+  claim result.size == count
+  claim every at, total in result { total == slid(at + 1, slides, count) }
+
   var moved = List.filled(count, i128(0))
-  for slide in slides {
+  for done, slide in slides {
+    invariant moved.size == count
+    invariant every at, total in moved { total == slid(at + 1, slides[..done], count) }
+
     distance = if slide.side is :left { -slide.size } else { slide.size }
-    for slice in Set.of(slide.slices.numbers(count)) { moved[slice - 1] += distance }
+    named = Set.of(slide.slices.numbers(count))
+    spec before = moved
+    for slice in named {
+      invariant moved.size == count
+      invariant every at, total in moved {
+        total == before[at] + if named.has(at + 1) and not _rest.has(at + 1) { distance } else { 0 }
+      }
+
+      moved[slice - 1] += distance
+    }
   }
 
   moved
@@ -24,6 +49,7 @@ fn totals(slides: [Slide], count: Size) -> List<i128> {
 // `count` slices were sawn, and `used` are the rows.
 pub fn Stagger.new(lines: [Slide], count: Size, used: [Number]) -> Stagger {
   require used.size > 0
+  claim result.slides == used.map(slice => slid(slice, lines, count))
 
   by_slice = totals(lines, count)
   slides = used.map(slice => by_slice[slice - 1])

@@ -7,6 +7,7 @@ import ./plan { Flatten, Plan, Round, Trim }
 import ./saw { Stock, slices_fit }
 import ./selection { Number, Selection }
 import ./slicing { Sawn, sawable, solid_stretch }
+import ./sliding { Stagger, slid }
 import ./workshop { Stage }
 
 // Whether the round saws this many slices from the stock: its own count, or else as many as fit.
@@ -43,6 +44,14 @@ pub spec fn glue_order(round: Round, count: Int) -> [Int] {
   if round.order is some(order) { order.named(count) } else { range_list(1, count + 1) }
 }
 
+// How far the round slides each row to the right, from the top down.
+pub spec fn row_slides(round: Round, count: Int) -> [Int] {
+  glue_order(round, count).map(slice => slid(slice, round.slides, count))
+}
+
+// From the row that lies farthest left to the one that lies farthest right.
+spec fn spread(stagger: Stagger) -> Int { stagger.rightmost - stagger.leftmost }
+
 // Whether the panel can be cut from the glue-up, and is the size that was wanted or else the
 // largest.
 pub spec fn is_trimmed(panel: Panel, glued: GlueUp, wanted: Trim?, kerf: Int) -> Bool {
@@ -67,12 +76,13 @@ pub spec fn glues_strips(stage: Stage, plan: Plan) -> Bool {
     and stage.glued.width == plan.strips.sum(strip => Int(strip.width))
     and stage.glued.thickness == (plan.thickness else 1)
     and stage.glued.solid == Stock { length: plan.length, is_rough: false }
+    and stage.glued.overhang == 0
     and flattens(stage, plan.slab_flatten)
     and is_trimmed(stage.trimmed.panel, stage.glued, plan.slab_trim, plan.kerf)
 }
 
 // Whether a stage sawed the panel as the round says, glued just the slices that it names, in its
-// order and keeping to its pins, and flattened and trimmed them to its size.
+// order and keeping to its pins and its slides, and flattened and trimmed them to its size.
 pub spec fn carries_out(stage: Stage, panel: Panel, round: Round, kerf: Int, ruler: Ruler) -> Bool {
   stage.sawing is some(sawing)
     and identical(sawing.round, round)
@@ -85,9 +95,23 @@ pub spec fn carries_out(stage: Stage, panel: Panel, round: Round, kerf: Int, rul
     and stage.glued.width == sawing.sorting.used.size * row_width(panel, round)
     and not stands_too_wide(round, stage.glued.width, ruler)
     and stage.glued.thickness == row_thickness(panel, round)
-    and stage.glued.solid == sawing.sawn.solid
+    and sawing.stagger.slides == row_slides(round, sawing.sawn.slices.size)
+    and stage.glued.solid.is_rough == sawing.sawn.solid.is_rough
+    and stage.glued.solid.length == sawing.sawn.solid.length - spread(sawing.stagger)
+    and stage.glued.overhang == spread(sawing.stagger)
     and flattens(stage, round.flatten)
     and is_trimmed(stage.trimmed.panel, stage.glued, round.trim, kerf)
+}
+
+// Whether each row, where it was slid to, is solid from end to end of a panel that's halfway
+// between the farthest rows, and for a blade width more if its ends are slanted. Distances are
+// doubled here.
+pub spec fn leaves_no_gap(stagger: Stagger, row: Stock, length: Int, kerf: Int) -> Bool {
+  middle = stagger.leftmost + stagger.rightmost
+  reach = length + if row.is_rough { 2 * kerf } else { 0 }
+  every slide in stagger.slides {
+    2 * slide - row.length <= middle - reach and middle + reach <= 2 * slide + row.length
+  }
 }
 
 // Whether these are the plan's first stages, each working on the panel that the last one made.
@@ -106,11 +130,11 @@ pub spec fn follows(stages: [Stage], plan: Plan) -> Bool {
 }
 
 // Whether rows that are `across` wide together can be trimmed to the size that's wanted, or else to
-// any length at all.
-pub spec fn has_room(solid: Stock, across: Int, wanted: Trim?, kerf: Int) -> Bool {
+// any length at all. Each is solid over `solid`, and the farthest are slid `apart`.
+pub spec fn has_room(solid: Stock, across: Int, apart: Int, wanted: Trim?, kerf: Int) -> Bool {
   match wanted {
-    some(size) => can_trim(solid, across, kerf, size.length, size.width)
-    none => any length: Length { can_trim(solid, across, kerf, length, across) }
+    some(size) => can_trim(solid, across, kerf, size.length + apart, size.width)
+    none => any length: Length { can_trim(solid, across, kerf, length + apart, across) }
   }
 }
 
@@ -119,14 +143,18 @@ pub spec fn is_too_thin(have: Int, wanted: Flatten?) -> Bool {
 }
 
 // Whether there's no way to saw the round's slices from the panel, and to flatten and trim them
-// once they're glued.
+// once they're slid and glued.
 pub spec fn runs_out(panel: Panel, round: Round, kerf: Int, ruler: Ruler) -> Bool {
   every count: Size {
     if is_slice_count(count, sawable(panel, round.cut), round, kerf) {
       across = glue_order(round, count).size * row_width(panel, round)
       stands_too_wide(round, across, ruler)
         or is_too_thin(row_thickness(panel, round), round.flatten)
-        or not has_room(solid_stretch(panel, round.cut), across, round.trim, kerf)
+        or every stagger: Stagger {
+          if stagger.slides == row_slides(round, count) {
+            not has_room(solid_stretch(panel, round.cut), across, spread(stagger), round.trim, kerf)
+          }
+        }
     }
   }
 }
@@ -137,6 +165,7 @@ pub spec fn strips_run_out(plan: Plan) -> Bool {
     or not has_room(
       Stock { length: plan.length, is_rough: false },
       across,
+      0,
       plan.slab_trim,
       plan.kerf,
     )

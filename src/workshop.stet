@@ -141,7 +141,7 @@ fn panel_thickness(have: Length, wanted: Flatten?) -> Length {
 
 // What a glue-up will be trimmed to, if its rows are `across` wide together.
 fn panel_size(solid: Stock, across: Length, wanted: Trim?, kerf: Length) -> PanelSize {
-  claim if fails { not stage_rules.has_room(solid, across, wanted, kerf) }
+  claim if fails { not stage_rules.has_room(solid, across, 0, wanted, kerf) }
 
   longest = solid.largest_trim(kerf)
   size = wanted else return PanelSize { length: longest, width: across }
@@ -191,6 +191,11 @@ fn work_round(panel: Panel, round: Round, kerf: Length, ruler: Ruler) -> Stage {
       made.length,
       made.width,
     )
+  }
+
+  // No row is slid so far that it leaves a notch in the panel.
+  claim if succeeds and result.sawing is some(sawing) {
+    stage_rules.leaves_no_gap(sawing.stagger, sawing.sawn.solid, result.trimmed.panel.length, kerf)
   }
 
   // The stage keeps the flips that were chosen for its own slices, pins, slides and panel.
