@@ -116,14 +116,18 @@ Proved for every plan, once it has been read:
   or else as its glue-up, and is never thicker than that glue-up.
 - A pinned slice is given the way that it was pinned. The words for the rows, which the cut list and
   the pictures share, name the slices in the plan's order, and give a pinned one its pin's word.
+- The distance that's worked out for each row is what the round's `slide` lines add up to for its
+  slice, counting each line once, whatever its flip. The panel is no longer than fits, halfway
+  between the farthest rows, where every row is solid, with a blade width more at each slanted end.
 - No other flips that keep to the pins score more than the suggested ones. The score is the length
   that's measured to line up, less at most 0.0012 mm for each slice that isn't as-cut.
 - Only the joints that have the round's panel on both sides are measured, and for that panel's length.
   No flip is suggested for a slice that has no such joint.
 - Once a stage runs out of wood, no later one is started or drawn, and there's no finished board.
 - A plan stops early only if that stage's slices or its trim can't fit, with the whole blade in the
-  wood for each angled cut and slanted end, or if its glue-up is thinner than its `flatten`, or if its
-  standing rows are over a kilometer wide together. Such rows are never glued.
+  wood for each angled cut and slanted end, and the trim where all the rows overlap. Or else its
+  glue-up is thinner than its `flatten`, or its standing rows are over a kilometer wide together.
+  Such rows are never glued.
 - Each strip's wood has a plank, with the length and the thickness that it's asked for, and exactly as
   wide as that wood's strips with a blade between each two. Its sizes are rounded up, and never down.
 - Before its spare is added, the length that's picked for `length auto` fits the slices that it's
@@ -141,20 +145,22 @@ are only tested:
 - How much wood can be sawn at an angle, and how much of an angled slice is solid. For a straight
   cut, both are proved.
 - Cutting and moving the polygons to follow those choices, and that no wood appears or vanishes.
-  That includes the polygons of a standing slice, and the volumes in the "Wood" line.
+  That includes the polygons of a standing slice, sliding a row's polygons once they're flipped, and
+  the volumes in the "Wood" line.
 - That no still shorter length fits an angled first round.
 - Handing the plan's sizes to the lumber list, its order and its volumes, and writing out its digits.
-- Measuring how much of a joint lines up, though it's proved never to be more than the whole joint.
-- Putting the rows' words on the page, the rest of the cut list, what the pictures show, saving them
-  and the exit code.
+- Measuring how much of a joint lines up once its rows are slid, though it's proved never to be more
+  than the whole joint.
+- Putting the rows' words on the page, the "Slide" line and the rest of the cut list, what the
+  pictures show, saving them and the exit code.
 
-Random plans with trims, counts, pins, flattening, end grain, automatic lengths and any fractions of
-both units are run through the command, and compared with a separate model that traces points back
-to their strips. Each line that's printed is checked against it, and so are the suggested flips. The
-pictures are read back, to check their wood, cuts, fading, numbers and labels. Those plans have up
-to three rounds, at whole angles up to 75 degrees. Steeper angles, and sizes from a nanometer to a
-kilometer, are tested just for lost wood, for crashes, for the fit of an automatic length and for
-the sizes of planks. Two runs into one folder are tested together.
+Random plans with trims, counts, pins, slides, flattening, end grain, automatic lengths and any
+fractions of both units are run through the command, and compared with a separate model that traces
+points back to their strips. Each line that's printed is checked against it, and so are the
+suggested flips. The pictures are read back, to check their wood, cuts, fading, numbers and labels.
+Those plans have up to three rounds, at whole angles up to 75 degrees. Steeper angles, and sizes
+from a nanometer to a kilometer, are tested just for lost wood, for crashes, for the fit of an
+automatic length and for the sizes of planks. Two runs into one folder are tested together.
 
 Checked only as it runs: that each length that's worked out is in range, and that each polygon has
 three corners or more. That no slice is glued twice is checked again as each round is sorted, and so
