@@ -149,7 +149,7 @@ fn Drawing.frame(self, figure: Int, length: F64, width: F64) -> Frame {
 // Spots that are spread evenly over a rectangle, and not in rows that could miss a stripe.
 fn scatter(length: F64, width: F64) -> List<Spot> {
   List.filled_by(60, at => {
-    x = (F64(at) + 0.5) / 60.0
+    x = (F64(at) + 0.414214) / 60.0  // Halfway would be on the joints of 120 rows.
     y = (F64(at) + 0.5) * 0.618034
     Spot { x: x * length, y: (y - y.floor()) * width }
   })

@@ -1155,3 +1155,13 @@ test "a plan for diamonds gets the best flips in both its rounds" with scenarios
   expect job.ending is :board
   check_run(job)
 }
+
+// Sixty spots that were centered in equal shares of its length would all fall on its joints.
+test "a board of 120 equal stripes is drawn as the model says" with scenarios {
+  strips = ["ash", "oak"].map(wood => SketchStrip { wood, width: 50 })
+  rounds = [1, 40].map(width => SketchRound { width, is_along: false, degrees: 0 })
+  tick = Tick { above: 1, below: 1 }
+  job = Sketch { is_in_inches: false, tick, kerf: 1, length: 239, strips, rounds }.follow()
+  expect job.ending is :board and job.stages[1].slices.size == 120
+  check_run(job)
+}
