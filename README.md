@@ -100,59 +100,61 @@ two. Its sizes and its volume are rounded up. In millimeters, the volume is in l
 
 ## What's proved, and what's tested
 
+The proofs cover the sizes and the choices that are worked out from a plan. They don't cover reading
+the plan, or the pattern that's drawn, and they don't rule out a crash.
+
 Proved for every plan, once it has been read:
 
-- Each slice of a round is in its glue order exactly once, or else in its list of offcuts.
-- Where the cuts are laid out, for slices or for a trim, each clears exactly one width of the plan's
-  blade. Only a straight cut at a square edge can hang past the wood that can be sawn. Every piece
-  that's kept lies within that wood and is as wide as was asked, and a trim is laid out in the middle.
-- The cuts are refused only if they don't fit, and more wood to saw never gives fewer slices or
-  refuses a trim.
-- Each round saws the panel that the last stage made. It makes the plan's count of slices, or else as
-  many as fit, and puts them in the plan's order. Its panel is the size of the plan's trim, or else
-  the largest. That includes which slices `odd`, `even`, `all` and `2-5` stand for.
-- A standing row is as wide as the sawn panel was thick, and its glue-up is as thick as the slices
-  were wide, so a slice keeps its cross section. Each panel is as thick as its stage's `flatten` says,
-  or else as its glue-up, and is never thicker than that glue-up.
-- A pinned slice is given the way that it was pinned. The words for the rows, which the cut list and
-  the pictures share, name the slices in the plan's order, and give a pinned one its pin's word.
-- The distance that's worked out for each row is what the round's `slide` lines add up to for its
-  slice, counting each line once, whatever its flip. The panel is no longer than fits, halfway
-  between the farthest rows, where every row is solid, with a blade width more at each slanted end.
-- No other flips that keep to the pins score more than the suggested ones. The score is the length
-  that's measured to line up, less at most 0.0012 mm for each slice that isn't as-cut.
-- Only the joints that have the round's panel on both sides are measured, and for that panel's length.
-  No flip is suggested for a slice that has no such joint.
+- Each slice of a round is glued exactly once, or else is an offcut.
+- Each cut, for a slice or a trim, is laid out exactly one blade wide. Only a straight cut at a square
+  edge can hang past the wood. What's kept lies within the wood and is as wide as you asked, and a
+  trim keeps the middle.
+- Each round saws the panel that the last stage made. It makes your count of slices, or else as many
+  as fit, and puts them in your order. That includes which slices `odd`, `even`, `all` and `2-5` name.
+- A longer stretch of wood that can be sawn never gives fewer slices, or a smaller trim. At an angle,
+  a wider panel can give fewer, since its wedges shorten that stretch.
+- Each panel is the size of your trim. Without one, it has its glue-up's whole width, and is as long
+  as all the rows are solid, less a blade width at each slanted end. No trim is larger than that, so
+  no slid row leaves a gap in the panel.
+- A standing row is as wide as the sawn panel was thick, and as thick as its slice was wide. Each
+  panel is as thick as your `flatten` says, or else as its glue-up, and never thicker than that.
+- A pinned slice is given the way that you pinned it. The rows' labels name the slices in your order,
+  and give each pinned one its pin's word.
+- Each row's distance to the left or right is what the round's `slide` lines add up to for its slice,
+  counting each line once, however it's flipped.
+- No other flips that keep to your pins are measured to line up more than the suggested ones, beyond
+  0.0012 mm for each flip.
+- Only joints that have the round's panel on both sides are measured, and for that panel's length. No
+  flip is suggested for a slice that has no such joint.
 - Once a stage runs out of wood, no later one is started or drawn, and there's no finished board.
-- A plan stops early only if that stage's slices or its trim can't fit, with the whole blade in the
-  wood for each angled cut and slanted end, and the trim where all the rows overlap. Or else its
-  glue-up is thinner than its `flatten`, or its standing rows are over a kilometer wide together.
-  Such rows are never glued.
-- Each strip's wood has a plank, with the length and the thickness that it's asked for, and exactly as
-  wide as that wood's strips with a blade between each two. Its sizes are rounded up, and never down.
-- Before its spare is added, the length that's picked for `length auto` fits the slices that it's
-  asked for, and a sixteenth or a millimeter less doesn't. For a straight cut, it's exactly the
-  slices and the cuts between them, rounded up, and is refused only if it's too long with its spare.
-- A plan is refused exactly when a round's order names a slice twice, or its pins hold one in two
-  ways, even an offcut or a slice that's never sawn. Then no file is written and no cut list is printed.
+- A plan stops early only at a stage where one of these is true:
+  - No slice fits, or one that it counts or names doesn't.
+  - Its rows leave no panel, or its trim is larger than the panel that it would have without one.
+  - Its glue-up is thinner than its `flatten`.
+  - Its standing rows are over a kilometer wide together. Such rows are never glued.
+- Each strip's wood has a plank, exactly as wide as that wood's strips with a blade between each two.
+  It has the length and thickness that the lumber list is handed, and no size is rounded down.
+- Before its spare is added, the length that `length auto` picks fits the first round's slices, and a
+  sixteenth or a millimeter less doesn't. For a straight cut, it's the shortest that fits, and is
+  refused only if it's too long with its spare.
+- A plan that names a slice twice in an order, or pins one in two ways, is refused, even for an offcut
+  or a slice that's never sawn. Then no file is written and no cut list is printed. Every other
+  mistake in a plan is found while reading it.
 
-The proofs are about runs that finish, and don't rule out a crash. They stop short of these, which
-are only tested:
+Only tested:
 
-- Reading the plan, keeping its fractions exact, and the mistakes that are found while reading it.
-  That includes which cuts can be on end, and handing the first round to `length auto`.
-- Which slice and which lines a complaint names.
-- How much wood can be sawn at an angle, and how much of an angled slice is solid. For a straight
-  cut, both are proved.
-- Cutting and moving the polygons to follow those choices, and that no wood appears or vanishes.
-  That includes the polygons of a standing slice, sliding a row's polygons once they're flipped, and
-  the volumes in the "Wood" line.
-- That no still shorter length fits an angled first round.
-- Handing the plan's sizes to the lumber list, its order and its volumes, and writing out its digits.
-- Measuring how much of a joint lines up once its rows are slid, though it's proved never to be more
-  than the whole joint.
-- Putting the rows' words on the page, the "Slide" line and the rest of the cut list, what the
-  pictures show, saving them and the exit code.
+- Reading the plan, keeping its fractions exact, and the mistakes that are found while reading it,
+  such as a cut that can't be on end.
+- That `length auto` and the lumber list are handed the plan's own sizes.
+- How much wood can be sawn at an angle, and how much of an angled slice is solid. So for angled work,
+  what "fits" above rests on tests. For a straight cut, both are proved.
+- The pattern: that the wood's shapes are cut, stood on end, flipped and slid as was worked out.
+- That no wood appears or vanishes, and the shares in the "Wood" line.
+- Measuring how much of a joint lines up, with or without slides. The suggested flips rest on that.
+- That an automatic length is the very shortest for an angled first round.
+- The lumber list's order and volumes.
+- What's printed and drawn, including the "Slide" line and the digits of each size. Also saving the
+  pictures, the exit code, and which slice and lines a complaint names.
 
 Random plans with trims, counts, pins, slides, flattening, end grain, automatic lengths and any
 fractions of both units are run through the command, and compared with a separate model that traces
@@ -162,7 +164,6 @@ Those plans have up to three rounds, at whole angles up to 75 degrees. Steeper a
 from a nanometer to a kilometer, are tested just for lost wood, for crashes, for the fit of an
 automatic length and for the sizes of planks. Two runs into one folder are tested together.
 
-Checked only as it runs: that each length that's worked out is in range, and that each polygon has
-three corners or more. That no slice is glued twice is checked again as each round is sorted, and so
-is the fit of each trim as it's cut. That the first round's slices still fit once the spare is added
-to an automatic length is checked on every call, and is proved only for a straight cut.
+Checked on every run, and not proved: that each length is in range, that each piece of wood has three
+corners or more, and that angled slices still fit once `length auto` has added its spare. If one of
+these checks fails, the program crashes.
