@@ -108,6 +108,32 @@ test "earlier pictures are removed, and other files are left alone" with scenari
   })
 }
 
+const my_drawing = """
+  <svg xmlns="http://www.w3.org/2000/svg" width="300" height="200">
+  <circle cx="40" cy="40" r="12"/>
+  </svg>
+
+  """
+
+fn refusal(name: Str) -> CommandResult {
+  stderr = "slice-flip-glue: {name} in the folder wasn't drawn by this program, "
+    + "so move it or use another folder\n"
+  CommandResult { exit_code: 2, stderr }
+}
+
+fn all_files() -> Map<Text, List<u8>> { main_host().edit_disk(disk => copy disk.files) }
+
+test "my own drawing with a picture's name is kept, and the run is refused" with scenarios {
+  (cut, name) = each(("cut 30", "board.svg"), ("cut 2 into 4", "stage-77.svg"))
+  with_plan("units in\nkerf 1/8\nlength 24\nstrip oak 4\nstrip walnut 2\n{cut}\n", () => {
+    write_file("out/{name}", my_drawing)
+    before = all_files()
+    run = run_command("plan out")
+    expect read_file("out/{name}") == my_drawing
+    expect run == refusal(name) and all_files() == before
+  })
+}
+
 test "if the disk fails, it exits with 3 and leaves no old picture beside a new one"
     with scenarios {
   names = ["out/board.svg", "out/stage-0.svg", "out/stage-1.svg"]
