@@ -97,6 +97,20 @@ test "a wood's name can't add markup" with scenarios {
   })
 }
 
+// As the program once drew it. Such files are in people's folders, so don't bring it up to date.
+const old_picture = """
+  <svg xmlns="http://www.w3.org/2000/svg" width="960" height="556" viewBox="0 0 960 556" font-family="sans-serif">
+  <title>Board: 20 x 10 mm</title>
+  <rect width="100%" height="100%" fill="#fbf9f4"/>
+  <text x='30' y='43.7' font-size='22' text-anchor='start' fill='#33291f'>Board: 20 x 10 mm</text>
+  <path d='M60,76 900,76 900,496 60,496Z' transform='translate(4 6)' fill-opacity='0.18'/>
+  <g stroke='#2a1a0e' stroke-opacity='0.3' stroke-width='0.5' stroke-linejoin='round'>
+  <path fill='#c6a06a' d='M60,76 900,76 900,496 60,496Z'><title>oak</title></path>
+  </g>
+  </svg>
+
+  """
+
 test "earlier pictures are removed, and other files are left alone" with scenarios {
   with_plan(stripes, () => {
     others = ["out/stage-07.svg", "out/7.svg", "out/stage-7", "out/notes.txt"]
@@ -131,6 +145,77 @@ test "my own drawing with a picture's name is kept, and the run is refused" with
     run = run_command("plan out")
     expect read_file("out/{name}") == my_drawing
     expect run == refusal(name) and all_files() == before
+  })
+}
+
+// A drawing, noise, or a picture whose first three lines are a little off.
+fn someone_elses(edit rng: random.Rng) -> List<u8> {
+  (ours, theirs) = [
+    ("<svg", "<?xml version=\"1.0\"?>\n<svg"),
+    ("960", "961"),
+    ("960 556", "960 557"),
+    ("556", "100%"),
+    ("sans-serif", "serif"),
+    ("<title>Board", "<desc>Board"),
+    ("mm</title>", "mm</title><circle r='9'/>"),
+    ("#fbf9f4", "#ffffff"),
+  ][rng.below(8)]
+
+  match rng.below(6) {
+    0 => copy my_drawing.bytes
+    1 => List.filled_by(rng.between(1, 3000), _ => u8(rng.below(256)))
+    2 => copy old_picture.bytes[..rng.between(1, 190)]
+    3 => copy "\n".repeat(rng.between(1, 4)).bytes
+    else => old_picture.replace(ours, theirs).into_bytes()
+  }
+}
+
+test "whatever the folder holds, only the program's own pictures are removed or replaced" (
+  seed: u32,
+) with scenarios {
+  var rng = random.new(seed)
+  (ending, exit_code) = [("cut 20", 0), ("cut 200", 1), ("trim 200 x 1", 1)][rng.below(3)]
+  with_plan(stripes + ending, () => {
+    var cleared = List<Text>(), in_the_way = List<Text>()
+    for name in ["board.svg", "stage-0.svg", "stage-1.svg", "stage-{rng.between(2, 999)}.svg"] {
+      kind = rng.below(6)
+      if kind == 0 { continue }
+      write_file("out/{name}", match kind {
+        1 => someone_elses(edit rng)
+        2 => []
+        else => copy old_picture.bytes
+      })
+
+      if kind == 1 { in_the_way.push(name) } else { cleared.push("out/{name}") }
+    }
+
+    for name in ["handle.svg", "stage-01.svg", "board.svg.bak", "older/board.svg"] {
+      write_file("out/{name}", ["", old_picture, my_drawing][rng.below(3)])
+    }
+
+    alone = run_command("plan fresh")
+    var expected = all_files()
+    run = run_command("plan out")
+    if in_the_way.is_empty() {
+      expect run == alone and run.exit_code == exit_code
+      expected.retain((path, _) => not cleared.has(path))
+      for path, drawn in copy expected {
+        if path.strip_prefix("fresh/") is some(name) { expected["out/{name}"] = drawn }
+      }
+    } else {
+      expect in_the_way.any(name => run == refusal(name))
+    }
+
+    expect all_files() == expected
+  })
+}
+
+test "on a disk that ignores case, my own Board.svg isn't replaced" with scenarios {
+  with_plan(stripes, () => {
+    main_host().edit_disk(disk => { disk.ignores_case = true })
+    write_file("out/Board.svg", my_drawing)
+    before = all_files()
+    expect run_command("plan out") == refusal("board.svg") and all_files() == before
   })
 }
 
