@@ -23,6 +23,7 @@
 10. With `length auto`, the first round's slices always fit.
 11. Each slice is slid just as far as I said, in the direction that I said, however it's flipped.
 12. A plan with no `slide` prints and draws exactly as it did before slices could be slid.
+13. A file that isn't the program's own, by the rule in README.md, is never removed or replaced.
 
 ## Other rules that a user would notice
 - Stripes line up where the same wood meets itself across a joint.
@@ -79,3 +80,5 @@
 - A slice's slides can add up to any distance. Their total is shown rounded down like a size, so a
   tiny one is listed as 0.
 - A line feed, a carriage return or the pair CR LF each ends one line of a plan.
+- A link, a folder or a pipe that has a picture's name is never the program's own. If a file with
+  such a name can't be read, the run stops with exit 3, and nothing is written or removed.

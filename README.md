@@ -8,12 +8,23 @@ prints a cut list and draws every stage.
     tmp/slice-flip-glue examples/diamonds.plan tmp/diamonds
 
 The folder gets `stage-0.svg` for the strips, `stage-1.svg` and so on for the rounds, and
-`board.svg`. Any files with such names that were there before are removed. Runs that share a
-folder take turns, so it ends up with the pictures of just one.
+`board.svg`. The program's own earlier pictures are removed. If anything else there has such a name,
+the run is refused, and nothing is written or removed. Runs that share a folder take turns, so it
+ends up with the pictures of just one.
+
+A plain file counts as the program's own if it's empty, or begins with the three lines that each of
+its pictures does, for any title and whole number N:
+
+    <svg xmlns="http://www.w3.org/2000/svg" width="960" height="N" viewBox="0 0 960 N" font-family="sans-serif">
+    <title>…</title>
+    <rect width="100%" height="100%" fill="#fbf9f4"/>
+
+That can't show who made the rest. If you draw on one of its pictures and leave those lines as they
+are, it's still removed, so give it another name.
 
 It exits with 1 if the wood runs out, or if standing rows are over a kilometer wide together, after
 printing and drawing the stages up to there. It exits with 2 for a mistake in the plan or the
-command, and with 3 if a file can't be read or written.
+command, or a file of yours that has a picture's name, and with 3 if a file can't be read or written.
 
 A job's size has no limit, so a huge plan can use up the memory. 300,000 slices take about 1 GB, and
 20 rounds of about 80 slices take over 2 GB.

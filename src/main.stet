@@ -1,10 +1,12 @@
 import cli
+import file_details
 import io
 import system
 import ./parser
 import ./pictures { Picture }
 import ./plan { Mistake }
 import ./report
+import ./svg
 import ./workshop
 
 const program = "slice-flip-glue"
@@ -20,20 +22,49 @@ fn complain(exit_code: u8, line: Int?, message: Str) -> u8 {
   io.report(exit_code, "slice-flip-glue: {system.unquoted_line(place + message)}")
 }
 
+// Fails unless what has this name, if anything does, is the program's own by the rule in README.md.
+fn replaceable_path(folder: Path, name: Str, plan_file: Path) -> Path {
+  path: Path = "{folder}/{name}"
+  found = file_details.metadata(path, follow: false) else return path
+  if found.kind is :file {
+    if io.is_same_file(path, plan_file) {
+      fail Mistake { line: none, message: "a picture would replace the plan, so rename the plan" }
+    }
+
+    var start = List.filled(svg.opening_bytes, u8(0))
+    size = io.open(path).read_at(0, edit start)
+    if size == 0 or svg.opens_like_a_page(start[..size]) { return path }
+  }
+
+  message = "{name} in the folder wasn't drawn by this program, so move it or use another folder"
+  fail Mistake { line: none, message }
+}
+
 // An earlier run's pictures are removed first, so that none can pass for part of this plan.
 // Runs take turns at the folder for the same reason.
 fn replace_pictures(folder: Path, drawn: [Picture], plan_file: Path) {
-  io.make_folders(folder)
-  _lock = io.lock("{folder}/")
-  earlier = io.list_names(folder).filter(name => pictures.is_picture_name(name))
-  if earlier.any(name => io.is_same_file("{folder}/{name}", plan_file)) {
-    fail Mistake { line: none, message: "a picture would replace the plan, so rename the plan" }
+  // Each name is checked before it's cleared or saved to, and a refusal changes no file.
+  claim before io.remove(path, _) {
+    any replaceable_path returned checked { checked == path }
   }
 
-  for name in earlier { io.remove("{folder}/{name}", durable: false) }
-  for picture in drawn {
-    io.save("{folder}/{picture.file_name}", picture.svg, durable: false)
+  claim before io.save(path, _, _) {
+    any replaceable_path returned checked { checked == path }
   }
+
+  claim if fails Mistake(_) { io.remove never called and io.save never called }
+
+  io.make_folders(folder)
+  _lock = io.lock("{folder}/")
+  earlier = io.list_names(folder)
+    .filter(name => pictures.is_picture_name(name))
+    .map(name => replaceable_path(folder, name, plan_file))
+
+  // On a disk that ignores case, saving board.svg would replace a file that's listed as Board.svg.
+  places = drawn.map(picture => replaceable_path(folder, picture.file_name, plan_file))
+
+  for path in earlier { io.remove(path, durable: false) }
+  for at, path in places { io.save(path, drawn[at].svg, durable: false) }
 }
 
 fn run(options: Options) -> u8 {

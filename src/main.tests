@@ -115,7 +115,7 @@ test "earlier pictures are removed, and other files are left alone" with scenari
   with_plan(stripes, () => {
     others = ["out/stage-07.svg", "out/7.svg", "out/stage-7", "out/notes.txt"]
     for name in others { write_file(name, "mine") }
-    write_file("out/stage-7.svg", "old")
+    write_file("out/stage-7.svg", old_picture)
     expect run_command("plan out").exit_code == 0
     expect read_file("out/stage-7.svg") is none
     expect others.all(name => read_file(name) == "mine")
@@ -223,13 +223,14 @@ test "if the disk fails, it exits with 3 and leaves no old picture beside a new 
     with scenarios {
   names = ["out/board.svg", "out/stage-0.svg", "out/stage-1.svg"]
   with_plan(stripes, () => {
-    for name in names { write_file(name, "old") }
+    for name in names { write_file(name, old_picture) }
     changes = each(0..12)
     main_host().edit_disk(disk => { disk.failing_changes = [changes] })
     run = run_command("plan out")
     left = names.filter_map(name => read_file(name))
-    expect left.all(text => text == "old") or left.all(text => text.ends_with("</svg>\n"))
-    if left.size == 2 and not left.has("old") {
+    expect left.all(text => text == old_picture)
+      or left.all(text => text != old_picture and text.ends_with("</svg>\n"))
+    if left.size == 2 and not left.has(old_picture) {
       expect run.exit_code == 0
     } else {
       expect (run.exit_code, run.stdout) == (3, "")
@@ -330,10 +331,10 @@ test "a slice can't be used twice" with scenarios {
 // Four inches of wood make one slice of 2 in, and ten make four.
 fn check_refused(length: Int, rounds: Str, complaint: Str) {
   with_plan("units in\nkerf 1/8\nlength {length}\nstrip maple 2\nstrip walnut 2\n{rounds}", () => {
-    write_file("out/board.svg", "old")
+    write_file("out/board.svg", old_picture)
     expect run_command("plan out")
       == CommandResult { exit_code: 2, stderr: "slice-flip-glue: {complaint}\n" }
-    expect picture("board") == "old" and read_file("out/stage-0.svg") is none
+    expect picture("board") == old_picture and read_file("out/stage-0.svg") is none
   })
 }
 
@@ -1215,13 +1216,13 @@ test "the cut list names each way that a slice can lie, and so does the picture"
 
 fn check_run(job: Job) {
   with_plan(plan_text(job.sketch), () => {
-    write_file("out/board.svg", "old")
+    write_file("out/board.svg", old_picture)
     run = run_command("plan out")
     saved =
       List.filled_by(5, at => at).filter(stage => read_file("out/stage-{stage}.svg") is not none)
     if job.ending is :mistake {
       expect (run.exit_code, run.stdout) == (2, "")
-      expect saved.is_empty() and picture("board") == "old"
+      expect saved.is_empty() and picture("board") == old_picture
       return
     }
 
