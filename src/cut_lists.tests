@@ -1,5 +1,5 @@
 // Reads what the program prints, as a woodworker would, and compares every line with the model.
-import ./model { Job, Made, Sketch, most_lined_up, ways }
+import ./model { Job, Made, Sketch, first_of_best, most_lined_up, preference, ways }
 import ./sketches { amount, plan_text, unit }
 
 // The lines of each stage, of the board and of the lumber, with single spaces between their words.
@@ -129,7 +129,7 @@ fn round_lines(job: Job, stage: Int, chosen: [Text]) -> List<Text> {
 }
 
 // The flips that are printed line up as much as is said, no others that keep to the pins line up
-// more, and no slice would do as well if it lay in a simpler way.
+// more, none of the best comes before them, and no slice would do as well in a simpler way.
 fn check_joints(job: Job, chosen: [List<Text>], stage: Int, line: Str) {
   made = job.stages[stage]
   joints = job.joints(chosen, stage)
@@ -142,12 +142,15 @@ fn check_joints(job: Job, chosen: [List<Text>], stage: Int, line: Str) {
   negligible = 0.0015 * F64(pins.size) / made.length.size
   free = pins.map(pin => if pin.is_empty() { ways } else { pin })
   expect lined_up >= most_lined_up(joints, free) - negligible
+
+  rounding = 1e-5 / made.length.size
+  expect preference(chosen[stage - 1]) <= preference(first_of_best(joints, free, rounding))
   for row, choices in free {
     for simpler in choices {
       if simpler == printed[row][0] { break }
       var changed = copy printed
       changed[row] = [simpler]
-      expect most_lined_up(joints, changed) < lined_up - 1e-5 / made.length.size
+      expect most_lined_up(joints, changed) < lined_up - rounding
     }
   }
 

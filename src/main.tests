@@ -5,7 +5,7 @@ import server/scenarios {
 import ./cut_lists
 import ./drawings
 import ./model { Job, Sketch, SketchRound, SketchStrip, Tick }
-import ./sketches { any_job, auto_job, plan_text }
+import ./sketches { any_job, auto_job, plan_text, symmetric_job }
 
 const stripes = """
   units mm
@@ -1422,6 +1422,12 @@ test "a random plan with an automatic length goes on as if the model's length we
 ) with scenarios {
   var rng = random.new(seed)
   check_run(auto_job(edit rng))
+}
+
+test "a random plan whose best flips tie gets the ones that the model prefers" (seed: u32)
+    with scenarios {
+  var rng = random.new(seed)
+  check_run(symmetric_job(edit rng))
 }
 
 // Its stripes repeat, as a random plan's seldom do, so that many ways of lying nearly tie.

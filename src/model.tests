@@ -471,6 +471,37 @@ pub fn most_lined_up(joints: [Shares], choices: [List<Text>]) -> F64 {
   best.map(choice => choice.1).max() else panic("a row lies somehow")
 }
 
+// The lower of two comes first: fewer and simpler flips, and then the topmost row that differs.
+pub fn preference(lying: [Text]) -> (Int, List<Int>) {
+  numbers = lying.map(way => way_number(way))
+  (numbers.sum(number => [0, 10, 11, 12][number]), numbers)
+}
+
+data Attempt { lying: List<Text>, lined_up: F64 }
+
+fn preferred(attempts: [Attempt], rounding: F64) -> Attempt {
+  most = attempts.map(attempt => attempt.lined_up).max() else panic("a row lies somehow")
+  tied = attempts.filter(attempt => attempt.lined_up >= most - rounding)
+  tied.min_by(attempt => preference(attempt.lying)) else panic("the best is among them")
+}
+
+// Of the ways that line up the most, but for `rounding`, the one that comes first.
+pub fn first_of_best(joints: [Shares], choices: [List<Text>], rounding: F64) -> List<Text> {
+  var attempts = choices[0].map(way => Attempt { lying: [way], lined_up: 0.0 })
+  for row, joint in joints {
+    attempts = choices[row + 1].map(way => {
+      longer = attempts.map(above => Attempt {
+        lying: above.lying + [way],
+        lined_up: above.lined_up + joint.by_ways[way_number(above.lying[row])][way_number(way)],
+      })
+
+      preferred(longer, rounding)
+    })
+  }
+
+  preferred(attempts, rounding).lying
+}
+
 fn way_number(way: Str) -> Int {
   ways.find_where(word => word == way) else panic("it's a way")
 }

@@ -214,6 +214,26 @@ pub fn auto_job(edit rng: Rng) -> Job {
   }
 }
 
+// Its strips read the same from both sides, so different ways of flipping its angled slices tie.
+pub fn symmetric_job(edit rng: Rng) -> Job {
+  half = List.filled_by(rng.between(2, 3), at => {
+    SketchStrip { wood: woods[at], width: rng.between(12, 40) }
+  })
+
+  rounds = List.filled_by(rng.between(1, 2), at => SketchRound {
+    width: rng.between(8, 20),
+    is_along: at > 0,
+    degrees: if at == 0 { rng.between(1, 45) } else { 0 },
+    into: if at == 0 { rng.between(3, 8) } else { none },
+    slides: [SketchSlide { slices: [:even], is_left: rng.below(2) == 0, size: rng.between(1, 12) }],
+  })
+
+  is_in_inches = rng.below(2) == 0
+  tick = random_tick(edit rng, is_in_inches)
+  strips = half + half.reversed()
+  Sketch { is_in_inches, tick, kerf: 2, length: 600, strips, rounds }.follow()
+}
+
 pub fn steps_per_tick(sketch: Sketch, steps_per_unit: Int) -> F64 {
   F64(steps_per_unit) * F64(sketch.tick.above) / F64(sketch.tick.below)
 }
