@@ -17,12 +17,12 @@
 7. If my plan uses a slice twice or pins one in two ways, it's refused and nothing is written. That
    holds in any round, however far the wood lasts, and for offcuts too.
 8. No other flips that keep to my pins line up more of the joints that I keep, beyond about a
-   thousandth of a millimeter for each flip.
+   thousandth of a millimeter for each glued slice.
 9. The lumber list never leaves me short: each plank, as printed, gives all of that wood's strips, a
    full blade apart.
 10. With `length auto`, the first round's slices always fit.
 11. Each slice is slid just as far as I said, in the direction that I said, however it's flipped.
-12. A plan with no `slide` prints and draws exactly as it did before slices could be slid.
+12. Of flips that are equally good, the order in README.md alone decides which I'm given.
 13. A file that isn't the program's own, by the rule in README.md, is never removed or replaced.
 
 ## Other rules that a user would notice
@@ -60,8 +60,7 @@
 - A slice that's wholly trimmed away is still listed as a row, with its slide, and lies as-cut unless
   it's pinned.
 - At a joint, wood under 0.0001 mm thick on a slice's side is ignored, and the wood beneath it counts.
-- A flip is suggested only if it gains more than about a thousandth of a millimeter. Of equally good
-  ways, as-cut comes first, and then flipped, turned and tumbled.
+- If two ways of flipping differ by just the limit for a tie, rounding can decide whether they tie.
 - Naming a slice that doesn't fit runs out of wood. Naming one past the round's own count is a
   mistake, and then nothing is written. A pin on an offcut has no effect, unless it clashes with
   another. A slice may be pinned twice in the same way.

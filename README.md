@@ -71,6 +71,12 @@ Slices that you don't pin are laid so that the most wood meets its own kind acro
 the round's trim keeps. To have no suggestions, write `pin all`. For a checkerboard, pin them as
 examples/checkerboard.plan does.
 
+Of ways that line up equally well, you get the one with fewer and simpler flips: each has to gain its
+cost, which is 0.001 mm for flipped, 0.0011 mm for turned and 0.0012 mm for tumbled. After that, **a
+difference of up to 0.0001 mm for each slice is a tie.** This is applied from the bottom row up, to
+each row together with those below it. Of tied ways, the one whose flips cost least wins, and then the
+topmost row where they differ decides, in the order of the list above.
+
 ## Sliding slices
 
 Rows are centered on each other unless you slide them, as examples/brick.plan does:
@@ -134,7 +140,7 @@ Proved for every plan, once it has been read:
 - Each row's distance to the left or right is what the round's `slide` lines add up to for its slice,
   counting each line once, however it's flipped.
 - No other flips that keep to your pins are measured to line up more than the suggested ones, beyond
-  0.0012 mm for each flip.
+  0.0013 mm for each glued slice.
 - Only joints that have the round's panel on both sides are measured, and for that panel's length. No
   flip is suggested for a slice that has no such joint.
 - Once a stage runs out of wood, no later one is started or drawn, and there's no finished board.

@@ -26,8 +26,11 @@ pub fn Joint.matched(self, above: Flip, below: Flip) -> Int {
   @lengths[4 * Int(above) + Int(below)]
 }
 
-// What a flip has to gain, in steps. It's far too little to see, but it's more than rounding
-// can make up, and it settles ties in favor of the simpler move.
+// Scores that differ by up to this many steps for each slice are tied. Rounding adds up from joint
+// to joint, so no fixed amount would do for a long round.
+const tie = 100
+
+// What a flip has to gain, in steps. It's far too little to see, and is less for a simpler move.
 table effort(flip: Flip) -> Int {
   :as_cut  => 0
   :flipped => 1000
@@ -48,24 +51,60 @@ spec fn is_between_blanks(at: Int, joints: [Joint]) -> Bool {
     and (if joints.get(at) is some(below) { below.is_blank() })
 }
 
-// The length that lines up from one slice down, less the effort of laying those slices.
-spec fn score_from(at: Int, flips: [Flip], joints: [Joint]) -> Int {
+spec fn joint_above(at: Int, joints: [Joint]) -> Joint { joints.get(at - 1) else Joint.blank() }
+
+// The length that lines up above a slice, less the effort of laying it.
+spec fn gain(at: Int, above: Flip, flip: Flip, joints: [Joint]) -> Int {
+  joint_above(at, joints).matched(above, flip) - effort(flip)
+}
+
+// What the slices gain from one of them down, if the one above it lies as `above`.
+spec fn score_from(at: Int, above: Flip, flips: [Flip], joints: [Joint]) -> Int {
   decreases flips.size - at
 
   flip = flips.get(at) else return 0
-  below = flips.get(at + 1) else return -effort(flip)
-  joint = joints.get(at) else return -effort(flip)
-  joint.matched(flip, below) - effort(flip) + score_from(at + 1, flips, joints)
+  gain(at, above, flip, joints) + score_from(at + 1, flip, flips, joints)
 }
 
-fn best_flip(pin: Flip?, worth: fn(Flip) -> Int) -> Flip {
-  if pin is some(pinned) { return pinned }
-  var best = Flip.as_cut
+spec fn total_score(flips: [Flip], joints: [Joint]) -> Int { score_from(0, :as_cut, flips, joints) }
+
+// How to lay a slice, and what comes of that from there down.
+data Choice {
+  flip: Flip = :as_cut,
+  score: Int = 0,
+  effort: Int = 0,
+  best: Int = 0,  // the most that any way could have scored
+}
+
+// Of the ways that come within `slack` of the best, takes the one with the least effort, and then
+// the first. `below` has the next slice's choice, for each way that this one can lie.
+fn choose(pin: Flip?, above: Flip, joint: Joint, below: [Choice; 4], slack: Int) -> Choice {
+  claim is_right(result, pin, above, joint, below, slack)
+
+  var options = below, best = Int.min_value()
   for flip in Flip.all {
-    if worth(flip) > worth(best) { best = flip }
+    edit option = options[Int(flip)]
+    gained = joint.matched(above, flip) - effort(flip)
+    option = Choice {
+      flip,
+      score: option.score + gained,
+      effort: option.effort + effort(flip),
+      best: option.best + gained,
+    }
+
+    best = max(best, option.best)
   }
 
-  best
+  if pin is some(pinned) { return options[Int(pinned)] }
+
+  var chosen: Choice? = none
+  for option in options {
+    if option.score < best - slack { continue }
+    if chosen is some(earlier) and earlier.effort <= option.effort { continue }
+    chosen = Choice { ..option, best }
+  }
+
+  chosen else panic("the slices below were laid within less slack")
 }
 
 // There's a pin, or none, for each slice from the top down, and a joint below each but the last.
@@ -81,65 +120,46 @@ pub fn suggest(pins: [Flip?], joints: [Joint]) -> List<Flip> {
     if pin is none and is_between_blanks(at, joints) { result[at] is :as_cut }
   }
 
-  // No other way of laying the slices, among those that keep to the pins, scores more.
+  // No other way of laying the slices, among those that keep to the pins, scores more than a tie.
   claim every other: List<Flip> {
     if keeps_pins(other, pins) {
-      score_from(0, other, joints) <= score_from(0, result, joints)
+      total_score(other, joints) <= total_score(result, joints) + tie * pins.size
     }
   }
 
-  // For each slice and each way that it can lie, the best score from that slice down.
-  var ahead = List.filled(pins.size, [0; 4])
+  // A choice for each slice, and for each way that the one above it can lie.
+  var choices = List.filled(pins.size + 1, [Choice {}; 4])
   for at in reverse 0..pins.size {
-    invariant ahead.size == pins.size
-    invariant every row in at..pins.size {
-      every flip: Flip { ahead[row][Int(flip)] == best_from(row, flip, pins, joints) }
-    }
+    invariant is_chosen_from(at, choices, pins, joints)
 
-    for flip in Flip.all {
-      var score = -effort(flip)
-      if at < joints.size {
-        next = best_flip(
-          pins[at + 1],
-          below => joints[at].matched(flip, below) + ahead[at + 1][Int(below)],
-        )
-        score += joints[at].matched(flip, next) + ahead[at + 1][Int(next)]
-      }
-
-      ahead[at][Int(flip)] = score
+    joint = joints.get(at - 1) else Joint.blank()
+    slack = tie * (pins.size - at)
+    for above in Flip.all {
+      choices[at][Int(above)] = choose(pins[at], above, joint, choices[at + 1], slack)
     }
   }
 
   var chosen = List<Flip>()
-  for at, pin in pins {
-    // The first slice lies in its best way, and no later choice has given any of that score up.
-    invariant every row in 1..at {
-      is_best_step(row, chosen[row - 1], chosen[row], pins, joints)
-    }
+  for at in 0..pins.size {
+    invariant chosen.size == at and follows(chosen, choices)
 
-    invariant if at > 0 {
-      every flip: Flip {
-        if allows(pins[0], flip) {
-          best_from(0, flip, pins, joints) <= best_from(0, chosen[0], pins, joints)
-        }
-      }
-    }
-
-    choice = best_flip(pin, flip => {
-      joined = if at > 0 { joints[at - 1].matched(chosen[at - 1], flip) } else { 0 }
-      joined + ahead[at][Int(flip)]
-    })
-
-    chosen.push(choice)
+    chosen.push(choices[at][Int(chosen.last() else Flip.as_cut)].flip)
   }
 
-  proof best_steps_score_best(0, chosen, pins, joints)
+  proof choice_ties_with_best(0, :as_cut, choices, pins, joints)
+  proof choices_add_up(0, chosen, choices, pins, joints)
   prove every other: List<Flip> {
     if keeps_pins(other, pins) {
-      score_from(0, other, joints) <= score_from(0, chosen, joints)
+      total_score(other, joints) <= total_score(chosen, joints) + tie * pins.size
     }
   } by {
-    none_scores_more(0, other, pins, joints)
+    none_scores_more(0, :as_cut, other, pins, joints)
+  }
+
+  prove every at, pin in pins {
+    if pin is none and is_between_blanks(at, joints) { chosen[at] is :as_cut }
+  } by {
+    idle_slice_stays(at, flip_above(at, chosen), choices, pins, joints)
   }
 
   chosen

@@ -1,43 +1,153 @@
-// Why no flips score more than the suggested ones.
+// Why the suggested flips tie with the best.
 part of suggesting
 
-// The most that the slices can score from one of them down, if that one lies as `flip`.
-spec fn best_from(at: Int, flip: Flip, pins: [Flip?], joints: [Joint]) -> Int {
+// The most that the slices can score from one of them down, if the one above it lies as `above`.
+spec fn best_from(at: Int, above: Flip, pins: [Flip?], joints: [Joint]) -> Int {
   decreases pins.size - at
 
-  joint = joints.get(at) else return -effort(flip)
-  pin = pins.get(at + 1) else return -effort(flip)
+  pin = pins.get(at) else return 0
   if pin is some(pinned) {
-    return joint.matched(flip, pinned) + best_from(at + 1, pinned, pins, joints) - effort(flip)
+    return gain(at, above, pinned, joints) + best_from(at + 1, pinned, pins, joints)
   }
 
-  as_cut = joint.matched(flip, :as_cut) + best_from(at + 1, :as_cut, pins, joints)
-  flipped = joint.matched(flip, :flipped) + best_from(at + 1, :flipped, pins, joints)
-  turned = joint.matched(flip, :turned) + best_from(at + 1, :turned, pins, joints)
-  tumbled = joint.matched(flip, :tumbled) + best_from(at + 1, :tumbled, pins, joints)
-  max(max(as_cut, flipped), max(turned, tumbled)) - effort(flip)
+  as_cut = gain(at, above, :as_cut, joints) + best_from(at + 1, :as_cut, pins, joints)
+  flipped = gain(at, above, :flipped, joints) + best_from(at + 1, :flipped, pins, joints)
+  turned = gain(at, above, :turned, joints) + best_from(at + 1, :turned, pins, joints)
+  tumbled = gain(at, above, :tumbled, joints) + best_from(at + 1, :tumbled, pins, joints)
+  max(max(as_cut, flipped), max(turned, tumbled))
 }
 
-// Whether laying a slice as `below` loses nothing of what the slice above it could score.
-spec fn is_best_step(at: Int, above: Flip, below: Flip, pins: [Flip?], joints: [Joint]) -> Bool {
-  joints.get(at - 1) is some(joint)
-    and best_from(at - 1, above, pins, joints)
-      == joint.matched(above, below) + best_from(at, below, pins, joints) - effort(above)
+// Whether a slice's choice is the right one, given those of the slice below it.
+spec fn is_right(
+  choice: Choice,
+  pin: Flip?,
+  above: Flip,
+  joint: Joint,
+  below: [Choice; 4],
+  slack: Int,
+) -> Bool {
+  next = below[Int(choice.flip)]
+  allows(pin, choice.flip)
+    and choice.score == joint.matched(above, choice.flip) - effort(choice.flip) + next.score
+    and choice.effort == effort(choice.flip) + next.effort
+    and (any flip: Flip {
+      allows(pin, flip)
+        and choice.best == joint.matched(above, flip) - effort(flip) + below[Int(flip)].best
+    })
+    and if pin is none {
+      choice.score >= choice.best - slack and every flip: Flip {
+        gained = joint.matched(above, flip) - effort(flip)
+        rest = below[Int(flip)]
+        gained + rest.best <= choice.best
+          and if gained + rest.score >= choice.best - slack {
+            choice.effort < effort(flip) + rest.effort
+              or (choice.effort == effort(flip) + rest.effort and Int(choice.flip) <= Int(flip))
+          }
+      }
+    }
 }
 
-proof fn none_scores_more(at: Int, flips: [Flip], pins: [Flip?], joints: [Joint]) {
-  require 0 <= at < pins.size, joints.size == pins.size - 1, keeps_pins(flips, pins)
+spec fn is_chosen(
+  row: Int,
+  above: Flip,
+  choices: [[Choice; 4]],
+  pins: [Flip?],
+  joints: [Joint],
+) -> Bool {
+  0 <= row < pins.size
+    and choices.size == pins.size + 1
+    and is_right(
+      choices[row][Int(above)],
+      pins[row],
+      above,
+      joint_above(row, joints),
+      choices[row + 1],
+      tie * (pins.size - row),
+    )
+}
+
+spec fn is_chosen_from(at: Int, choices: [[Choice; 4]], pins: [Flip?], joints: [Joint]) -> Bool {
+  choices.size == pins.size + 1
+    and choices[pins.size] == [Choice {}; 4]
+    and every row in at..pins.size {
+      every above: Flip { is_chosen(row, above, choices, pins, joints) }
+    }
+}
+
+spec fn flip_above(at: Int, flips: [Flip]) -> Flip { flips.get(at - 1) else Flip.as_cut }
+
+spec fn follows(flips: [Flip], choices: [[Choice; 4]]) -> Bool {
+  flips.size < choices.size
+    and every at, flip in flips { flip == choices[at][Int(flip_above(at, flips))].flip }
+}
+
+proof fn none_scores_more(at: Int, above: Flip, flips: [Flip], pins: [Flip?], joints: [Joint]) {
+  require 0 <= at <= pins.size, keeps_pins(flips, pins)
   decreases pins.size - at
-  claim score_from(at, flips, joints) <= best_from(at, flips[at], pins, joints)
+  claim score_from(at, above, flips, joints) <= best_from(at, above, pins, joints)
 
-  if at < joints.size { none_scores_more(at + 1, flips, pins, joints) }
+  if at < pins.size { none_scores_more(at + 1, flips[at], flips, pins, joints) }
 }
 
-proof fn best_steps_score_best(at: Int, flips: [Flip], pins: [Flip?], joints: [Joint]) {
-  require 0 <= at < pins.size, joints.size == pins.size - 1, flips.size == pins.size
-  require every row in 1..flips.size { is_best_step(row, flips[row - 1], flips[row], pins, joints) }
+proof fn choice_ties_with_best(
+  at: Int,
+  above: Flip,
+  choices: [[Choice; 4]],
+  pins: [Flip?],
+  joints: [Joint],
+) {
+  require 0 <= at <= pins.size, is_chosen_from(0, choices, pins, joints)
   decreases pins.size - at
-  claim score_from(at, flips, joints) == best_from(at, flips[at], pins, joints)
+  claim choices[at][Int(above)].best == best_from(at, above, pins, joints)
+  claim choices[at][Int(above)].score >= choices[at][Int(above)].best - tie * (pins.size - at)
 
-  if at < joints.size { best_steps_score_best(at + 1, flips, pins, joints) }
+  if at < pins.size {
+    prove is_chosen(at, above, choices, pins, joints)
+    choice_ties_with_best(at + 1, :as_cut, choices, pins, joints)
+    choice_ties_with_best(at + 1, :flipped, choices, pins, joints)
+    choice_ties_with_best(at + 1, :turned, choices, pins, joints)
+    choice_ties_with_best(at + 1, :tumbled, choices, pins, joints)
+  }
+}
+
+proof fn choices_add_up(
+  at: Int,
+  flips: [Flip],
+  choices: [[Choice; 4]],
+  pins: [Flip?],
+  joints: [Joint],
+) {
+  require 0 <= at <= pins.size, is_chosen_from(0, choices, pins, joints)
+  require flips.size == pins.size, follows(flips, choices)
+  decreases pins.size - at
+  claim choices[at][Int(flip_above(at, flips))].score
+    == score_from(at, flip_above(at, flips), flips, joints)
+
+  if at < pins.size {
+    prove is_chosen(at, flip_above(at, flips), choices, pins, joints)
+    choices_add_up(at + 1, flips, choices, pins, joints)
+  }
+}
+
+// Below a blank joint, the choice is the same however this slice lies.
+proof fn idle_slice_stays(
+  at: Int,
+  above: Flip,
+  choices: [[Choice; 4]],
+  pins: [Flip?],
+  joints: [Joint],
+) {
+  require 0 <= at < pins.size, is_chosen_from(0, choices, pins, joints)
+  require pins[at] is none, is_between_blanks(at, joints)
+  claim choices[at][Int(above)].flip is :as_cut
+
+  flip = choices[at][Int(above)].flip
+  prove is_chosen(at, above, choices, pins, joints)
+  if at + 1 < pins.size {
+    prove is_chosen(at + 1, flip, choices, pins, joints)
+    prove is_chosen(at + 1, :as_cut, choices, pins, joints)
+    prove choices[at + 1][Int(flip)].best == choices[at + 1][0].best
+  }
+
+  prove choices[at + 1][Int(flip)] == choices[at + 1][0]
 }
