@@ -141,6 +141,8 @@ Proved for every plan, once it has been read:
   counting each line once, however it's flipped.
 - No other flips that keep to your pins are measured to line up more than the suggested ones, beyond
   0.0013 mm for each glued slice.
+- No flips that are measured to come within 0.0001 mm of the best, after their cost, are ahead of the
+  suggested ones in the order that settles a tie.
 - Only joints that have the round's panel on both sides are measured, and for that panel's length. No
   flip is suggested for a slice that has no such joint.
 - Once a stage runs out of wood, no later one is started or drawn, and there's no finished board.

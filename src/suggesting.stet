@@ -53,20 +53,47 @@ spec fn is_between_blanks(at: Int, joints: [Joint]) -> Bool {
 
 spec fn joint_above(at: Int, joints: [Joint]) -> Joint { joints.get(at - 1) else Joint.blank() }
 
-// The length that lines up above a slice, less the effort of laying it.
-spec fn gain(at: Int, above: Flip, flip: Flip, joints: [Joint]) -> Int {
-  joint_above(at, joints).matched(above, flip) - effort(flip)
-}
-
-// What the slices gain from one of them down, if the one above it lies as `above`.
-spec fn score_from(at: Int, above: Flip, flips: [Flip], joints: [Joint]) -> Int {
+// The length that lines up above a slice and from there down, if the one above it lies as `above`.
+spec fn lined_up_from(at: Int, above: Flip, flips: [Flip], joints: [Joint]) -> Int {
   decreases flips.size - at
 
   flip = flips.get(at) else return 0
-  gain(at, above, flip, joints) + score_from(at + 1, flip, flips, joints)
+  joint_above(at, joints).matched(above, flip) + lined_up_from(at + 1, flip, flips, joints)
 }
 
-spec fn total_score(flips: [Flip], joints: [Joint]) -> Int { score_from(0, :as_cut, flips, joints) }
+spec fn effort_from(at: Int, flips: [Flip]) -> Int {
+  decreases flips.size - at
+  claim 0 <= result <= 1200 * max(flips.size - at, 0)
+
+  flip = flips.get(at) else return 0
+  effort(flip) + effort_from(at + 1, flips)
+}
+
+spec fn lined_up(flips: [Flip], joints: [Joint]) -> Int { lined_up_from(0, :as_cut, flips, joints) }
+
+spec fn total_score(flips: [Flip], joints: [Joint]) -> Int {
+  lined_up(flips, joints) - effort_from(0, flips)
+}
+
+spec fn is_nearly_best(flips: [Flip], pins: [Flip?], joints: [Joint]) -> Bool {
+  keeps_pins(flips, pins)
+    and total_score(flips, joints) >= best_from(0, :as_cut, pins, joints) - 100
+}
+
+// Whether `flips` has the earlier way in the topmost row, from `at` down, where the two differ.
+spec fn is_earlier_from(at: Int, flips: [Flip], others: [Flip]) -> Bool {
+  decreases flips.size - at
+
+  flip = flips.get(at) else return false
+  other = others.get(at) else return false
+  if flip == other { is_earlier_from(at + 1, flips, others) } else { Int(flip) < Int(other) }
+}
+
+// The order that settles a tie: fewer and simpler flips, and then the topmost row that differs.
+spec fn is_preferred_from(at: Int, flips: [Flip], others: [Flip]) -> Bool {
+  saved = effort_from(at, others) - effort_from(at, flips)
+  saved > 0 or (saved == 0 and is_earlier_from(at, flips, others))
+}
 
 // How to lay a slice, and what comes of that from there down.
 data Choice {
@@ -127,6 +154,18 @@ pub fn suggest(pins: [Flip?], joints: [Joint]) -> List<Flip> {
     }
   }
 
+  // So efforts and ties together give up next to nothing of what could line up.
+  claim every other: List<Flip> {
+    if keeps_pins(other, pins) {
+      lined_up(other, joints) <= lined_up(result, joints) + 1300 * pins.size
+    }
+  }
+
+  // A way that's as good as the best, but for rounding, never loses to one that's later in order.
+  claim every other: List<Flip> {
+    if is_nearly_best(other, pins, joints) { not is_preferred_from(0, other, result) }
+  }
+
   // A choice for each slice, and for each way that the one above it can lie.
   var choices = List.filled(pins.size + 1, [Choice {}; 4])
   for at in reverse 0..pins.size {
@@ -154,6 +193,12 @@ pub fn suggest(pins: [Flip?], joints: [Joint]) -> List<Flip> {
     }
   } by {
     none_scores_more(0, :as_cut, other, pins, joints)
+  }
+
+  prove every other: List<Flip> {
+    if is_nearly_best(other, pins, joints) { not is_preferred_from(0, other, chosen) }
+  } by {
+    no_tie_is_preferred(0, other, chosen, choices, pins, joints)
   }
 
   prove every at, pin in pins {

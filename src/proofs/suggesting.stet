@@ -1,5 +1,14 @@
-// Why the suggested flips tie with the best.
+// Why the suggested flips tie with the best, and come first among those that do.
 part of suggesting
+
+// The length that lines up above a slice, less the effort of laying it.
+spec fn gain(at: Int, above: Flip, flip: Flip, joints: [Joint]) -> Int {
+  joint_above(at, joints).matched(above, flip) - effort(flip)
+}
+
+spec fn score_from(at: Int, above: Flip, flips: [Flip], joints: [Joint]) -> Int {
+  lined_up_from(at, above, flips, joints) - effort_from(at, flips)
+}
 
 // The most that the slices can score from one of them down, if the one above it lies as `above`.
 spec fn best_from(at: Int, above: Flip, pins: [Flip?], joints: [Joint]) -> Int {
@@ -120,6 +129,7 @@ proof fn choices_add_up(
   require 0 <= at <= pins.size, is_chosen_from(0, choices, pins, joints)
   require flips.size == pins.size, follows(flips, choices)
   decreases pins.size - at
+  claim choices[at][Int(flip_above(at, flips))].effort == effort_from(at, flips)
   claim choices[at][Int(flip_above(at, flips))].score
     == score_from(at, flip_above(at, flips), flips, joints)
 
@@ -150,4 +160,52 @@ proof fn idle_slice_stays(
   }
 
   prove choices[at + 1][Int(flip)] == choices[at + 1][0]
+}
+
+// A way that's nearly the best is among each choice's options, so no choice takes more effort.
+proof fn no_tie_is_simpler(
+  at: Int,
+  above: Flip,
+  other: [Flip],
+  choices: [[Choice; 4]],
+  pins: [Flip?],
+  joints: [Joint],
+) {
+  require 0 <= at <= pins.size, is_chosen_from(0, choices, pins, joints), keeps_pins(other, pins)
+  require score_from(at, above, other, joints) >= best_from(at, above, pins, joints) - tie
+  decreases pins.size - at
+  claim choices[at][Int(above)].effort <= effort_from(at, other)
+  claim if at < pins.size and choices[at][Int(above)].effort == effort_from(at, other) {
+    Int(choices[at][Int(above)].flip) <= Int(other[at])
+  }
+
+  if at < pins.size {
+    prove is_chosen(at, above, choices, pins, joints)
+    choice_ties_with_best(at, above, choices, pins, joints)
+    choice_ties_with_best(at + 1, other[at], choices, pins, joints)
+    none_scores_more(at + 1, other[at], other, pins, joints)
+    no_tie_is_simpler(at + 1, other[at], other, choices, pins, joints)
+  }
+}
+
+proof fn no_tie_is_preferred(
+  at: Int,
+  other: [Flip],
+  flips: [Flip],
+  choices: [[Choice; 4]],
+  pins: [Flip?],
+  joints: [Joint],
+) {
+  require 0 <= at <= pins.size, is_chosen_from(0, choices, pins, joints), keeps_pins(other, pins)
+  require flips.size == pins.size, follows(flips, choices)
+  require score_from(at, flip_above(at, flips), other, joints)
+    >= best_from(at, flip_above(at, flips), pins, joints) - tie
+  decreases pins.size - at
+  claim not is_preferred_from(at, other, flips)
+
+  choices_add_up(at, flips, choices, pins, joints)
+  no_tie_is_simpler(at, flip_above(at, flips), other, choices, pins, joints)
+  if at < pins.size and other[at] == flips[at] {
+    no_tie_is_preferred(at + 1, other, flips, choices, pins, joints)
+  }
 }
