@@ -515,6 +515,23 @@ test "a film of wood that's only left by rounding doesn't decide a joint" with s
   })
 }
 
+test "a thickness doesn't change how thin a film has to be" with scenarios {
+  strips = "strip maple 19.99991\nstrip walnut 2.00009\nstrip maple 20\n"
+  with_plan(
+    "units mm\nkerf 2\nlength 99\n{strips}cut 20 along\n{each("", "thickness 1/3")}",
+    () => {
+      expect run_command("plan out").stdout.contains("Joints: 100.0% lined up\n")
+    },
+  )
+}
+
+test "a thickness doesn't change how much a flip has to gain" with scenarios {
+  text = stripes + "strip maple 20.0005\ncut 10 into 2\npin 1 turned\n"
+  with_plan(text + each("", "thickness 1/499"), () => {
+    expect run_command("plan out").stdout.contains("\n  slice 2  as-cut\n")
+  })
+}
+
 test "slices in thirds of an inch can end flush with the panel" with scenarios {
   with_plan("units in\nkerf 1/8\nlength 4 1/4\nstrip maple 4\ncut 1 1/3", () => {
     expect run_command("plan out").stdout.contains("\nBoard: 4 x 4 in\n")
