@@ -1,5 +1,6 @@
 import random
 import vectors { vec2 }
+import ./flips { Flip }
 import ./helpers { sketch, woods_at }
 import ./model { Spot }
 import ./parser
@@ -248,6 +249,31 @@ test "no more of a joint lines up than there is" {
 
   sawing = follow(written).stages[2].sawing else panic("a round saws")
   expect sawing.arrangement.matched <= sawing.arrangement.joint_length
+}
+
+fn first_flips(lines: Str) -> List<Flip> {
+  sawing = outcome_of(lines).stages[1].sawing else panic("a round saws")
+  sawing.arrangement.placements.map(placement => placement.flip)
+}
+
+test "no fraction elsewhere changes a round's flips, even if they gain next to nothing" (
+  seed: u32,
+) {
+  var rng = random.new(seed)
+  other_line = "{["thickness", "cut"][rng.below(2)]} 1 1/{rng.between(2, 80)}"
+
+  // These fall on both sides of each limit, but never just on one, where rounding could decide.
+  for nanometers in 80..=720 by 80 {
+    hair = nanometers.zero_pad(6)
+    rounds: List<Text> = [
+      "strip oak 20\nstrip ash 9\nstrip oak 20.{hair}\ncut 10 into 2\npin 1 turned",
+      "strip oak 22\nstrip ash 0.{hair}\nstrip oak 21\ncut 20 along",
+    ]
+
+    for round in rounds {
+      expect first_flips("length 99\n{round}\n{other_line}") == first_flips("length 99\n{round}")
+    }
+  }
 }
 
 // In millimeters, from a nanometer up to `digits` digits of them, and as likely to be tiny as huge.
