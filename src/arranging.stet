@@ -2,7 +2,7 @@
 import vectors { vec2 }
 import ./flips { Flip }
 import ./joints { Sides }
-import ./lengths { Length }
+import ./lengths { Length, Ruler }
 import ./panels { PanelSize, Row }
 import ./plan { Pin, Round }
 import ./selection { Number }
@@ -85,6 +85,7 @@ fn measure_joints(
   stagger: Stagger,
   is_kept: [Bool],
   length: Length,
+  ruler: Ruler,
 ) -> List<Joint> {
   claim result.size == is_kept.size
   claim every at, joint in result { is_kept[at] or joint.is_blank() }
@@ -92,7 +93,7 @@ fn measure_joints(
 
   // For each slice, its sides in each way that it can lie, and slid to the nearest step.
   ways = List.filled_by(used.size, row => {
-    sides = Sides.of(sawn.slices[used[row] - 1])
+    sides = Sides.of(sawn.slices[used[row] - 1], ruler)
     Flip.all.map(flip => sides.lying(flip).slid(stagger.indent(row) - stagger.spread() / 2))
   })
 
@@ -111,6 +112,7 @@ pub fn arrange(
   used: [Number],
   stagger: Stagger,
   size: PanelSize,
+  ruler: Ruler,
 ) -> Arrangement {
   require used.size > 0
   proved require every slice in used { not is_torn(slice, round.pins) }
@@ -126,7 +128,7 @@ pub fn arrange(
   }
 
   // The search is given the joints just as they were measured, between these slices in this order.
-  claim before measure_joints(slices, order, slid, counted, length) {
+  claim before measure_joints(slices, order, slid, counted, length, _) {
     identical(slices, sawn)
       and order == used
       and slid == stagger
@@ -135,13 +137,15 @@ pub fn arrange(
   }
 
   claim before suggesting.suggest(_, given) {
-    any measure_joints returned measured { given == measured }
+    any measure_joints returned measured {
+      given == measured.map(joint => joint.in_nanometers(ruler))
+    }
   }
 
   pins = used.map(slice => pinned_flip(slice, round.pins))
   is_kept = kept_joints(used.size, sawn.row_width, size.width)
-  measured = measure_joints(sawn, used, stagger, is_kept, size.length)
-  suggested = suggesting.suggest(pins, measured)
+  measured = measure_joints(sawn, used, stagger, is_kept, size.length, ruler)
+  suggested = suggesting.suggest(pins, measured.map(joint => joint.in_nanometers(ruler)))
   placements = List.filled_by(used.size, at => {
     Placement { slice: used[at], flip: suggested[at], is_pinned: pins[at] is not none }
   })

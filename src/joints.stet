@@ -1,6 +1,7 @@
 // Measures how well the stripes line up where two slices meet.
 import vectors { vec2 }
 import ./flips { Flip }
+import ./lengths { Ruler }
 import ./panels { Row }
 import ./plan { WoodId }
 
@@ -21,10 +22,11 @@ const depth = 0.25
 // After an angle, or a length such as 0.6666667 in, a cut that's meant to follow a glue line can
 // miss it by a few steps. Wood that's thinner than this is such a film, and the side is read
 // beneath it.
-const film = 100.0
+const film_nanometers = 100.0
 
 // How far from a row's middle one of its sides is read. `outward` is -1 for the top, or else 1.
-fn reading_distance(row: Row, outward: F64) -> F64 {
+fn reading_distance(row: Row, outward: F64, ruler: Ruler) -> F64 {
+  film = film_nanometers * F64(ruler.steps) / F64(ruler.unit.nanometers)
   side = F64(row.width) / 2.0
   var distance = side
   for piece in row.pieces {
@@ -47,10 +49,10 @@ fn stripes_at(row: Row, y: F64) -> List<Stripe> {
 
 fn whole(x: F64) -> Int { x.round().to_int() else panic("a piece is within its panel") }
 
-pub fn Sides.of(row: Row) -> Sides {
+pub fn Sides.of(row: Row, ruler: Ruler) -> Sides {
   Sides {
-    top: stripes_at(row, -reading_distance(row, -1.0)),
-    bottom: stripes_at(row, reading_distance(row, 1.0)),
+    top: stripes_at(row, -reading_distance(row, -1.0, ruler)),
+    bottom: stripes_at(row, reading_distance(row, 1.0, ruler)),
   }
 }
 

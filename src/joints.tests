@@ -1,4 +1,5 @@
 import ./helpers { slab }
+import ./lengths { Ruler }
 import ./panels { Panel }
 import ./plan { Cut }
 import ./slicing
@@ -12,7 +13,7 @@ fn sides_of_slice(cut: Cut) -> Sides {
   }
 
   sawn = slicing.slice(panel, cut, 100, 1) else panic("it fits")
-  Sides.of(sawn.slices[0])
+  Sides.of(sawn.slices[0], Ruler(:millimeter, []))
 }
 
 test "crosscut slices match everywhere, or just in the middle if one's ends are swapped" {

@@ -47,6 +47,13 @@ pub fn Ruler.longest(self) -> Int {
   kilometer.mul_div(@steps, @unit.nanometers, :floor) else panic("a step is about a nanometer")
 }
 
+// Rounded down.
+pub fn Ruler.in_nanometers(self, length: Int) -> Int {
+  claim 0 <= length * @unit.nanometers - result * @steps < @steps
+
+  length.mul_div(@unit.nanometers, @steps, :floor) else panic("a step is at most a nanometer")
+}
+
 // A sixteenth of an inch or a millimeter. The ruler has to have been made with the unit's marks.
 pub fn Ruler.mark(self) -> Length {
   require @steps % @unit.marks == 0

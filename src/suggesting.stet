@@ -1,7 +1,9 @@
 // Finds the flips that line up the most wood over all of a glue-up's joints. A joint depends only
 // on the two slices beside it, so dynamic programming gives the best answer and not just a good
 // one.
+import arrays
 import ./flips { Flip }
+import ./lengths { Ruler }
 
 part proofs/suggesting
 
@@ -26,11 +28,19 @@ pub fn Joint.matched(self, above: Flip, below: Flip) -> Int {
   @lengths[4 * Int(above) + Int(below)]
 }
 
-// Scores that differ by up to this many steps for each slice are tied. Rounding adds up from joint
-// to joint, so no fixed amount would do for a long round.
+// Flips are judged in nanometers, since any line of a plan can change the size of its steps.
+pub fn Joint.in_nanometers(self, ruler: Ruler) -> Joint {
+  claim every at in 0..16 { result.lengths[at] == ruler.in_nanometers(@lengths[at]) }
+  claim if @is_blank() { result.is_blank() }
+
+  Joint { lengths: arrays.map(@lengths, length => ruler.in_nanometers(length)) }
+}
+
+// Scores that differ by up to this many nanometers for each slice are tied. Rounding adds up from
+// joint to joint, so no fixed amount would do for a long round.
 const tie = 100
 
-// What a flip has to gain, in steps. It's far too little to see, and is less for a simpler move.
+// What a flip has to gain, in nanometers. It's far too little to see, and less for a simpler move.
 table effort(flip: Flip) -> Int {
   :as_cut  => 0
   :flipped => 1000

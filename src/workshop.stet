@@ -200,7 +200,7 @@ fn work_round(panel: Panel, round: Round, kerf: Length, ruler: Ruler) -> Stage {
 
   // The stage keeps the flips that were chosen for its own slices, pins, slides and panel.
   claim if succeeds and result.sawing is some(sawing) {
-    any arranging.arrange(asked, slices, _, slid, kept) returned chosen {
+    any arranging.arrange(asked, slices, _, slid, kept, _) returned chosen {
       identical(asked, round)
         and identical(slices, sawing.sawn)
         and slid == sawing.stagger
@@ -221,7 +221,7 @@ fn work_round(panel: Panel, round: Round, kerf: Length, ruler: Ruler) -> Stage {
   solid = stagger.overlap(sawn.solid)
   if solid.largest_trim(kerf) < 1 { fail Shortage { line: round.line, lack: :overlap } }
   size = panel_size(solid, sorting.used.size * sawn.row_width, round.trim, kerf)
-  arrangement = arranging.arrange(round, sawn, sorting.used, stagger, size)
+  arrangement = arranging.arrange(round, sawn, sorting.used, stagger, size, ruler)
   rows = List.filled_by(sorting.used.size, at => arrangement.placements[at].row(sawn, stagger, at))
   prove every row in rows { row.width == sawn.row_width }
   glued = panels.glue(rows, solid, sawn.thickness, stagger.spread())
