@@ -1208,6 +1208,51 @@ test "the picture lists the slides too, and their fractions add up exactly" with
   })
 }
 
+test "a picture's long \"Slide\" line breaks after a comma, and the cut list's doesn't"
+    with scenarios {
+  text = """
+    units in
+    kerf 1/8
+    length 24
+    strip oak 6
+    cut 2 into 6
+    slide 1-4 right 1/2
+    slide 5 right 1 3/4
+    """
+  stdout = """
+    Stage 0: Glue 1 strip, each 24 in long
+      oak  6 in
+      Panel: 24 x 6 in
+
+    Stage 1: Saw 6 slices, each 2 in wide, across the panel
+      slice 1  as-cut
+      slice 2  as-cut
+      slice 3  as-cut
+      slice 4  as-cut
+      slice 5  as-cut
+      slice 6  as-cut
+      Slide: slice 1 right 1/2 in, slice 2 right 1/2 in, slice 3 right 1/2 in, slice 4 right 1/2 in, slice 5 right 1 3/4 in
+      Joints: 100.0% lined up
+      Panel: 4 1/4 x 12 in
+
+    Board: 4 1/4 x 12 in
+    Wood: 35.4% board, 59.7% offcuts, 4.9% sawdust
+
+    """
+  with_plan(text, () => {
+    expect run_command("plan out") == CommandResult { stdout }
+    expect picture("stage-1").contains(" slice 4 right 1/2 in,</text>")
+    expect picture("stage-1").contains(">slice 5 right 1 3/4 in</text>")
+  })
+}
+
+test "a picture's long \"Offcuts\" line keeps each slice with its number" with scenarios {
+  with_plan(stripes + "cut 1\norder 1", () => {
+    expect run_command("plan out").exit_code == 0
+    expect not picture("stage-1").contains("slice</text>")
+  })
+}
+
 // Its best flips tie with those that make the same panel, spun half a turn.
 const tied_round = """
   units in
