@@ -236,9 +236,23 @@ fn check_glue_up(job: Job, chosen: [List<Text>], stage: Int, rows: [Text], drawi
   }
 }
 
+fn Drawing.caption_lines(self) -> List<Text> {
+  @labels.filter(label => label.anchor == "start").map(label => copy label.words)
+}
+
 // The title and the captions, as one line.
-fn Drawing.captions(self) -> Text {
-  @labels.filter(label => label.anchor == "start").map(label => copy label.words).join(" ")
+fn Drawing.captions(self) -> Text { @caption_lines().join(" ") }
+
+// The picture ends with the entries that the cut list has after a stage's rows. Each is whole, on a
+// line that fits the page.
+pub fn check_entries(summary: [Text], svg: Str) {
+  lines = Drawing(svg).caption_lines()
+  expect lines.all(line => line.size <= 110)
+  expect entries(lines).last_items(entries(summary).size) == entries(summary)
+}
+
+fn entries(lines: [Text]) -> List<Text> {
+  lines.flat_map(line => line.trim_suffix(",").split_text(", ").map(entry => copy entry))
 }
 
 pub fn check_stage(job: Job, printed: Str, stage: Int, svg: Str) {
@@ -253,6 +267,7 @@ pub fn check_stage(job: Job, printed: Str, stage: Int, svg: Str) {
   heading = lines[0].replace(":", "")
     + if stage > 0 { " Glue the slices in this order" } else { "" }
   expect drawing.captions() == "{heading} {lines[rows + 1..].join(" ")}"
+  check_entries(lines[rows + 1..], svg)
 }
 
 pub fn check_board(job: Job, printed: Str, svg: Str) {

@@ -1247,9 +1247,26 @@ test "a picture's long \"Slide\" line breaks after a comma, and the cut list's d
 }
 
 test "a picture's long \"Offcuts\" line keeps each slice with its number" with scenarios {
-  with_plan(stripes + "cut 1\norder 1", () => {
+  with_plan(stripes + "cut 1\norder 1-3", () => {
     expect run_command("plan out").exit_code == 0
     expect not picture("stage-1").contains("slice</text>")
+  })
+}
+
+test "no entry is split in a picture, however many slides and offcuts there are" (seed: u32)
+    with scenarios {
+  var rng = random.new(seed)
+  glued = rng.between(1, 40)
+  var text = "units {["in", "mm"][rng.below(2)]}\nkerf 1\nlength 999\nstrip oak 30000\n"
+    + "cut 2 into {glued + rng.below(120)}\norder 1-{glued}\n"
+  for slice in 1..=glued {
+    size = "{rng.below(10.pow(rng.below(5)))} {rng.between(1, 8)}/{rng.between(8, 9)}"
+    text.add("slide {slice} {["left", "right"][rng.below(2)]} {size}\n")
+  }
+
+  with_plan(text, () => {
+    listed = cut_lists.sections(run_command("plan out").stdout)[1]
+    drawings.check_entries(listed[glued + 1..], picture("stage-1"))
   })
 }
 
