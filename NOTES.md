@@ -24,6 +24,7 @@
 11. Each slice is slid just as far as I said, in the direction that I said, however it's flipped.
 12. Of flips that are equally good, the order in README.md alone decides which I'm given.
 13. A file that isn't the program's own, by the rule in README.md, is never removed or replaced.
+14. No entry of a "Slide" or "Offcuts" line is split between two lines of a picture.
 
 ## Other rules that a user would notice
 - Stripes line up where the same wood meets itself across a joint.

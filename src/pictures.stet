@@ -16,7 +16,7 @@ const board_room = vec2(840.0, 720.0)
 const first_line = 76.0
 const line_height = 26.0
 
-const caption_chars = 110.0
+const caption_chars = 110
 
 const blade_color = "#1f7ac2"  // No wood is blue.
 const fade_color = "#d5d8db"
@@ -55,11 +55,27 @@ pub fn draw(plan: Plan, outcome: Outcome) -> List<Picture> {
 // A stage's page, which is filled from the top down. Its figures share one scale.
 type Sheet { scale: F64, parts: List<Html> = [], bottom: F64 = first_line }
 
+fn Sheet.line(edit self, words: Str) {
+  @parts.push(svg.text(words, vec2(30.0, @bottom), 15.0, :start))
+  @bottom += line_height
+}
+
 fn Sheet.caption(edit self, words: Str) {
-  for line in wrapping.at_spaces(words, caption_chars, text => F64(text.char_count())) {
-    @parts.push(svg.text(line, vec2(30.0, @bottom), 15.0, :start))
-    @bottom += line_height
+  for line in wrapping.at_spaces(words, F64(caption_chars), text => F64(text.char_count())) {
+    @line(line)
   }
+}
+
+// Breaks a long list only after a comma, since part of an entry could be misread as the whole.
+fn Sheet.list(edit self, entries: Str) {
+  var rest = entries
+  while rest.size > caption_chars {
+    comma = rest.first_bytes(caption_chars).find_last(',') else panic("an entry fits on a line")
+    @line(rest[..=comma])
+    rest = rest[comma + 1..].trim_start()
+  }
+
+  @line(rest)
 }
 
 fn Sheet.figure(edit self, bounds: Bounds) -> View {
@@ -82,7 +98,7 @@ fn draw_stage(plan: Plan, number: Int, stage: Stage) -> Text {
   }
 
   sheet.draw_glue_up(plan, stage)
-  for line in report.summary(plan, stage) { sheet.caption(line) }
+  for line in report.summary(plan, stage) { sheet.list(line) }
   svg.page("Stage {number}", sheet.bottom, sheet.parts)
 }
 
