@@ -246,6 +246,39 @@ test "two runs at once leave the pictures of just one plan" with scenarios {
   })
 }
 
+test "a folder can be written as out/." with scenarios {
+  text = """
+    units in
+    kerf 1/8
+    length 24
+    strip oak 4
+    strip walnut 2
+    cut 2 into 4
+    """
+  stdout = """
+    Stage 0: Glue 2 strips, each 24 in long
+      oak     4 in
+      walnut  2 in
+      Panel: 24 x 6 in
+
+    Stage 1: Saw 4 slices, each 2 in wide, across the panel
+      slice 1  as-cut
+      slice 2  as-cut
+      slice 3  as-cut
+      slice 4  as-cut
+      Joints: 100.0% lined up
+      Panel: 6 x 8 in
+
+    Board: 6 x 8 in
+    Wood: 33.3% board, 64.6% offcuts, 2.1% sawdust
+
+    """
+  with_plan(text, () => {
+    expect run_command("plan out/.") == CommandResult { stdout }
+    expect picture("board").contains("Board: 6 x 8 in")
+  })
+}
+
 test "a picture never replaces the plan" with scenarios {
   with_plan(stripes, () => {
     write_file("out/board.svg", stripes)
