@@ -279,6 +279,22 @@ test "a folder can be written as out/." with scenarios {
   })
 }
 
+test "a folder is made, cleared and guarded however its path is written" with scenarios {
+  (start, inside) =
+    each(("out", "out/"), ("./a/b", "a/b/"), ("a/./b", "a/b/"), (".", ""), ("../here", ""))
+  folder = start + each("", "/", "/.", "/./", "//.", "/./.")
+  with_plan(stripes, () => {
+    plain = run_command("plan plain")
+    if each(false, true) { write_file("{inside}stage-7.svg", old_picture) }
+    expect run_command("plan {folder}") == plain
+    expect read_file("{inside}board.svg") == read_file("plain/board.svg")
+    expect read_file("{inside}stage-7.svg") is none
+
+    write_file("{inside}board.svg", my_drawing)
+    expect run_command("plan {folder}") == refusal("board.svg")
+  })
+}
+
 test "a picture never replaces the plan" with scenarios {
   with_plan(stripes, () => {
     write_file("out/board.svg", stripes)

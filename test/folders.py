@@ -15,6 +15,12 @@ def run(folder):
 plain = run("plain")
 assert plain.returncode == 0, plain
 
+# The second run finds the folder that the first one made.
+for folder in ["new/deep/.", "new/deep/.", f"{os.getcwd()}/whole/./."]:
+    dotted = run(folder)
+    assert (dotted.returncode, dotted.stdout) == (0, plain.stdout), dotted
+    assert sorted(os.listdir(folder)) == sorted(os.listdir("plain"))
+
 # The program only makes plain files, so anything else that has a picture's name is someone's own.
 for kind, make in {
     "folder": os.mkdir,
