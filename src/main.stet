@@ -17,6 +17,14 @@ data Options { plan: cli.File, folder: cli.File }
 
 Options is cli.Cli { plan as "PLAN", folder as "FOLDER" }
 
+// No name can be added to a Path that ends in "/.", but one can if a slash follows that.
+fn Options.folder_path(self) -> Path {
+  written = @folder.setting()
+  if not written.ends_with("/.") { return @folder.path() }
+  closed: system.Setting = "{written}/"
+  "{closed}"
+}
+
 fn complain(exit_code: u8, line: Int?, message: Str) -> u8 {
   place = if line is some(number) { "line {number}: " } else { "" }
   io.report(exit_code, "slice-flip-glue: {system.unquoted_line(place + message)}")
@@ -75,7 +83,7 @@ fn run(options: Options) -> u8 {
 
   plan = parser.parse(io.read_text(options.plan.path()))
   outcome = workshop.follow(plan)
-  replace_pictures(options.folder.path(), pictures.draw(plan, outcome), options.plan.path())
+  replace_pictures(options.folder_path(), pictures.draw(plan, outcome), options.plan.path())
   io.write_stdout(report.report(plan, outcome))
   shortage = outcome.shortage else return 0
   complain(1, shortage.line, report.shortage_message(plan, outcome.stages.size, shortage))
