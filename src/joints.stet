@@ -4,6 +4,7 @@ import ./flips { Flip }
 import ./lengths { Ruler }
 import ./panels { Row }
 import ./plan { WoodId }
+import ./shapes
 
 // A stretch of one wood along a slice's side, in whole steps.
 data Stripe { start: Int, end: Int, wood: WoodId }
@@ -17,7 +18,8 @@ fn Stripe.slide(edit self, to_right: Int) {
 pub type Sides { top: List<Stripe>, bottom: List<Stripe> }
 
 // The sides are read this far into the wood, so that a piece that only touches one doesn't count.
-const depth = 0.25
+// It's barely past the slack, since each slanted stripe is read a little out of place in there.
+const depth = 2.5 * shapes.slack
 
 // After an angle, or a length such as 0.6666667 in, a cut that's meant to follow a glue line can
 // miss it by a few steps. Wood that's thinner than this is such a film, and the side is read

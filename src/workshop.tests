@@ -276,6 +276,13 @@ test "no fraction elsewhere changes a round's flips, even if they gain next to n
   }
 }
 
+test "hundreds of slanted stripes don't add up to enough error to decide a tie" {
+  strips = "strip oak 6.35\nstrip ash 19.05\n".repeat(each(50, 250, 500))
+  round = "cut 50.8 at 30 into 6\nslide 2 left 19.05\n{each("", "thickness 1 1/3")}"
+  expect first_flips("length 50800\n{strips}{round}")
+    == [:turned, :as_cut, :turned, :turned, :turned, :turned]
+}
+
 // In millimeters, from a nanometer up to `digits` digits of them, and as likely to be tiny as huge.
 fn extreme_length(edit rng: random.Rng, digits: Int) -> Text {
   nanometers = rng.between(1, 10.pow(rng.between(max(digits - 4, 0), digits)))
