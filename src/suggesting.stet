@@ -1,7 +1,6 @@
 // Finds the flips that line up the most wood over all of a glue-up's joints. A joint depends only
 // on the two slices beside it, so dynamic programming gives the best answer and not just a good
 // one.
-import arrays
 import ./flips { Flip }
 import ./lengths { Ruler }
 
@@ -33,7 +32,9 @@ pub fn Joint.in_nanometers(self, ruler: Ruler) -> Joint {
   claim every at in 0..16 { result.lengths[at] == ruler.in_nanometers(@lengths[at]) }
   claim if @is_blank() { result.is_blank() }
 
-  Joint { lengths: arrays.map(@lengths, length => ruler.in_nanometers(length)) }
+  var scaled = copy self
+  for edit length in scaled.lengths { length = ruler.in_nanometers(length) }
+  scaled
 }
 
 // Scores that differ by up to this many nanometers for each slice are tied. Rounding adds up from
@@ -190,6 +191,7 @@ pub fn suggest(pins: [Flip?], joints: [Joint]) -> List<Flip> {
 
   var chosen = List<Flip>()
   for at in 0..pins.size {
+    // Each slice takes the choice that was made for the way that the one above it lies.
     invariant chosen.size == at and follows(chosen, choices)
 
     chosen.push(choices[at][Int(chosen.last() else Flip.as_cut)].flip)

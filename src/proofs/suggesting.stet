@@ -133,10 +133,7 @@ proof fn choices_add_up(
   claim choices[at][Int(flip_above(at, flips))].score
     == score_from(at, flip_above(at, flips), flips, joints)
 
-  if at < pins.size {
-    prove is_chosen(at, flip_above(at, flips), choices, pins, joints)
-    choices_add_up(at + 1, flips, choices, pins, joints)
-  }
+  if at < pins.size { choices_add_up(at + 1, flips, choices, pins, joints) }
 }
 
 // Below a blank joint, the choice is the same however this slice lies.
@@ -156,10 +153,7 @@ proof fn idle_slice_stays(
   if at + 1 < pins.size {
     prove is_chosen(at + 1, flip, choices, pins, joints)
     prove is_chosen(at + 1, :as_cut, choices, pins, joints)
-    prove choices[at + 1][Int(flip)].best == choices[at + 1][0].best
   }
-
-  prove choices[at + 1][Int(flip)] == choices[at + 1][0]
 }
 
 // A way that's nearly the best is among each choice's options, so no choice takes more effort.
@@ -180,7 +174,6 @@ proof fn no_tie_is_simpler(
   }
 
   if at < pins.size {
-    prove is_chosen(at, above, choices, pins, joints)
     choice_ties_with_best(at, above, choices, pins, joints)
     choice_ties_with_best(at + 1, other[at], choices, pins, joints)
     none_scores_more(at + 1, other[at], other, pins, joints)
