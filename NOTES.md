@@ -1,9 +1,7 @@
 # Notes
 
 ## Open questions
-1. Should a slid row that a trim's sides take off altogether still limit the trim's length? For now
-   it does, since it counts toward the middle and the ends are cut first. Leaving it out would allow
-   a longer trim only if the rows that lie farthest left and farthest right were both taken off.
+None.
 
 ## Rules that must always hold
 1. Every slice that I saw is glued in exactly once, or is listed as an offcut.
@@ -55,6 +53,8 @@
   cut, and each cut that squares slanted ends, has to lie wholly in solid wood.
 - A trim always keeps the middle, which is halfway between the glued row that lies farthest left and
   the one that lies farthest right.
+- A trim's ends are cut first, so wood that its sides then take off still limits its length, with or
+  without slides.
 - Flips, and both shares in the "Joints" line, are judged on the panel that the round leaves, after
   its slides and its trim or the squaring of its ends. A joint counts only if that panel has wood on
   both sides of it, and only over that panel's length. If none does, there's no "Joints" line.

@@ -20,7 +20,7 @@ its pictures does, for any title and whole number N:
     <rect width="100%" height="100%" fill="#fbf9f4"/>
 
 That can't show who made the rest. If you draw on one of its pictures and leave those lines as they
-are, it's still removed, so give it another name.
+are, it's still removed, so give it another name. The files are checked once, just before saving.
 
 It exits with 1 if the wood runs out, or if standing rows are over a kilometer wide together, after
 printing and drawing the stages up to there. It exits with 2 for a mistake in the plan or the
@@ -159,6 +159,8 @@ Proved for every plan, once it has been read:
 - A plan that names a slice twice in an order, or pins one in two ways, is refused, even for an offcut
   or a slice that's never sawn. Then no file is written and no cut list is printed. Every other
   mistake in a plan is found while reading it.
+- A picture is removed or saved only after its name has passed the check for files of yours. If that
+  check refuses the run, none is removed or saved.
 
 Only tested:
 
@@ -170,10 +172,13 @@ Only tested:
 - The pattern: that the wood's shapes are cut, stood on end, flipped and slid as was worked out.
 - That no wood appears or vanishes, and the shares in the "Wood" line.
 - Measuring how much of a joint lines up, with or without slides. The suggested flips rest on that.
+- That the rounding in that measuring stays within a tie, so that other lines don't change the flips.
 - That an automatic length is the very shortest for an angled first round.
 - The lumber list's order and volumes.
-- What's printed and drawn, including the "Slide" line and the digits of each size. Also saving the
-  pictures, the exit code, and which slice and lines a complaint names.
+- What's printed and drawn, including the "Slide" line and the digits of each size, and where a
+  picture's lines break. Also saving the pictures, the exit code, and which slice and lines a
+  complaint names.
+- That the check of the folder tells the program's own files from yours.
 
 Random plans with trims, counts, pins, slides, flattening, end grain, automatic lengths and any
 fractions of both units are run through the command, and compared with a separate model that traces

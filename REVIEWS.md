@@ -51,6 +51,8 @@ Each plan here begins with `units in`, `kerf 1/8`, `length 24` and `strip oak 6`
 
 ### Bugs
 
+Both have since been fixed, and the owner has answered the three questions above.
+
 1. **A line that has nothing to do with an angled round can change its suggested flips.**
 
        units in

@@ -349,3 +349,11 @@ test "from a nanometer to a kilometer and at any angle, no wood is lost and it c
     expect not text.contains("NaN") and not text.contains("inf")
   }
 }
+
+test "wood that a trim's sides take off still limits its length, with or without slides" {
+  strips = "length 240\nstrip oak 60\n"
+  slid = "cut 20 into 3\nslide 1 right 10\nslide 3 left 10\ntrim 50 x 20"
+  angled = "cut 60 at 45 into 1\ntrim 40 x 20"
+  expect outcome_of(strips + slid).shortage?.lack is some(:trim(_, _, _))
+  expect outcome_of(strips + angled).shortage?.lack is some(:trim(_, _, _))
+}
