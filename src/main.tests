@@ -20,6 +20,18 @@ fn with_plan(text: Str, scene: fn()) {
   scenarios.run(main, autostart: false, files: [("plan", text)], scene)
 }
 
+// The plan makes a board, and this is its whole cut list.
+fn check_prints(text: Str, stdout: Str) {
+  with_plan(text, () => { expect run_command("plan out") == CommandResult { stdout } })
+}
+
+// The plan stops early, with just this cut list and this complaint.
+fn check_stops(text: Str, stdout: Str, stderr: Str) {
+  with_plan(text, () => {
+    expect run_command("plan out") == CommandResult { exit_code: 1, stdout, stderr }
+  })
+}
+
 test "strips alone make a board" with scenarios {
   stdout = """
     Stage 0: Glue 2 strips, each 100 mm long
@@ -31,7 +43,7 @@ test "strips alone make a board" with scenarios {
     Wood: 100.0% board, 0.0% offcuts, 0.0% sawdust
 
     """
-  with_plan(stripes, () => { expect run_command("plan out") == CommandResult { stdout } })
+  check_prints(stripes, stdout)
 }
 
 test "a mistake in the plan or the command exits with 2, and an unreadable plan with 3"
@@ -67,7 +79,7 @@ test "a lone carriage return ends a comment" with scenarios {
     Wood: 80.0% board, 15.0% offcuts, 5.0% sawdust
 
     """
-  with_plan(text, () => { expect run_command("plan out") == CommandResult { stdout } })
+  check_prints(text, stdout)
 }
 
 fn picture(name: Str) -> Text {
@@ -469,7 +481,7 @@ test "flips aren't suggested for slices that are trimmed away" with scenarios {
     Wood: 46.5% board, 41.9% offcuts, 11.6% sawdust
 
     """
-  with_plan(text, () => { expect run_command("plan out") == CommandResult { stdout } })
+  check_prints(text, stdout)
 }
 
 test "joints are judged over the length that's kept, and not at all if none is kept"
@@ -513,7 +525,7 @@ test "joints are judged over the length that's kept, and not at all if none is k
     Wood: 9.4% board, 81.1% offcuts, 9.5% sawdust
 
     """
-  with_plan(text, () => { expect run_command("plan out") == CommandResult { stdout } })
+  check_prints(text, stdout)
 }
 
 test "slanted slices are judged between their squared ends" with scenarios {
@@ -543,7 +555,7 @@ test "slanted slices are judged between their squared ends" with scenarios {
     Wood: 20.7% board, 73.8% offcuts, 5.6% sawdust
 
     """
-  with_plan(text, () => { expect run_command("plan out") == CommandResult { stdout } })
+  check_prints(text, stdout)
 }
 
 // As decimals, the thirds add up to just under 2 in or just over, which leaves a film of the next
@@ -631,7 +643,7 @@ test "the last slice fits even if its cut hangs past the end" with scenarios {
     Wood: 94.6% board, 0.0% offcuts, 5.4% sawdust
 
     """
-  with_plan(text, () => { expect run_command("plan out") == CommandResult { stdout } })
+  check_prints(text, stdout)
 }
 
 test "a trim can shave less than a blade width off an edge" with scenarios {
@@ -653,7 +665,7 @@ test "a trim can shave less than a blade width off an edge" with scenarios {
     Wood: 96.5% board, 0.0% offcuts, 3.5% sawdust
 
     """
-  with_plan(text, () => { expect run_command("plan out") == CommandResult { stdout } })
+  check_prints(text, stdout)
 }
 
 test "a trim that doesn't fit runs out of wood" with scenarios {
@@ -661,9 +673,7 @@ test "a trim that doesn't fit runs out of wood" with scenarios {
   stderr = "slice-flip-glue: line 6: stage 0 runs out of wood: "
     + "the trim is {size} mm, but there's only 100 x 30 mm\n"
 
-  with_plan(stripes + "trim {size}\ncut 10", () => {
-    expect run_command("plan out") == CommandResult { exit_code: 1, stderr }
-  })
+  check_stops(stripes + "trim {size}\ncut 10", "", stderr)
 }
 
 test "with a thickness, each panel and the board end with it, in print and in the pictures"
@@ -732,7 +742,7 @@ test "a glue-up can be flattened to the thickness that it has" with scenarios {
       maple   1 strip   24 x 6 x 1 in       1.00 board feet
 
     """
-  with_plan(text, () => { expect run_command("plan out") == CommandResult { stdout } })
+  check_prints(text, stdout)
 }
 
 test "the whole glue-up is flattened before it's trimmed, whichever line comes first"
@@ -755,9 +765,7 @@ test "flattening to more than there is runs out of wood, before any trim does" w
   stderr = "slice-flip-glue: line 8: stage 0 runs out of wood: "
     + "it's to be flattened to 21 mm, but is only 20 mm thick\n"
 
-  with_plan(stripes + "thickness 20\ntrim {each(100, 101)} x 30\nflatten to 21", () => {
-    expect run_command("plan out") == CommandResult { exit_code: 1, stderr }
-  })
+  check_stops(stripes + "thickness 20\ntrim {each(100, 101)} x 30\nflatten to 21", "", stderr)
 }
 
 test "an end-grain board is planned from its lumber to its finished thickness" with scenarios {
@@ -817,7 +825,7 @@ test "an end-grain board is planned from its lumber to its finished thickness" w
       maple        4 strips  15 1/2 x 6 3/8 x 1 3/4 in  1.21 board feet
 
     """
-  with_plan(text, () => { expect run_command("plan out") == CommandResult { stdout } })
+  check_prints(text, stdout)
 }
 
 test "orders, pins, suggested flips and trims work on standing rows" with scenarios {
@@ -870,7 +878,7 @@ test "orders, pins, suggested flips and trims work on standing rows" with scenar
       cherry  1 strip  300 x 50 x 20 mm  0.30 liters
 
     """
-  with_plan(text, () => { expect run_command("plan out") == CommandResult { stdout } })
+  check_prints(text, stdout)
 }
 
 test "standing slices are only as thick as they were sawn wide" with scenarios {
@@ -894,9 +902,7 @@ test "standing slices are only as thick as they were sawn wide" with scenarios {
   stderr = "slice-flip-glue: line 8: stage 1 runs out of wood: "
     + "it's to be flattened to 1 1/2 in, but is only 1 in thick\n"
 
-  with_plan(text, () => {
-    expect run_command("plan out") == CommandResult { exit_code: 1, stdout, stderr }
-  })
+  check_stops(text, stdout, stderr)
 }
 
 test "slices can't be on end after a cut across, even if the wood doesn't last that far"
@@ -978,7 +984,7 @@ test "the strips' length can be picked for an end-grain board, which is then saw
       cherry  1 strip   9 5/8 x 4 x 2 in      0.54 board feet
 
     """
-  with_plan(text, () => { expect run_command("plan out") == CommandResult { stdout } })
+  check_prints(text, stdout)
 }
 
 test "a length is picked for angled slices, with some to spare and no thickness" with scenarios {
@@ -1009,7 +1015,7 @@ test "a length is picked for angled slices, with some to spare and no thickness"
     Wood: 46.3% board, 43.5% offcuts, 10.3% sawdust
 
     """
-  with_plan(text, () => { expect run_command("plan out") == CommandResult { stdout } })
+  check_prints(text, stdout)
 }
 
 test "every other standing slice is slid, for a brick pattern" with scenarios {
@@ -1054,7 +1060,7 @@ test "every other standing slice is slid, for a brick pattern" with scenarios {
       maple   2 strips  8 x 5/8 x 1 1/2 in    0.06 board feet
 
     """
-  with_plan(text, () => { expect run_command("plan out") == CommandResult { stdout } })
+  check_prints(text, stdout)
 }
 
 test "slides are listed from the top down, and a turned slice is slid as the plan says"
@@ -1096,7 +1102,7 @@ test "slides are listed from the top down, and a turned slice is slid as the pla
     Wood: 33.3% board, 60.6% offcuts, 6.1% sawdust
 
     """
-  with_plan(text, () => { expect run_command("plan out") == CommandResult { stdout } })
+  check_prints(text, stdout)
 }
 
 test "slides add up, and a slice whose total is zero isn't listed" with scenarios {
@@ -1136,7 +1142,7 @@ test "slides add up, and a slice whose total is zero isn't listed" with scenario
     Wood: 53.3% board, 40.8% offcuts, 5.8% sawdust
 
     """
-  with_plan(text, () => { expect run_command("plan out") == CommandResult { stdout } })
+  check_prints(text, stdout)
 }
 
 test "angled slices can be slid" with scenarios {
@@ -1173,7 +1179,7 @@ test "angled slices can be slid" with scenarios {
     Wood: 26.7% board, 69.5% offcuts, 3.8% sawdust
 
     """
-  with_plan(text, () => { expect run_command("plan out") == CommandResult { stdout } })
+  check_prints(text, stdout)
 }
 
 test "sliding an offcut has no effect" with scenarios {
@@ -1204,7 +1210,7 @@ test "sliding an offcut has no effect" with scenarios {
     Wood: 33.3% board, 63.5% offcuts, 3.1% sawdust
 
     """
-  with_plan(text, () => { expect run_command("plan out") == CommandResult { stdout } })
+  check_prints(text, stdout)
 }
 
 test "sliding a slice that doesn't fit runs out of wood" with scenarios {
@@ -1229,9 +1235,7 @@ test "sliding a slice that doesn't fit runs out of wood" with scenarios {
     "slice-flip-glue: line 6: stage 1 runs out of wood: it needs 4 slices, but has room for 3 "
       + "in the 7 in that can be sawn, with 1/8 in for each cut\n"
 
-  with_plan(text, () => {
-    expect run_command("plan out") == CommandResult { exit_code: 1, stdout, stderr }
-  })
+  check_stops(text, stdout, stderr)
 }
 
 test "a slide past the round's count, before the first cut or in another form is refused"
@@ -1362,10 +1366,15 @@ test "a later round doesn't change tied flips" with scenarios {
     Wood: 33.3% board, 57.5% offcuts, 9.2% sawdust
 
     """
-  with_plan(tied_round + "cut 1 1/3", () => {
+  check_prints(tied_round + "cut 1 1/3", stdout)
+}
+
+test "an empty picture is cleared, and my drawing with another name is kept" with scenarios {
+  with_plan(stripes, () => {
+    alone = run_command("plan fresh")
     write_file("out/handle.svg", my_drawing)
     write_file("out/stage-5.svg", "")
-    expect run_command("plan out") == CommandResult { stdout }
+    expect run_command("plan out") == CommandResult { stdout: alone.stdout }
     expect picture("handle") == my_drawing and read_file("out/stage-5.svg") is none
   })
 }
@@ -1456,7 +1465,7 @@ test "writing out an automatic length doesn't change tied flips" with scenarios 
     Wood: 39.1% board, 6.3% offcuts, 54.7% sawdust
 
     """
-  with_plan(text, () => { expect run_command("plan out") == CommandResult { stdout } })
+  check_prints(text, stdout)
 }
 
 test "of tied flips, the fewest are suggested" with scenarios {
@@ -1489,7 +1498,7 @@ test "of tied flips, the fewest are suggested" with scenarios {
     Wood: 13.7% board, 82.8% offcuts, 3.5% sawdust
 
     """
-  with_plan(text, () => { expect run_command("plan out") == CommandResult { stdout } })
+  check_prints(text, stdout)
 }
 
 const diamonds: [u8] = embed "../examples/diamonds.plan"
