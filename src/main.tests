@@ -1,3 +1,5 @@
+// Helpers that run the whole command, and the tests of how it starts and exits. Its other tests are
+// in end_to_end/, which has a file for each subject.
 import random
 import server/scenarios {
   CommandResult, check_concurrent, main_host, read_file, run_command, write_file,
@@ -7,7 +9,7 @@ import ./drawings
 import ./model { Job, Sketch, SketchRound, SketchStrip, Tick }
 import ./sketches { any_job, auto_job, plan_text, symmetric_job }
 
-const stripes = """
+pub const stripes = """
   units mm
   kerf 2
   length 100
@@ -16,19 +18,47 @@ const stripes = """
 
   """
 
-fn with_plan(text: Str, scene: fn()) {
+// As the program once drew it. Such files are in people's folders, so don't bring it up to date.
+pub const old_picture = """
+  <svg xmlns="http://www.w3.org/2000/svg" width="960" height="556" viewBox="0 0 960 556" font-family="sans-serif">
+  <title>Board: 20 x 10 mm</title>
+  <rect width="100%" height="100%" fill="#fbf9f4"/>
+  <text x='30' y='43.7' font-size='22' text-anchor='start' fill='#33291f'>Board: 20 x 10 mm</text>
+  <path d='M60,76 900,76 900,496 60,496Z' transform='translate(4 6)' fill-opacity='0.18'/>
+  <g stroke='#2a1a0e' stroke-opacity='0.3' stroke-width='0.5' stroke-linejoin='round'>
+  <path fill='#c6a06a' d='M60,76 900,76 900,496 60,496Z'><title>oak</title></path>
+  </g>
+  </svg>
+
+  """
+
+pub fn with_plan(text: Str, scene: fn()) {
   scenarios.run(main, autostart: false, files: [("plan", text)], scene)
 }
 
+pub fn picture(name: Str) -> Text {
+  read_file("out/{name}.svg") else panic("there's no {name}.svg")
+}
+
 // The plan makes a board, and this is its whole cut list.
-fn check_prints(text: Str, stdout: Str) {
+pub fn check_prints(text: Str, stdout: Str) {
   with_plan(text, () => { expect run_command("plan out") == CommandResult { stdout } })
 }
 
 // The plan stops early, with just this cut list and this complaint.
-fn check_stops(text: Str, stdout: Str, stderr: Str) {
+pub fn check_stops(text: Str, stdout: Str, stderr: Str) {
   with_plan(text, () => {
     expect run_command("plan out") == CommandResult { exit_code: 1, stdout, stderr }
+  })
+}
+
+// Four inches of wood make one slice of 2 in, and ten make four.
+pub fn check_refused(length: Int, rounds: Str, complaint: Str) {
+  with_plan("units in\nkerf 1/8\nlength {length}\nstrip maple 2\nstrip walnut 2\n{rounds}", () => {
+    write_file("out/board.svg", old_picture)
+    expect run_command("plan out")
+      == CommandResult { exit_code: 2, stderr: "slice-flip-glue: {complaint}\n" }
+    expect picture("board") == old_picture and read_file("out/stage-0.svg") is none
   })
 }
 
@@ -82,10 +112,6 @@ test "a lone carriage return ends a comment" with scenarios {
   check_prints(text, stdout)
 }
 
-fn picture(name: Str) -> Text {
-  read_file("out/{name}.svg") else panic("there's no {name}.svg")
-}
-
 test "the stage and the board are drawn to scale, in their woods' colors" with scenarios {
   with_plan(stripes, () => {
     expect run_command("plan out").exit_code == 0
@@ -106,212 +132,6 @@ test "a wood's name can't add markup" with scenarios {
   with_plan(stripes + "wood <b>& #123456\nstrip <b>& 5", () => {
     expect run_command("plan out").exit_code == 0
     expect picture("stage-0").contains("&lt;b&gt;&amp;") and not picture("stage-0").contains("<b>")
-  })
-}
-
-// As the program once drew it. Such files are in people's folders, so don't bring it up to date.
-const old_picture = """
-  <svg xmlns="http://www.w3.org/2000/svg" width="960" height="556" viewBox="0 0 960 556" font-family="sans-serif">
-  <title>Board: 20 x 10 mm</title>
-  <rect width="100%" height="100%" fill="#fbf9f4"/>
-  <text x='30' y='43.7' font-size='22' text-anchor='start' fill='#33291f'>Board: 20 x 10 mm</text>
-  <path d='M60,76 900,76 900,496 60,496Z' transform='translate(4 6)' fill-opacity='0.18'/>
-  <g stroke='#2a1a0e' stroke-opacity='0.3' stroke-width='0.5' stroke-linejoin='round'>
-  <path fill='#c6a06a' d='M60,76 900,76 900,496 60,496Z'><title>oak</title></path>
-  </g>
-  </svg>
-
-  """
-
-test "earlier pictures are removed, and other files are left alone" with scenarios {
-  with_plan(stripes, () => {
-    others = ["out/stage-07.svg", "out/7.svg", "out/stage-7", "out/notes.txt"]
-    for name in others { write_file(name, "mine") }
-    write_file("out/stage-7.svg", old_picture)
-    expect run_command("plan out").exit_code == 0
-    expect read_file("out/stage-7.svg") is none
-    expect others.all(name => read_file(name) == "mine")
-  })
-}
-
-const my_drawing = """
-  <svg xmlns="http://www.w3.org/2000/svg" width="300" height="200">
-  <circle cx="40" cy="40" r="12"/>
-  </svg>
-
-  """
-
-fn refusal(name: Str) -> CommandResult {
-  stderr = "slice-flip-glue: {name} in the folder wasn't drawn by this program, "
-    + "so move it or use another folder\n"
-  CommandResult { exit_code: 2, stderr }
-}
-
-fn all_files() -> Map<Text, List<u8>> { main_host().edit_disk(disk => copy disk.files) }
-
-test "my own drawing with a picture's name is kept, and the run is refused" with scenarios {
-  (cut, name) = each(("cut 30", "board.svg"), ("cut 2 into 4", "stage-77.svg"))
-  with_plan("units in\nkerf 1/8\nlength 24\nstrip oak 4\nstrip walnut 2\n{cut}\n", () => {
-    write_file("out/{name}", my_drawing)
-    before = all_files()
-    run = run_command("plan out")
-    expect read_file("out/{name}") == my_drawing
-    expect run == refusal(name) and all_files() == before
-  })
-}
-
-// A drawing, noise, or a picture whose first three lines are a little off.
-fn someone_elses(edit rng: random.Rng) -> List<u8> {
-  (ours, theirs) = [
-    ("<svg", "<?xml version=\"1.0\"?>\n<svg"),
-    ("960", "961"),
-    ("960 556", "960 557"),
-    ("556", "100%"),
-    ("sans-serif", "serif"),
-    ("<title>Board", "<desc>Board"),
-    ("mm</title>", "mm</title><circle r='9'/>"),
-    ("#fbf9f4", "#ffffff"),
-  ][rng.below(8)]
-
-  match rng.below(6) {
-    0 => copy my_drawing.bytes
-    1 => List.filled_by(rng.between(1, 3000), _ => u8(rng.below(256)))
-    2 => copy old_picture.bytes[..rng.between(1, 190)]
-    3 => copy "\n".repeat(rng.between(1, 4)).bytes
-    else => old_picture.replace(ours, theirs).into_bytes()
-  }
-}
-
-test "whatever the folder holds, only the program's own pictures are removed or replaced" (
-  seed: u32,
-) with scenarios {
-  var rng = random.new(seed)
-  (ending, exit_code) = [("cut 20", 0), ("cut 200", 1), ("trim 200 x 1", 1)][rng.below(3)]
-  with_plan(stripes + ending, () => {
-    var cleared = List<Text>(), in_the_way = List<Text>()
-    for name in ["board.svg", "stage-0.svg", "stage-1.svg", "stage-{rng.between(2, 999)}.svg"] {
-      kind = rng.below(6)
-      if kind == 0 { continue }
-      write_file("out/{name}", match kind {
-        1 => someone_elses(edit rng)
-        2 => []
-        else => copy old_picture.bytes
-      })
-
-      if kind == 1 { in_the_way.push(name) } else { cleared.push("out/{name}") }
-    }
-
-    for name in ["handle.svg", "stage-01.svg", "board.svg.bak", "older/board.svg"] {
-      write_file("out/{name}", ["", old_picture, my_drawing][rng.below(3)])
-    }
-
-    alone = run_command("plan fresh")
-    var expected = all_files()
-    run = run_command("plan out")
-    if in_the_way.is_empty() {
-      expect run == alone and run.exit_code == exit_code
-      expected.retain((path, _) => not cleared.has(path))
-      for path, drawn in copy expected {
-        if path.strip_prefix("fresh/") is some(name) { expected["out/{name}"] = drawn }
-      }
-    } else {
-      expect in_the_way.any(name => run == refusal(name))
-    }
-
-    expect all_files() == expected
-  })
-}
-
-test "on a disk that ignores case, my own Board.svg isn't replaced" with scenarios {
-  with_plan(stripes, () => {
-    main_host().edit_disk(disk => { disk.ignores_case = true })
-    write_file("out/Board.svg", my_drawing)
-    before = all_files()
-    expect run_command("plan out") == refusal("board.svg") and all_files() == before
-  })
-}
-
-test "if the disk fails, it exits with 3 and leaves no old picture beside a new one"
-    with scenarios {
-  names = ["out/board.svg", "out/stage-0.svg", "out/stage-1.svg"]
-  with_plan(stripes, () => {
-    for name in names { write_file(name, old_picture) }
-    changes = each(0..12)
-    main_host().edit_disk(disk => { disk.failing_changes = [changes] })
-    run = run_command("plan out")
-    left = names.filter_map(name => read_file(name))
-    expect left.all(text => text == old_picture)
-      or left.all(text => text != old_picture and text.ends_with("</svg>\n"))
-    if left.size == 2 and not left.has(old_picture) {
-      expect run.exit_code == 0
-    } else {
-      expect (run.exit_code, run.stdout) == (3, "")
-    }
-  })
-}
-
-test "two runs at once leave the pictures of just one plan" with scenarios {
-  (first, second) = each(("plan", "longer"), ("longer", "plan"))
-  with_plan(stripes, () => {
-    write_file("longer", stripes + "cut 20")
-    check_concurrent("{first} out", "{second} out")
-  })
-}
-
-test "a folder can be written as out/." with scenarios {
-  text = """
-    units in
-    kerf 1/8
-    length 24
-    strip oak 4
-    strip walnut 2
-    cut 2 into 4
-    """
-  stdout = """
-    Stage 0: Glue 2 strips, each 24 in long
-      oak     4 in
-      walnut  2 in
-      Panel: 24 x 6 in
-
-    Stage 1: Saw 4 slices, each 2 in wide, across the panel
-      slice 1  as-cut
-      slice 2  as-cut
-      slice 3  as-cut
-      slice 4  as-cut
-      Joints: 100.0% lined up
-      Panel: 6 x 8 in
-
-    Board: 6 x 8 in
-    Wood: 33.3% board, 64.6% offcuts, 2.1% sawdust
-
-    """
-  with_plan(text, () => {
-    expect run_command("plan out/.") == CommandResult { stdout }
-    expect picture("board").contains("Board: 6 x 8 in")
-  })
-}
-
-test "a folder is made, cleared and guarded however its path is written" with scenarios {
-  (start, inside) =
-    each(("out", "out/"), ("./a/b", "a/b/"), ("a/./b", "a/b/"), (".", ""), ("../here", ""))
-  folder = start + each("", "/", "/.", "/./", "//.", "/./.")
-  with_plan(stripes, () => {
-    plain = run_command("plan plain")
-    if each(false, true) { write_file("{inside}stage-7.svg", old_picture) }
-    expect run_command("plan {folder}") == plain
-    expect read_file("{inside}board.svg") == read_file("plain/board.svg")
-    expect read_file("{inside}stage-7.svg") is none
-
-    write_file("{inside}board.svg", my_drawing)
-    expect run_command("plan {folder}") == refusal("board.svg")
-  })
-}
-
-test "a picture never replaces the plan" with scenarios {
-  with_plan(stripes, () => {
-    write_file("out/board.svg", stripes)
-    expect run_command("out/board.svg out").exit_code == 2
-    expect picture("board") == stripes
   })
 }
 
@@ -386,16 +206,6 @@ test "a slice can't be used twice" with scenarios {
     expect run_command("plan out")
       == CommandResult { exit_code: 2, stderr: "slice-flip-glue: line 7: slice 3 is used twice\n" }
     expect read_file("out/stage-0.svg") is none
-  })
-}
-
-// Four inches of wood make one slice of 2 in, and ten make four.
-fn check_refused(length: Int, rounds: Str, complaint: Str) {
-  with_plan("units in\nkerf 1/8\nlength {length}\nstrip maple 2\nstrip walnut 2\n{rounds}", () => {
-    write_file("out/board.svg", old_picture)
-    expect run_command("plan out")
-      == CommandResult { exit_code: 2, stderr: "slice-flip-glue: {complaint}\n" }
-    expect picture("board") == old_picture and read_file("out/stage-0.svg") is none
   })
 }
 
@@ -1367,16 +1177,6 @@ test "a later round doesn't change tied flips" with scenarios {
 
     """
   check_prints(tied_round + "cut 1 1/3", stdout)
-}
-
-test "an empty picture is cleared, and my drawing with another name is kept" with scenarios {
-  with_plan(stripes, () => {
-    alone = run_command("plan fresh")
-    write_file("out/handle.svg", my_drawing)
-    write_file("out/stage-5.svg", "")
-    expect run_command("plan out") == CommandResult { stdout: alone.stdout }
-    expect picture("handle") == my_drawing and read_file("out/stage-5.svg") is none
-  })
 }
 
 test "a thickness doesn't change tied flips" with scenarios {
