@@ -1,13 +1,6 @@
 // Helpers that run the whole command, and the tests of how it starts and exits. Its other tests are
 // in end_to_end/, which has a file for each subject.
-import random
-import server/scenarios {
-  CommandResult, check_concurrent, main_host, read_file, run_command, write_file,
-}
-import ./cut_lists
-import ./drawings
-import ./model { Job, Sketch, SketchRound, SketchStrip, Tick }
-import ./sketches { any_job, auto_job, plan_text, symmetric_job }
+import server/scenarios { CommandResult, read_file, run_command, write_file }
 
 pub const stripes = """
   units mm
@@ -112,29 +105,6 @@ test "a lone carriage return ends a comment" with scenarios {
   check_prints(text, stdout)
 }
 
-test "the stage and the board are drawn to scale, in their woods' colors" with scenarios {
-  with_plan(stripes, () => {
-    expect run_command("plan out").exit_code == 0
-    expect picture("stage-0").contains(">walnut 10 mm</text>")
-    expect picture("board").contains(`fill='#f1dfb8' d='M60,76 900,76 900,244 60,244Z'`)
-    expect picture("board").contains(`fill='#54382a' d='M60,244 900,244 900,328 60,328Z'`)
-  })
-}
-
-test "a wood is drawn in the color that the plan gives it" with scenarios {
-  with_plan(stripes + "wood ebony #000a0B\nstrip ebony 5", () => {
-    expect run_command("plan out").exit_code == 0
-    expect picture("board").contains("fill='#000a0b'")
-  })
-}
-
-test "a wood's name can't add markup" with scenarios {
-  with_plan(stripes + "wood <b>& #123456\nstrip <b>& 5", () => {
-    expect run_command("plan out").exit_code == 0
-    expect picture("stage-0").contains("&lt;b&gt;&amp;") and not picture("stage-0").contains("<b>")
-  })
-}
-
 test "each round saws the panel that the last one made" with scenarios {
   with_plan(stripes + "cut 20 into 3\ncut 10", () => {
     run = run_command("plan out")
@@ -172,16 +142,6 @@ test "slices that are too slanted to square up run out of wood" with scenarios {
   with_plan(stripes + "cut 40 at 45", () => {
     run = run_command("plan out")
     expect run.exit_code == 1 and run.stderr.contains("line 6: stage 1 runs out of wood: nothing")
-  })
-}
-
-test "a round's picture shows each cut, each slice's number and the trim" with scenarios {
-  with_plan(stripes + "cut 10 at 30 into 3", () => {
-    expect run_command("plan out").exit_code == 0
-    expect picture("stage-1").count("fill='#1f7ac2'") == 4
-    expect picture("stage-1").count("<circle") == 3
-    expect picture("stage-1").count("stroke='#1f7ac2'") == 1
-    expect not picture("stage-0").contains("#1f7ac2")
   })
 }
 
@@ -1062,77 +1022,6 @@ test "a slide past the round's count, before the first cut or in another form is
   check_refused(12, rounds, complaint)
 }
 
-test "the picture lists the slides too, and their fractions add up exactly" with scenarios {
-  slides = "slide 1-2 left 1/3\n".repeat(3) + "slide 1 right 1\nslide 3 right 2/3"
-  with_plan(stripes + "cut 20\n{slides}", () => {
-    line = "Slide: slice 2 left 1 mm, slice 3 right 0.66 mm"
-    expect run_command("plan out").stdout.contains("\n  {line}\n")
-    expect picture("stage-1").contains(">{line}</text>")
-  })
-}
-
-test "a picture's long \"Slide\" line breaks after a comma, and the cut list's doesn't"
-    with scenarios {
-  text = """
-    units in
-    kerf 1/8
-    length 24
-    strip oak 6
-    cut 2 into 6
-    slide 1-4 right 1/2
-    slide 5 right 1 3/4
-    """
-  stdout = """
-    Stage 0: Glue 1 strip, each 24 in long
-      oak  6 in
-      Panel: 24 x 6 in
-
-    Stage 1: Saw 6 slices, each 2 in wide, across the panel
-      slice 1  as-cut
-      slice 2  as-cut
-      slice 3  as-cut
-      slice 4  as-cut
-      slice 5  as-cut
-      slice 6  as-cut
-      Slide: slice 1 right 1/2 in, slice 2 right 1/2 in, slice 3 right 1/2 in, slice 4 right 1/2 in, slice 5 right 1 3/4 in
-      Joints: 100.0% lined up
-      Panel: 4 1/4 x 12 in
-
-    Board: 4 1/4 x 12 in
-    Wood: 35.4% board, 59.7% offcuts, 4.9% sawdust
-
-    """
-  with_plan(text, () => {
-    expect run_command("plan out") == CommandResult { stdout }
-    expect picture("stage-1").contains(" slice 4 right 1/2 in,</text>")
-    expect picture("stage-1").contains(">slice 5 right 1 3/4 in</text>")
-  })
-}
-
-test "a picture's long \"Offcuts\" line keeps each slice with its number" with scenarios {
-  with_plan(stripes + "cut 1\norder 1-3", () => {
-    expect run_command("plan out").exit_code == 0
-    expect not picture("stage-1").contains("slice</text>")
-  })
-}
-
-test "no entry is split in a picture, however many slides and offcuts there are" (seed: u32)
-    with scenarios {
-  var rng = random.new(seed)
-  glued = rng.between(1, 40)
-  var text = "units {["in", "mm"][rng.below(2)]}\nkerf 1\nlength 999\nstrip oak 30000\n"
-    + "cut 2 into {glued + rng.below(120)}\norder 1-{glued}\n"
-  for slice in 1..=glued {
-    size = "{rng.below(10.pow(rng.below(5)))} {rng.between(1, 8)}/{rng.between(8, 9)}"
-    text.add("slide {slice} {["left", "right"][rng.below(2)]} {size}\n")
-  }
-
-  with_plan(text, () => {
-    listed = cut_lists.sections(run_command("plan out").stdout)[1]
-    drawings.check_entries(listed[glued + 1..], picture("stage-1"))
-  })
-}
-
 // Its best flips tie with those that make the same panel, spun half a turn.
 const tied_round = """
   units in
@@ -1322,74 +1211,4 @@ test "the cut list names each way that a slice can lie, and so does the picture"
     expect run_command("plan out").stdout.contains("\n  slice 1  {way}  (pinned)\n")
     expect picture("stage-1").contains(">slice 1 {way} (pinned)</text>")
   })
-}
-
-fn check_run(job: Job) {
-  with_plan(plan_text(job.sketch), () => {
-    write_file("out/board.svg", old_picture)
-    run = run_command("plan out")
-    saved =
-      List.filled_by(5, at => at).filter(stage => read_file("out/stage-{stage}.svg") is not none)
-    if job.ending is :mistake {
-      expect (run.exit_code, run.stdout) == (2, "")
-      expect saved.is_empty() and picture("board") == old_picture
-      return
-    }
-
-    expect run.exit_code == if job.ending is :board { 0 } else { 1 }
-    expect saved == List.filled_by(job.stages.size, at => at)
-    expect (read_file("out/board.svg") is not none) == (job.ending is :board)
-    cut_lists.check(job, run.stdout)
-    cut_lists.check_complaint(job, run.stderr)
-    for stage in saved {
-      drawings.check_stage(job, run.stdout, stage, picture("stage-{stage}"))
-    }
-
-    if job.ending is :board { drawings.check_board(job, run.stdout, picture("board")) }
-  })
-}
-
-test "a random plan prints, draws and exits as the model says" (seed: u32) with scenarios {
-  var rng = random.new(seed)
-  check_run(any_job(edit rng))
-}
-
-test "a random plan with an automatic length goes on as if the model's length were written" (
-  seed: u32,
-) with scenarios {
-  var rng = random.new(seed)
-  check_run(auto_job(edit rng))
-}
-
-test "a random plan whose best flips tie gets the ones that the model prefers" (seed: u32)
-    with scenarios {
-  var rng = random.new(seed)
-  check_run(symmetric_job(edit rng))
-}
-
-// Its stripes repeat, as a random plan's seldom do, so that many ways of lying nearly tie.
-test "a plan for diamonds gets the best flips in both its rounds" with scenarios {
-  strips = List.filled_by(18, at => {
-    SketchStrip { wood: ["wenge", "ash", "oak"][at % 3], width: [12, 12, 8][at % 3] }
-  })
-
-  rounds: List<SketchRound> = [
-    SketchRound { width: 32, is_along: false, degrees: 45, into: 7 },
-    SketchRound { width: 43, is_along: false, degrees: 0 },
-  ]
-
-  tick = Tick { above: 1, below: 16 }
-  job = Sketch { is_in_inches: true, tick, kerf: 2, length: 34 * 16, strips, rounds }.follow()
-  expect job.ending is :board
-  check_run(job)
-}
-
-// Sixty spots that were centered in equal shares of its length would all fall on its joints.
-test "a board of 120 equal stripes is drawn as the model says" with scenarios {
-  strips = ["ash", "oak"].map(wood => SketchStrip { wood, width: 50 })
-  rounds = [1, 40].map(width => SketchRound { width, is_along: false, degrees: 0 })
-  tick = Tick { above: 1, below: 1 }
-  job = Sketch { is_in_inches: false, tick, kerf: 1, length: 239, strips, rounds }.follow()
-  expect job.ending is :board and job.stages[1].slices.size == 120
-  check_run(job)
 }
