@@ -28,7 +28,7 @@ pub fn woods_at(pieces: [Piece], point: Point) -> List<WoodId> {
 }
 
 // Lines of digits that show the wood in the middle of each cell of a grid.
-pub fn sketch(panel: Panel, columns: Int, rows: Int) -> List<Text> {
+pub fn wood_grid(panel: Panel, columns: Int, rows: Int) -> List<Text> {
   List.filled_by(rows, row => {
     List
       .filled_by(columns, column => {

@@ -8,6 +8,7 @@ const doubt = 0.001
 // As a fraction of an inch or a millimeter.
 pub data Tick { above: Int, below: Int }
 
+// A plan as the model holds it. sketches.tests makes random ones, and writes out their text.
 pub data Sketch {
   is_in_inches: Bool,
   tick: Tick,

@@ -1,14 +1,14 @@
-import ./helpers { sketch, slab }
+import ./helpers { slab, wood_grid }
 
 test "strips are glued from the top down, and need no trimming" {
   trimmed = slab(100, [10, 20, 10]).trim(2, 100, 40, 1) else panic("it fits")
-  expect sketch(trimmed.panel, 2, 4) == ["00", "11", "11", "22"]
+  expect wood_grid(trimmed.panel, 2, 4) == ["00", "11", "11", "22"]
   expect trimmed.waste == Waste {}
 }
 
 test "a trim keeps the middle, and accounts for the rest" {
   trimmed = slab(100, [10, 20, 10]).trim(2, 50, 30, 1) else panic("it fits")
-  expect sketch(trimmed.panel, 1, 6) == ["0", "1", "1", "1", "1", "2"]
+  expect wood_grid(trimmed.panel, 1, 6) == ["0", "1", "1", "1", "1", "2"]
   expect area(trimmed.panel.pieces) == 1500.0
   expect trimmed.waste
     == Waste { sawdust: 2.0 * 2.0 * (40.0 + 50.0), scrap: 46.0 * 40.0 + 6.0 * 50.0 }
@@ -17,7 +17,7 @@ test "a trim keeps the middle, and accounts for the rest" {
 test "a trim whose cuts hang past the sides keeps the middle, and only wood is sawdust" {
   trimmed = slab(100, [10, 10]).trim(6, 100, 12, 1) else panic("it fits")
   expect trimmed.center == vec2(0.0, 0.0) and trimmed.waste == Waste { sawdust: 8.0 * 100.0 }
-  expect sketch(trimmed.panel, 1, 6) == ["0", "0", "0", "1", "1", "1"]
+  expect wood_grid(trimmed.panel, 1, 6) == ["0", "0", "0", "1", "1", "1"]
 }
 
 test "a trim that's too large is refused" {

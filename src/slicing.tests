@@ -1,19 +1,19 @@
-import ./helpers { sketch, slab, woods_at }
+import ./helpers { slab, wood_grid, woods_at }
 import ./plan { Direction }
 
 fn striped(length: Int, widths: [Int]) -> Panel {
   Panel { length, width: widths.sum(), thickness: 1, pieces: slab(length, widths).pieces }
 }
 
-fn sketch_slice(sawn: Sawn, at: Int, columns: Int, rows: Int) -> List<Text> {
+fn slice_grid(sawn: Sawn, at: Int, columns: Int, rows: Int) -> List<Text> {
   row = sawn.slices[at]
   panel = Panel { length: sawn.solid.length, width: row.width, thickness: 1, pieces: row.pieces }
-  sketch(panel, columns, rows)
+  wood_grid(panel, columns, rows)
 }
 
 test "a crosscut slice has every stripe, and is turned a quarter clockwise" {
   sawn = slice(striped(100, [10, 20]), Cut { width: 20 }, 5, 3) else panic("they fit")
-  expect sketch_slice(sawn, each(0..3), 3, 1) == ["110"]
+  expect slice_grid(sawn, each(0..3), 3, 1) == ["110"]
   expect sawn.centers == [vec2(-40.0, 0.0), vec2(-15.0, 0.0), vec2(10.0, 0.0)]
   expect sawn.solid == Stock { length: 30, is_rough: false }
   expect sawn.waste.sawdust.is_near(3.0 * 5.0 * 30.0, 1e-9)
@@ -26,7 +26,7 @@ test "a slice on end swaps its width and its thickness, and keeps its stripes an
   sawn = slice(panel, cut, 5, 3) else panic("they fit")
   expect (sawn.row_width, sawn.thickness) == (panel.thickness, cut.width)
   for at, row in sawn.slices {
-    expect sketch_slice(sawn, at, 3, 2) == ["110", "110"]
+    expect slice_grid(sawn, at, 3, 2) == ["110", "110"]
     volume = F64(30 * cut.width * panel.thickness)
     expect (panels.area(row.pieces) * F64(sawn.thickness)).is_near(volume, volume * 1e-12)
   }
@@ -35,7 +35,7 @@ test "a slice on end swaps its width and its thickness, and keeps its stripes an
 test "a cut along the panel can eat a whole stripe" {
   cut = Cut { width: 20, direction: :along }
   sawn = slice(striped(100, [10, 10, 5, 20]), cut, 5, 2) else panic("they fit")
-  expect sketch_slice(sawn, 0, 1, 2) == ["0", "1"]
+  expect slice_grid(sawn, 0, 1, 2) == ["0", "1"]
   expect sawn.slices[1].pieces.map(piece => piece.wood) == [3]
 }
 

@@ -1,7 +1,7 @@
 import random
 import vectors { vec2 }
 import ./flips { Flip }
-import ./helpers { sketch, woods_at }
+import ./helpers { wood_grid, woods_at }
 import ./model { Spot }
 import ./parser
 import ./pictures
@@ -16,7 +16,7 @@ fn outcome_of(lines: Str) -> Outcome { follow(parser.parse("units mm\nkerf 2\n{l
 
 fn board_of(lines: Str, columns: Int, rows: Int) -> List<Text> {
   outcome = outcome_of(lines)
-  sketch(outcome.board() else panic("the wood ran out"), columns, rows)
+  wood_grid(outcome.board() else panic("the wood ran out"), columns, rows)
 }
 
 const two_stripes = "length 48\nstrip maple 10\nstrip walnut 10\n"
