@@ -35,13 +35,14 @@ fn blanks(line: Str, pattern: Str) -> List<Text> {
 
 fn number(text: Str) -> F64 { text.to_float() else panic("\"{text}\" isn't a number") }
 
-// A size is a fraction if it's in sixty-fourths of an inch. Otherwise it's rounded down, to
-// 0.0001 in or 0.01 mm.
-fn as_shown(sketch: Sketch, ticks: Int) -> Text {
+// A size is a fraction if it's in sixty-fourths of an inch. Otherwise it's rounded to 0.0001 in or
+// 0.01 mm, and only a plank's is rounded up.
+fn as_shown(sketch: Sketch, ticks: Int, rounds_up: Bool = false) -> Text {
   (above, below) = (ticks * sketch.tick.above, sketch.tick.below)
   if sketch.is_in_inches and 64 * above % below == 0 { return amount(sketch, ticks) }
   scale = if sketch.is_in_inches { 10_000 } else { 100 }
-  "{F64(scale * above / below) / F64(scale)}"
+  parts = if rounds_up { (scale * above).ceil_div(below) } else { scale * above / below }
+  "{F64(parts) / F64(scale)}"
 }
 
 fn check_size(sketch: Sketch, shown: Str, ticks: F64) {
@@ -178,21 +179,15 @@ fn check_board(job: Job, lines: [Text]) {
   check_percent(shown[2], sawdust, all)
 }
 
-// A plank's size is rounded up, if it isn't shown as a fraction.
-fn as_bought(sketch: Sketch, ticks: Int) -> Text {
-  (above, below) = (ticks * sketch.tick.above, sketch.tick.below)
-  if sketch.is_in_inches and 64 * above % below == 0 { return amount(sketch, ticks) }
-  scale = if sketch.is_in_inches { 10_000 } else { 100 }
-  "{F64((scale * above).ceil_div(below)) / F64(scale)}"
-}
-
 fn lumber_lines(sketch: Sketch, thickness: Int) -> List<Text> {
   var woods = List<Text>(), lines: List<Text> = ["Lumber:"]
   for strip in sketch.strips { woods.push_unique(strip.wood) }
   for wood in woods {
     own = sketch.strips.filter(strip => strip.wood == wood)
     width = own.sum(strip => strip.width + sketch.kerf) - sketch.kerf
-    size = [sketch.length, width, thickness].map(ticks => as_bought(sketch, ticks)).join(" x ")
+    size = [sketch.length, width, thickness]
+      .map(ticks => as_shown(sketch, ticks, rounds_up: true))
+      .join(" x ")
 
     (cubes, name) = if sketch.is_in_inches { (144, "board feet") } else { (1_000_000, "liters") }
     above = i128(100 * sketch.length * width * thickness) * sketch.tick.above.pow(3)
