@@ -1,6 +1,6 @@
 // Helpers that run the whole command, and the tests of how it starts and exits. Its other tests are
 // in end_to_end/, which has a file for each subject.
-import server/scenarios { CommandResult, read_file, run_command, write_file }
+import server/scenarios { CommandResult, main_host, read_file, run_command, write_file }
 
 pub const stripes = """
   units mm
@@ -33,19 +33,28 @@ pub fn picture(name: Str) -> Text {
   read_file("out/{name}.svg") else panic("there's no {name}.svg")
 }
 
+// The names of the files in out/, sorted.
+pub fn saved_pictures() -> List<Text> {
+  paths = main_host().edit_disk(disk => disk.files.keys())
+  paths.filter_map(path => path.strip_prefix("out/").map(name => copy name)).sorted()
+}
+
 // The plan makes a board, and this is its whole cut list.
 pub fn check_prints(text: Str, stdout: Str) {
   with_plan(text, () => { expect run_command("plan out") == CommandResult { stdout } })
 }
 
-// The plan stops early, with just this cut list and this complaint.
+// The plan stops early, with just this cut list and this complaint. Only the listed stages are
+// drawn.
 pub fn check_stops(text: Str, stdout: Str, stderr: Str) {
   with_plan(text, () => {
     expect run_command("plan out") == CommandResult { exit_code: 1, stdout, stderr }
+    expect saved_pictures() == List.filled_by(stdout.count("Stage "), stage => "stage-{stage}.svg")
   })
 }
 
-// Four inches of wood make one slice of 2 in, and ten make four.
+// The plan is refused, and the folder is left alone. It has `rounds` from line 6 on, after strips
+// of this length. Four inches of wood make one slice of 2 in, and ten make four.
 pub fn check_refused(length: Int, rounds: Str, complaint: Str) {
   with_plan("units in\nkerf 1/8\nlength {length}\nstrip maple 2\nstrip walnut 2\n{rounds}", () => {
     write_file("out/board.svg", old_picture)

@@ -61,11 +61,14 @@ test "on a disk that ignores case, my own Board.svg isn't replaced" with scenari
   })
 }
 
-test "a picture never replaces the plan" with scenarios {
+test "a picture never replaces the plan, and the plan is never cleared as one" with scenarios {
+  name = each("board", "stage-3")
+  stderr = "slice-flip-glue: a picture would replace the plan, so rename the plan\n"
   with_plan(stripes, () => {
-    write_file("out/board.svg", stripes)
-    expect run_command("out/board.svg out").exit_code == 2
-    expect picture("board") == stripes
+    write_file("out/{name}.svg", stripes)
+    before = all_files()
+    expect run_command("out/{name}.svg out") == CommandResult { exit_code: 2, stderr }
+    expect picture(name) == stripes and all_files() == before
   })
 }
 

@@ -1,6 +1,6 @@
 // Flattening a glue-up, and trimming it to a panel.
-import server/scenarios { run_command }
-import ../main { check_prints, check_stops, picture, stripes, with_plan }
+import server/scenarios { CommandResult, run_command }
+import ../main { check_prints, check_stops, picture, saved_pictures, stripes, with_plan }
 
 test "a trim can shave less than a blade width off an edge" with scenarios {
   text = """
@@ -99,4 +99,62 @@ test "flattening to more than there is runs out of wood, before any trim does" w
     + "it's to be flattened to 21 mm, but is only 20 mm thick\n"
 
   check_stops(stripes + "thickness 20\ntrim {each(100, 101)} x 30\nflatten to 21", "", stderr)
+}
+
+test "the strips and a round each have a flatten and a trim of their own" with scenarios {
+  text = """
+    units mm
+    kerf 3
+    length 320
+    thickness 25
+    wood teak #b9803f  # my own color
+    strip teak 70
+    strip maple 50
+    strip walnut 90
+    flatten to 24
+    trim 300 x 200
+    cut 30 along at -10 into 4
+    order 4-2
+    pin 3 tumbled
+    trim 280 x 85
+    flatten to 22
+    """
+  stdout = """
+    Stage 0: Glue 3 strips, each 320 mm long
+      teak    70 mm
+      maple   50 mm
+      walnut  90 mm
+      Flatten: 25 to 24 mm
+      Panel: 300 x 200 x 24 mm
+
+    Stage 1: Saw 4 slices, each 30 mm wide, along the panel at -10 degrees
+      slice 4  turned   (suggested)
+      slice 3  tumbled  (pinned)
+      slice 2  turned   (suggested)
+      Offcuts: slice 1
+      Joints: 31.1% lined up, or 19.6% without the suggested flips
+      Flatten: 24 to 22 mm
+      Panel: 280 x 85 x 22 mm
+
+    Board: 280 x 85 x 22 mm
+    Wood: 31.2% board, 48.1% offcuts, 20.7% sawdust
+
+    Lumber:
+      teak    1 strip  320 x 70 x 25 mm  0.56 liters
+      maple   1 strip  320 x 50 x 25 mm  0.40 liters
+      walnut  1 strip  320 x 90 x 25 mm  0.72 liters
+
+    """
+  with_plan(text, () => {
+    expect run_command("plan out") == CommandResult { stdout }
+    expect saved_pictures() == ["board.svg", "stage-0.svg", "stage-1.svg"]
+  })
+}
+
+test "the strips can't have two trims" with scenarios {
+  with_plan("units in\nkerf 1/8\nlength 24\nstrip oak 6\ntrim 20 x 6\ntrim 18 x 5\ncut 2\n", () => {
+    stderr = "slice-flip-glue: line 6: \"trim\" was already given\n"
+    expect run_command("plan out") == CommandResult { exit_code: 2, stderr }
+    expect saved_pictures().is_empty()
+  })
 }

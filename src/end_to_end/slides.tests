@@ -235,3 +235,50 @@ test "a slide past the round's count, before the first cut or in another form is
 
   check_refused(12, rounds, complaint)
 }
+
+test "rows that are slid clear of each other run out of wood" with scenarios {
+  text = """
+    units in
+    kerf 1/8
+    length 24
+    strip oak 4
+    strip walnut 2
+    cut 2 into 3
+    slide 1 left 3
+    slide 3 right 3
+    """
+  stdout = """
+    Stage 0: Glue 2 strips, each 24 in long
+      oak     4 in
+      walnut  2 in
+      Panel: 24 x 6 in
+
+    """
+  stderr = "slice-flip-glue: line 6: stage 1 runs out of wood: "
+    + "nothing would be left of the glued slices once their ends were squared\n"
+
+  check_stops(text, stdout, stderr)
+}
+
+test "a trim can't be longer than the slid rows overlap" with scenarios {
+  text = """
+    units in
+    kerf 1/8
+    length 24
+    strip oak 6
+    cut 2 into 3
+    slide 1 right 1
+    slide 3 left 1
+    trim 5 x 2
+    """
+  stdout = """
+    Stage 0: Glue 1 strip, each 24 in long
+      oak  6 in
+      Panel: 24 x 6 in
+
+    """
+  stderr = "slice-flip-glue: line 8: stage 1 runs out of wood: "
+    + "the trim is 5 x 2 in, but there's only 4 x 6 in\n"
+
+  check_stops(text, stdout, stderr)
+}
