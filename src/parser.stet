@@ -2,8 +2,8 @@
 import ./flips { Flip }
 import ./lengths { Denominator, Length, Ruler, Unit }
 import ./plan {
-  Angle, Color, Cut, Flatten, Mistake, Pin, Plan, Round, Side, Slide, Species, Strip, Trim, Wood,
-  WoodId,
+  Angle, Color, Cut, Flatten, Mistake, Pin, Plan, Round, Side, Sizing, Slide, Species, Strip, Trim,
+  Wood, WoodId,
 }
 import ./selection { Selection, read_number }
 import ./strip_length { Demand }
@@ -36,8 +36,7 @@ type Draft {
   woods: List<Wood> = [],
   strips: List<Strip> = [],
   slab_width: Int = 0,
-  slab_flatten: Flatten? = none,
-  slab_trim: Trim? = none,
+  slab_sizing: Sizing = Sizing {},
   rounds: List<Round> = [],
   without_thickness: Mistake? = none,  // what's wrong if no line turns out to give one
 }
@@ -67,8 +66,8 @@ pub fn parse(text: Str) -> Plan {
     :auto(line, spare) => draft.auto_length(line, spare, ruler, kerf)
   }
 
-  Draft { thickness, woods, strips, slab_flatten, slab_trim, rounds, .. } = take draft
-  Plan { ruler, kerf, length, thickness, woods, strips, slab_flatten, slab_trim, rounds }
+  Draft { thickness, woods, strips, slab_sizing, rounds, .. } = take draft
+  Plan { ruler, kerf, length, thickness, woods, strips, slab_sizing, rounds }
 }
 
 fn missing(keyword: Str) -> Mistake {
@@ -76,7 +75,7 @@ fn missing(keyword: Str) -> Mistake {
 }
 
 fn Draft.auto_length(self, line: Int, spare: Size, ruler: Ruler, kerf: Length) -> Length {
-  if @slab_trim is not none {
+  if @slab_sizing.trim is not none {
     fail Mistake { line, message: "with \"length auto\", the strips can't have a trim" }
   }
 
@@ -125,16 +124,8 @@ fn Draft.already_has(self, keyword: Keyword) -> Bool {
     :length => @length is not none
     :thickness => @thickness is not none
     :order => @rounds.last()?.order is not none
-    :flatten => if @rounds.last() is some(round) {
-      round.flatten is not none
-    } else {
-      @slab_flatten is not none
-    }
-    :trim => if @rounds.last() is some(round) {
-      round.trim is not none
-    } else {
-      @slab_trim is not none
-    }
+    :flatten => @latest_sizing().flatten is not none
+    :trim => @latest_sizing().trim is not none
     :wood | :strip | :cut | :pin | :slide => false
   }
 }
@@ -192,11 +183,13 @@ fn Draft.find_wood(edit self, name: Str) -> WoodId? {
 }
 
 fn Draft.read_strip(edit self, edit words: Words) {
-  if not @rounds.is_empty() or @slab_trim is not none {
+  if not @rounds.is_empty() or @slab_sizing.trim is not none {
     fail words.mistake("strips have to come before the first cut or trim")
   }
 
-  if @slab_flatten is not none { fail words.mistake("strips have to come before \"flatten\"") }
+  if @slab_sizing.flatten is not none {
+    fail words.mistake("strips have to come before \"flatten\"")
+  }
 
   name = words.word("the name of a wood")
   wood = @find_wood(name)
@@ -253,6 +246,11 @@ fn Draft.check_on_end(self, words: Words, cut: Cut) {
 
 fn Draft.latest_round(self) -> edit Round { @rounds[@rounds.size - 1] }
 
+// A flatten or a trim belongs to the glue-up above it.
+fn Draft.latest_sizing(self) -> edit Sizing {
+  if @rounds.is_empty() { @slab_sizing } else { @latest_round().sizing }
+}
+
 // Reads some slices of the latest round.
 fn Draft.read_slices(self, edit words: Words) -> Selection {
   round = @rounds.last() else fail words.mistake("there are no slices before the first cut")
@@ -293,7 +291,7 @@ fn Draft.read_flatten(edit self, edit words: Words) {
   if not words.skip("to") { fail words.expected("\"to\" and a thickness") }
   flatten = Flatten { line: words.line, thickness: @read_length(edit words) }
   @need_thickness(words, "flatten")
-  if @rounds.is_empty() { @slab_flatten = flatten } else { @latest_round().flatten = flatten }
+  @latest_sizing().flatten = flatten
 }
 
 // trim LENGTH x WIDTH
@@ -301,5 +299,5 @@ fn Draft.read_trim(edit self, edit words: Words) {
   length = @read_length(edit words)
   if not words.skip("x") { fail words.expected("an x between the length and the width") }
   trim = Trim { line: words.line, length, width: @read_length(edit words) }
-  if @rounds.is_empty() { @slab_trim = trim } else { @latest_round().trim = trim }
+  @latest_sizing().trim = trim
 }

@@ -132,7 +132,7 @@ test "a mistake in a slide is reported" {
 }
 
 test "a trim belongs to the glue-up above it" {
-  expect last_round("trim 9 x 9\ncut 1\ntrim 1 1/2 x 1/2").trim
+  expect last_round("trim 9 x 9\ncut 1\ntrim 1 1/2 x 1/2").sizing.trim
     == Trim { line: 7, length: 1_500_000, width: 500_000 }
   expect complaint("trim 1 1").starts_with("4: expected an x between")
   expect complaint("trim 1 x 1\ntrim 1 x 1") == "5: \"trim\" was already given"
@@ -151,8 +151,8 @@ test "a thickness is optional, and can be given once, anywhere" {
 test "a flatten belongs to the glue-up above it, which has one at most" {
   read =
     parse(heading + "strip oak 1\nflatten to 2\ncut 1\ntrim 1 x 1\nflatten to 1 1/2\nthickness 3")
-  expect read.slab_flatten == Flatten { line: 5, thickness: 2_000_000 }
-  expect read.rounds[0].flatten == Flatten { line: 8, thickness: 1_500_000 }
+  expect read.slab_sizing.flatten == Flatten { line: 5, thickness: 2_000_000 }
+  expect read.rounds[0].sizing.flatten == Flatten { line: 8, thickness: 1_500_000 }
   expect complaint("flatten 1") == "4: expected \"to\" and a thickness, but found \"1\""
   expect complaint(each("", "cut 1") + "\nflatten to 2\nflatten to 1")
     == "6: \"flatten\" was already given"

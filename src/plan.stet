@@ -10,8 +10,7 @@ pub data Plan {
   thickness: Length?,  // of every strip
   woods: List<Wood>,
   strips: List<Strip>,
-  slab_flatten: Flatten?,
-  slab_trim: Trim?,
+  slab_sizing: Sizing,  // of the glued strips
   rounds: List<Round>,
 }
 
@@ -53,8 +52,7 @@ pub data Round {
   order: Selection? = none,  // or else all of them, as they were sawn
   pins: List<Pin> = [],
   slides: List<Slide> = [],
-  flatten: Flatten? = none,
-  trim: Trim? = none,  // or else the largest rectangle
+  sizing: Sizing = Sizing {},
 }
 
 // Whether every slice that the round names is among the first `count`.
@@ -81,6 +79,12 @@ pub data Pin { slices: Selection, flip: Flip = :as_cut }
 pub type Side = left | right
 
 pub data Slide { slices: Selection, side: Side, size: Length }
+
+// How a glue-up, of strips or of slices, is brought to the size of its panel.
+pub data Sizing {
+  flatten: Flatten? = none,  // or else it keeps its thickness
+  trim: Trim? = none,        // or else the largest rectangle
+}
 
 // The thickness that a whole glue-up is brought down to, before it's trimmed.
 pub data Flatten { line: Int, thickness: Length }

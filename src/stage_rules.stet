@@ -3,7 +3,7 @@
 import ./arranging { is_torn, obeys_pins }
 import ./lengths { Length, Ruler }
 import ./panels { GlueUp, Panel, can_trim }
-import ./plan { Flatten, Plan, Round, Trim }
+import ./plan { Flatten, Plan, Round, Sizing, Trim }
 import ./saw { Stock, slices_fit }
 import ./selection { Number, Selection }
 import ./slicing { Sawn, sawable, solid_stretch }
@@ -70,6 +70,11 @@ spec fn flattens(stage: Stage, wanted: Flatten?) -> Bool {
     and stage.trimmed.panel.thickness <= stage.glued.thickness
 }
 
+spec fn is_sized(stage: Stage, sizing: Sizing, kerf: Int) -> Bool {
+  flattens(stage, sizing.flatten)
+    and is_trimmed(stage.trimmed.panel, stage.glued, sizing.trim, kerf)
+}
+
 pub spec fn glues_strips(stage: Stage, plan: Plan) -> Bool {
   stage.sawing is none
     and stage.glued.row_widths == plan.strips.map(strip => strip.width)
@@ -77,8 +82,7 @@ pub spec fn glues_strips(stage: Stage, plan: Plan) -> Bool {
     and stage.glued.thickness == (plan.thickness else 1)
     and stage.glued.solid == Stock { length: plan.length, is_rough: false }
     and stage.glued.overhang == 0
-    and flattens(stage, plan.slab_flatten)
-    and is_trimmed(stage.trimmed.panel, stage.glued, plan.slab_trim, plan.kerf)
+    and is_sized(stage, plan.slab_sizing, plan.kerf)
 }
 
 // Whether a stage sawed the panel as the round says, glued just the slices that it names, in its
@@ -99,8 +103,7 @@ pub spec fn carries_out(stage: Stage, panel: Panel, round: Round, kerf: Int, rul
     and stage.glued.solid.is_rough == sawing.sawn.solid.is_rough
     and stage.glued.solid.length == sawing.sawn.solid.length - spread(sawing.stagger)
     and stage.glued.overhang == spread(sawing.stagger)
-    and flattens(stage, round.flatten)
-    and is_trimmed(stage.trimmed.panel, stage.glued, round.trim, kerf)
+    and is_sized(stage, round.sizing, kerf)
 }
 
 // Whether each row, where it was slid to, is solid from end to end of a panel that's halfway
@@ -149,10 +152,16 @@ pub spec fn runs_out(panel: Panel, round: Round, kerf: Int, ruler: Ruler) -> Boo
     if is_slice_count(count, sawable(panel, round.cut), round, kerf) {
       across = glue_order(round, count).size * row_width(panel, round)
       stands_too_wide(round, across, ruler)
-        or is_too_thin(row_thickness(panel, round), round.flatten)
+        or is_too_thin(row_thickness(panel, round), round.sizing.flatten)
         or every stagger: Stagger {
           if stagger.slides == row_slides(round, count) {
-            not has_room(solid_stretch(panel, round.cut), across, spread(stagger), round.trim, kerf)
+            not has_room(
+              solid_stretch(panel, round.cut),
+              across,
+              spread(stagger),
+              round.sizing.trim,
+              kerf,
+            )
           }
         }
     }
@@ -161,12 +170,12 @@ pub spec fn runs_out(panel: Panel, round: Round, kerf: Int, ruler: Ruler) -> Boo
 
 pub spec fn strips_run_out(plan: Plan) -> Bool {
   across = plan.strips.sum(strip => Int(strip.width))
-  is_too_thin(plan.thickness else 1, plan.slab_flatten)
+  is_too_thin(plan.thickness else 1, plan.slab_sizing.flatten)
     or not has_room(
       Stock { length: plan.length, is_rough: false },
       across,
       0,
-      plan.slab_trim,
+      plan.slab_sizing.trim,
       plan.kerf,
     )
 }

@@ -121,10 +121,10 @@ fn glue_strips(plan: Plan) -> Stage {
 
   rows = plan.strips.map(strip => panels.strip_row(strip, plan.length))
   glued = panels.glue(rows, Stock { length: plan.length, is_rough: false }, plan.strip_thickness())
-  thickness = panel_thickness(glued.thickness, plan.slab_flatten)
-  size = panel_size(glued.solid, glued.width, plan.slab_trim, plan.kerf)
+  thickness = panel_thickness(glued.thickness, plan.slab_sizing.flatten)
+  size = panel_size(glued.solid, glued.width, plan.slab_sizing.trim, plan.kerf)
   trimmed = trim(glued, size, thickness, plan.kerf)
-  Stage { sawing: none, glued, is_flattened: plan.slab_flatten is not none, trimmed }
+  Stage { sawing: none, glued, is_flattened: plan.slab_sizing.flatten is not none, trimmed }
 }
 
 // What a glue-up will be flattened to.
@@ -216,16 +216,16 @@ fn work_round(panel: Panel, round: Round, kerf: Length, ruler: Ruler) -> Stage {
     fail Shortage { line: round.line, lack: :space(sorting.used.size, sawn.row_width) }
   }
 
-  thickness = panel_thickness(sawn.thickness, round.flatten)
+  thickness = panel_thickness(sawn.thickness, round.sizing.flatten)
   stagger = Stagger(round.slides, sawn.slices.size, sorting.used)
   solid = stagger.overlap(sawn.solid)
   if solid.largest_trim(kerf) < 1 { fail Shortage { line: round.line, lack: :overlap } }
-  size = panel_size(solid, sorting.used.size * sawn.row_width, round.trim, kerf)
+  size = panel_size(solid, sorting.used.size * sawn.row_width, round.sizing.trim, kerf)
   arrangement = arranging.arrange(round, sawn, sorting.used, stagger, size, ruler)
   rows = List.filled_by(sorting.used.size, at => arrangement.placements[at].row(sawn, stagger, at))
   prove every row in rows { row.width == sawn.row_width }
   glued = panels.glue(rows, solid, sawn.thickness, stagger.spread())
   trimmed = trim(glued, size, thickness, kerf)
   sawing = Sawing { round, panel, sawn, sorting, stagger, arrangement }
-  Stage { sawing, glued, is_flattened: round.flatten is not none, trimmed }
+  Stage { sawing, glued, is_flattened: round.sizing.flatten is not none, trimmed }
 }
