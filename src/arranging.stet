@@ -91,10 +91,10 @@ fn measure_joints(
   claim every at, joint in result { is_kept[at] or joint.is_blank() }
   claim before joints.matched_length(_, _, over) { over == length }
 
-  // For each slice, its sides in each way that it can lie, and slid to the nearest step.
+  // For each slice, its sides in each way that it can lie, where it has been slid to.
   ways = List.filled_by(used.size, row => {
     sides = Sides.of(sawn.slices[used[row] - 1], ruler)
-    Flip.all.map(flip => sides.lying(flip).slid(stagger.indent(row) - stagger.spread() / 2))
+    Flip.all.map(flip => sides.lying(flip).slid(stagger.offset(row)))
   })
 
   List.filled_by(is_kept.size, at => {
@@ -164,11 +164,10 @@ fn total_matched(measured: [Joint], lying: [Flip]) -> Int {
   total
 }
 
-// The slice is slid once it's flipped, so that right is always right. The origin is halfway between
-// the farthest rows.
+// The slice is slid once it's flipped, so that right is always right.
 pub fn Placement.row(self, sawn: Sawn, stagger: Stagger, row: Size) -> Row {
   slice = sawn.slices[@slice - 1]
-  shift = vec2(F64(stagger.indent(row)) - F64(stagger.spread()) / 2.0, 0.0)
+  shift = vec2(stagger.offset(row), 0.0)
   pieces = panels.moved(slice.pieces, point => @flip.apply(point) + shift)
   Row { width: slice.width, pieces }
 }

@@ -72,7 +72,10 @@ pub fn Sides.lying(self, flip: Flip) -> Sides {
   }
 }
 
-pub fn Sides.slid(take self, to_right: Int) -> Sides {
+// Stripes are in whole steps. If one row's offset has a half step then every row's does, so
+// rounding them all up doesn't move one against another.
+pub fn Sides.slid(take self, offset: F64) -> Sides {
+  to_right = whole(offset.ceil())
   for edit stripe in @top { stripe.slide(to_right) }
   for edit stripe in @bottom { stripe.slide(to_right) }
   self

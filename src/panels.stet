@@ -20,7 +20,7 @@ pub data Row { width: Length, pieces: List<Piece> }
 // origin. Its thickness is from before any flattening.
 pub data GlueUp {
   solid: Stock,
-  overhang: Size,  // how far slid rows reach past each end of the solid stretch, without any teeth
+  spread: Size,  // of the slid rows, which reach this far past each end of `solid`, plus any teeth
   width: Length,
   thickness: Length,
   row_widths: List<Length>,
@@ -56,8 +56,8 @@ pub fn strip_row(strip: Strip, length: Length) -> Row {
   Row { width: strip.width, pieces: [piece] }
 }
 
-pub fn glue(rows: [Row], solid: Stock, thickness: Length, overhang: Size = 0) -> GlueUp {
-  claim result.solid == solid and result.overhang == overhang
+pub fn glue(rows: [Row], solid: Stock, thickness: Length, spread: Size = 0) -> GlueUp {
+  claim result.solid == solid and result.spread == spread
   claim result.row_widths == rows.map(row => row.width)
   claim result.width == rows.sum(row => Int(row.width)) and result.thickness == thickness
 
@@ -69,7 +69,7 @@ pub fn glue(rows: [Row], solid: Stock, thickness: Length, overhang: Size = 0) ->
     top += F64(row.width)
   }
 
-  GlueUp { solid, overhang, width, thickness, row_widths: rows.map(row => row.width), pieces }
+  GlueUp { solid, spread, width, thickness, row_widths: rows.map(row => row.width), pieces }
 }
 
 // The wood in one band of a layout.
@@ -150,7 +150,7 @@ pub fn GlueUp.trim(
     layout.kerf == kerf
       and is_centered(layout)
       and if feed.y == 0.0 {
-        layout.stock == Stock { ..@solid, length: @solid.length + 2 * @overhang }
+        layout.stock == Stock { ..@solid, length: @solid.length + 2 * @spread }
           and keeps(layout, 1, length)
       } else {
         layout.stock == Stock { length: @width, is_rough: false } and keeps(layout, 1, width)
@@ -159,7 +159,7 @@ pub fn GlueUp.trim(
 
   // The panel has to be solid, but the blade also goes through the rows that stick out.
   if length > @solid.largest_trim(kerf) { return none }
-  ends = try Stock { ..@solid, length: @solid.length + 2 * @overhang }.trim(kerf, length)
+  ends = try Stock { ..@solid, length: @solid.length + 2 * @spread }.trim(kerf, length)
   sides = try Stock { length: @width, is_rough: false }.trim(kerf, width)
   by_ends = divide(@pieces, vec2(1.0, 0.0), ends)
   by_sides = divide(kept_portion(by_ends).pieces, vec2(0.0, 1.0), sides)

@@ -47,28 +47,28 @@ test "the wood fills its panel after any trim, and is from the middle to the nea
   expect trimmed.center == vec2(F64(2 * left - spare_length), F64(2 * top - spare_width)).scale(0.5)
 }
 
-// Two rows of 100 by 10, of which the lower lies farther right by `overhang`.
-fn stepped(overhang: Size) -> GlueUp {
+// Two rows of 100 by 10, of which the lower lies farther right by `spread`.
+fn stepped(spread: Size) -> GlueUp {
   rows = List.filled_by(2, wood => {
-    shift = vec2((F64(wood) - 0.5) * F64(overhang), 0.0)
+    shift = vec2((F64(wood) - 0.5) * F64(spread), 0.0)
     row = strip_row(Strip { wood, width: 10 }, 100)
     Row { ..row, pieces: moved(row.pieces, point => point + shift) }
   })
 
-  glue(rows, Stock { length: 100 - overhang, is_rough: false }, 1, overhang)
+  glue(rows, Stock { length: 100 - spread, is_rough: false }, 1, spread)
 }
 
 test "stepped ends can be trimmed to just where the rows overlap, and only wood is sawdust" {
-  // The blade is 4 wide. Each row loses `spare` at one end, and the overhang too at the other.
-  (overhang, spare) = (each(1, 3, 4, 5, 30), each(0, 1, 4, 5))
-  length = 100 - overhang - 2 * spare
-  trimmed = stepped(overhang).trim(4, length, 20, 1) else panic("it fits")
+  // The blade is 4 wide. Each row loses `spare` at one end, and the spread too at the other.
+  (spread, spare) = (each(1, 3, 4, 5, 30), each(0, 1, 4, 5))
+  length = 100 - spread - 2 * spare
+  trimmed = stepped(spread).trim(4, length, 20, 1) else panic("it fits")
   expect trimmed.center == vec2(0.0, 0.0) and trimmed.panel.pieces.size == 2
   for piece in trimmed.panel.pieces {
     expect piece.shape.extent(vec2(1.0, 0.0)) == (-F64(length) / 2.0, F64(length) / 2.0)
   }
 
-  sawdust = F64(20 * (min(spare, 4) + min(spare + overhang, 4)))
+  sawdust = F64(20 * (min(spare, 4) + min(spare + spread, 4)))
   expect trimmed.waste == Waste { sawdust, scrap: F64(20 * (100 - length)) - sawdust }
 }
 

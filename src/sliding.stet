@@ -58,13 +58,16 @@ pub fn Stagger.new(lines: [Slide], count: Size, used: [Number]) -> Stagger {
   Stagger { slides, leftmost, rightmost }
 }
 
+// From the row that lies farthest left to the one that lies farthest right.
+pub fn Stagger.spread(self) -> i128 { @rightmost - @leftmost }
+
 // The stretch where all the rows are solid, if each is solid over `solid`. It may have no length.
 pub fn Stagger.overlap(self, solid: Stock) -> Stock {
-  Stock { ..solid, length: Size(max(solid.length - (@rightmost - @leftmost), 0)) }
+  Stock { ..solid, length: Size(max(solid.length - @spread(), 0)) }
 }
 
-// How far apart the farthest rows are. This and `indent` are for rows that overlap.
-pub fn Stagger.spread(self) -> Size { Size(@rightmost - @leftmost) }
-
-// How far a row lies to the right of the one that's farthest left.
-pub fn Stagger.indent(self, row: Size) -> Size { Size(@slides[row] - @leftmost) }
+// How far a row lies from the glue-up's origin, which is halfway between the farthest rows. The
+// rows have to overlap, and then it's an exact number of half steps.
+pub fn Stagger.offset(self, row: Size) -> F64 {
+  F64(Int(2 * @slides[row] - @leftmost - @rightmost)) / 2.0
+}

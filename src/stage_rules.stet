@@ -50,7 +50,7 @@ pub spec fn row_slides(round: Round, count: Int) -> [Int] {
 }
 
 // From the row that lies farthest left to the one that lies farthest right.
-spec fn spread(stagger: Stagger) -> Int { stagger.rightmost - stagger.leftmost }
+spec fn spread_of(stagger: Stagger) -> Int { stagger.rightmost - stagger.leftmost }
 
 // Whether the panel can be cut from the glue-up, and is the size that was wanted or else the
 // largest.
@@ -81,7 +81,7 @@ pub spec fn glues_strips(stage: Stage, plan: Plan) -> Bool {
     and stage.glued.width == plan.strips.sum(strip => Int(strip.width))
     and stage.glued.thickness == (plan.thickness else 1)
     and stage.glued.solid == Stock { length: plan.length, is_rough: false }
-    and stage.glued.overhang == 0
+    and stage.glued.spread == 0
     and is_sized(stage, plan.slab_sizing, plan.kerf)
 }
 
@@ -101,8 +101,8 @@ pub spec fn carries_out(stage: Stage, panel: Panel, round: Round, kerf: Int, rul
     and stage.glued.thickness == row_thickness(panel, round)
     and sawing.stagger.slides == row_slides(round, sawing.sawn.slices.size)
     and stage.glued.solid.is_rough == sawing.sawn.solid.is_rough
-    and stage.glued.solid.length == sawing.sawn.solid.length - spread(sawing.stagger)
-    and stage.glued.overhang == spread(sawing.stagger)
+    and stage.glued.solid.length == sawing.sawn.solid.length - spread_of(sawing.stagger)
+    and stage.glued.spread == spread_of(sawing.stagger)
     and is_sized(stage, round.sizing, kerf)
 }
 
@@ -133,11 +133,11 @@ pub spec fn follows(stages: [Stage], plan: Plan) -> Bool {
 }
 
 // Whether rows that are `across` wide together can be trimmed to the size that's wanted, or else to
-// any length at all. Each is solid over `solid`, and the farthest are slid `apart`.
-pub spec fn has_room(solid: Stock, across: Int, apart: Int, wanted: Trim?, kerf: Int) -> Bool {
+// any length at all. Each is solid over `solid`, and their slides have this `spread`.
+pub spec fn has_room(solid: Stock, across: Int, spread: Int, wanted: Trim?, kerf: Int) -> Bool {
   match wanted {
-    some(size) => can_trim(solid, across, kerf, size.length + apart, size.width)
-    none => any length: Length { can_trim(solid, across, kerf, length + apart, across) }
+    some(size) => can_trim(solid, across, kerf, size.length + spread, size.width)
+    none => any length: Length { can_trim(solid, across, kerf, length + spread, across) }
   }
 }
 
@@ -158,7 +158,7 @@ pub spec fn runs_out(panel: Panel, round: Round, kerf: Int, ruler: Ruler) -> Boo
             not has_room(
               solid_stretch(panel, round.cut),
               across,
-              spread(stagger),
+              spread_of(stagger),
               round.sizing.trim,
               kerf,
             )

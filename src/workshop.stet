@@ -224,7 +224,7 @@ fn work_round(panel: Panel, round: Round, kerf: Length, ruler: Ruler) -> Stage {
   arrangement = arranging.arrange(round, sawn, sorting.used, stagger, size, ruler)
   rows = List.filled_by(sorting.used.size, at => arrangement.placements[at].row(sawn, stagger, at))
   prove every row in rows { row.width == sawn.row_width }
-  glued = panels.glue(rows, solid, sawn.thickness, stagger.spread())
+  glued = panels.glue(rows, solid, sawn.thickness, Size(stagger.spread()))
   trimmed = trim(glued, size, thickness, kerf)
   sawing = Sawing { round, panel, sawn, sorting, stagger, arrangement }
   Stage { sawing, glued, is_flattened: round.sizing.flatten is not none, trimmed }
