@@ -178,6 +178,35 @@ fn sort_slices(round: Round, count: Size) -> Sorting {
   Sorting(count, order.numbers(count)) catch _ { panic("the order was checked") }
 }
 
+// How wide the rows are together. Only standing them on end can make that more than was sawn.
+fn glued_width(round: Round, rows: Size, row_width: Length, ruler: Ruler) -> Length {
+  if round.cut.is_on_end and i128(rows) * row_width > ruler.longest() {
+    fail Shortage { line: round.line, lack: :space(rows, row_width) }
+  }
+
+  rows * row_width
+}
+
+// The stretch where all the slid rows are solid, which has to leave a panel once it's squared.
+fn glued_overlap(round: Round, stagger: Stagger, row: Stock, kerf: Length) -> Stock {
+  solid = stagger.overlap(row)
+  if solid.largest_trim(kerf) < 1 { fail Shortage { line: round.line, lack: :overlap } }
+  solid
+}
+
+fn glue_slices(sawn: Sawn, arrangement: Arrangement, stagger: Stagger, solid: Stock) -> GlueUp {
+  proved require every slice in sawn.slices { slice.width == sawn.row_width }
+  claim result.width == arrangement.placements.size * sawn.row_width
+  claim result.solid == solid
+    and result.spread == stagger.spread()
+    and result.thickness == sawn.thickness
+
+  placements = arrangement.placements
+  rows = List.filled_by(placements.size, at => placements[at].row(sawn, stagger, at))
+  prove every row in rows { row.width == sawn.row_width }
+  panels.glue(rows, solid, sawn.thickness, Size(stagger.spread()))
+}
+
 fn work_round(panel: Panel, round: Round, kerf: Length, ruler: Ruler) -> Stage {
   proved require not contradicts_itself(round)
   claim if succeeds { carries_out(result, panel, round, kerf, ruler) }
@@ -210,21 +239,19 @@ fn work_round(panel: Panel, round: Round, kerf: Length, ruler: Ruler) -> Stage {
     }
   }
 
+  // The woodworker is told only of the first shortage, so the order of these steps is a rule, which
+  // NOTES.md gives: the slices, the width, the thickness, the overlap and then the trim.
   sawn = saw_slices(panel, round, kerf)
   sorting = sort_slices(round, sawn.slices.size)
-  if round.cut.is_on_end and i128(sorting.used.size) * sawn.row_width > ruler.longest() {
-    fail Shortage { line: round.line, lack: :space(sorting.used.size, sawn.row_width) }
-  }
-
-  thickness = panel_thickness(sawn.thickness, round.sizing.flatten)
   stagger = Stagger(round.slides, sawn.slices.size, sorting.used)
-  solid = stagger.overlap(sawn.solid)
-  if solid.largest_trim(kerf) < 1 { fail Shortage { line: round.line, lack: :overlap } }
-  size = panel_size(solid, sorting.used.size * sawn.row_width, round.sizing.trim, kerf)
+  across = glued_width(round, sorting.used.size, sawn.row_width, ruler)
+  thickness = panel_thickness(sawn.thickness, round.sizing.flatten)
+  solid = glued_overlap(round, stagger, sawn.solid, kerf)
+  size = panel_size(solid, across, round.sizing.trim, kerf)
+
+  // There's enough wood, so nothing fails from here on.
   arrangement = arranging.arrange(round, sawn, sorting.used, stagger, size, ruler)
-  rows = List.filled_by(sorting.used.size, at => arrangement.placements[at].row(sawn, stagger, at))
-  prove every row in rows { row.width == sawn.row_width }
-  glued = panels.glue(rows, solid, sawn.thickness, Size(stagger.spread()))
+  glued = glue_slices(sawn, arrangement, stagger, solid)
   trimmed = trim(glued, size, thickness, kerf)
   sawing = Sawing { round, panel, sawn, sorting, stagger, arrangement }
   Stage { sawing, glued, is_flattened: round.sizing.flatten is not none, trimmed }
