@@ -24,15 +24,9 @@ const fade_opacity = 0.7
 
 pub data Picture { file_name: Text, svg: Text }
 
-const board_file = "board.svg"
+pub const board_file = "board.svg"
 
-fn stage_file(number: Int) -> Text { "stage-{number}.svg" }
-
-// Whether some plan's picture could have this name.
-pub fn is_picture_name(name: Str) -> Bool {
-  digits = name.trim_prefix("stage-").trim_suffix(".svg")
-  name == board_file or (digits.parse_digits(10) is some(number) and name == stage_file(number))
-}
+pub fn stage_file(number: Int) -> Text { "stage-{number}.svg" }
 
 pub fn draw(plan: Plan, outcome: Outcome) -> List<Picture> {
   // Each finished stage has a picture, and nothing else does if the wood ran out.

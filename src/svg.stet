@@ -85,6 +85,7 @@ pub fn text(words: Str, at: Point, size: F64, anchor: Anchor) -> Html {
   "<text x='{x}' y='{y}' font-size='{number(size)}' text-anchor='{anchor.name}' fill='{ink}'>{words}</text>\n"
 }
 
+// folders.stet knows the program's own pictures by their first three lines, and has its own copy.
 pub fn page(title: Str, height: F64, body: [Html]) -> Text {
   wide = number(page_width)
   high = number(height.ceil())
@@ -96,22 +97,4 @@ pub fn page(title: Str, height: F64, body: [Html]) -> Text {
 
     """
   document.xml()
-}
-
-// A page's first three lines always fit in this.
-pub const opening_bytes = 1024
-
-// Whether a file begins with a page's first three lines, for any height and title. The lines are
-// written out again here, since pictures that are already saved stay as they are if `page` changes.
-pub fn opens_like_a_page(start: [u8]) -> Bool {
-  opening = start.utf8_lossy()
-  [root, title, background, ..] = opening.split('\n').list() else return false
-  high = root.split('"').get(5)?.parse_digits(10) else return false
-  expected = """
-    <svg xmlns="http://www.w3.org/2000/svg" width="960" height="{high}" viewBox="0 0 960 {high}" font-family="sans-serif">
-    """
-  root == expected
-    and title.starts_with("<title>")
-    and title.ends_with("</title>")
-    and background == `<rect width="100%" height="100%" fill="#fbf9f4"/>`
 }

@@ -1,6 +1,7 @@
 import random
 import vectors { vec2 }
 import ./flips { Flip }
+import ./folders
 import ./helpers { wood_grid, woods_at }
 import ./model { Spot }
 import ./parser
@@ -9,7 +10,6 @@ import ./plan { Mistake }
 import ./report
 import ./shapes
 import ./sketches { careless_sketch, plan_text, started_job, steps_per_tick }
-import ./svg
 
 // Follows a plan in millimeters, with a blade that's 2 wide.
 fn outcome_of(lines: Str) -> Outcome { follow(parser.parse("units mm\nkerf 2\n{lines}")) }
@@ -344,7 +344,7 @@ test "from a nanometer to a kilometer and at any angle, no wood is lost and it c
   }
 
   shown = pictures.draw(written, outcome).map(picture => copy picture.svg)
-  expect shown.all(text => svg.opens_like_a_page(text.bytes.first_items(svg.opening_bytes)))
+  expect shown.all(text => folders.opens_like_a_page(text.bytes.first_items(folders.opening_bytes)))
   for text in shown + [report.report(written, outcome)] {
     expect not text.contains("NaN") and not text.contains("inf")
   }
