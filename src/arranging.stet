@@ -1,14 +1,14 @@
 // Decides how each slice of a round lies in its glue-up.
 import vectors { vec2 }
 import ./flips { Flip }
-import ./joints { Sides }
+import ./joints { Joint, Sides }
 import ./lengths { Length, Ruler }
 import ./panels { PanelSize, Row }
 import ./plan { Pin, Round }
 import ./selection { Number }
 import ./slicing { Sawn }
 import ./sliding { Stagger }
-import ./suggesting { Joint }
+import ./suggesting
 
 pub data Placement { slice: Number, flip: Flip, is_pinned: Bool }
 

@@ -104,3 +104,34 @@ pub fn matched_length(above: Sides, below: Sides, length: Size) -> Int {
 
   matched
 }
+
+// The length that lines up at one joint, for each way that its two slices can lie.
+pub type Joint { lengths: [Int; 16] }
+
+pub fn Joint.measure(matched: fn(Flip, Flip) -> Int) -> Joint {
+  var lengths = [0; 16]
+  for above in Flip.all {
+    for below in Flip.all { lengths[4 * Int(above) + Int(below)] = matched(above, below) }
+  }
+
+  Joint { lengths }
+}
+
+// Nothing lines up in it, however its slices lie.
+pub fn Joint.blank() -> Joint { Joint { lengths: [0; 16] } }
+
+pub spec fn Joint.is_blank(self) -> Bool { @lengths == [0; 16] }
+
+pub fn Joint.matched(self, above: Flip, below: Flip) -> Int {
+  @lengths[4 * Int(above) + Int(below)]
+}
+
+// Flips are judged in nanometers, since any line of a plan can change the size of its steps.
+pub fn Joint.in_nanometers(self, ruler: Ruler) -> Joint {
+  claim every at in 0..16 { result.lengths[at] == ruler.in_nanometers(@lengths[at]) }
+  claim if @is_blank() { result.is_blank() }
+
+  var scaled = copy self
+  for edit length in scaled.lengths { length = ruler.in_nanometers(length) }
+  scaled
+}

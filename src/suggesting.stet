@@ -2,54 +2,23 @@
 // on the two slices beside it, so dynamic programming gives the best answer and not just a good
 // one.
 import ./flips { Flip }
-import ./lengths { Ruler }
+import ./joints { Joint }
 
 part proofs/suggesting
-
-// The length that lines up at one joint, for each way that its two slices can lie.
-pub type Joint { lengths: [Int; 16] }
-
-pub fn Joint.measure(matched: fn(Flip, Flip) -> Int) -> Joint {
-  var lengths = [0; 16]
-  for above in Flip.all {
-    for below in Flip.all { lengths[4 * Int(above) + Int(below)] = matched(above, below) }
-  }
-
-  Joint { lengths }
-}
-
-// Nothing lines up in it, however its slices lie.
-pub fn Joint.blank() -> Joint { Joint { lengths: [0; 16] } }
-
-pub spec fn Joint.is_blank(self) -> Bool { @lengths == [0; 16] }
-
-pub fn Joint.matched(self, above: Flip, below: Flip) -> Int {
-  @lengths[4 * Int(above) + Int(below)]
-}
-
-// Flips are judged in nanometers, since any line of a plan can change the size of its steps.
-pub fn Joint.in_nanometers(self, ruler: Ruler) -> Joint {
-  claim every at in 0..16 { result.lengths[at] == ruler.in_nanometers(@lengths[at]) }
-  claim if @is_blank() { result.is_blank() }
-
-  var scaled = copy self
-  for edit length in scaled.lengths { length = ruler.in_nanometers(length) }
-  scaled
-}
 
 // Scores that differ by up to this many nanometers for each slice are tied. Rounding adds up from
 // joint to joint, so no fixed amount would do for a long round.
 const tie = 100
 
 // What a flip has to gain, in nanometers. It's far too little to see, and less for a simpler move.
-table effort(flip: Flip) -> Int {
+table cost(flip: Flip) -> Int {
   :as_cut  => 0
   :flipped => 1000
   :turned  => 1100
   :tumbled => 1200
 }
 
-claim every flip: Flip { 0 <= effort(flip) <= 1200 }
+claim every flip: Flip { 0 <= cost(flip) <= 1200 }
 
 spec fn allows(pin: Flip?, flip: Flip) -> Bool { pin is none or pin == flip }
 
@@ -72,18 +41,18 @@ spec fn lined_up_from(at: Int, above: Flip, flips: [Flip], joints: [Joint]) -> I
   joint_above(at, joints).matched(above, flip) + lined_up_from(at + 1, flip, flips, joints)
 }
 
-spec fn effort_from(at: Int, flips: [Flip]) -> Int {
+spec fn cost_from(at: Int, flips: [Flip]) -> Int {
   decreases flips.size - at
   claim 0 <= result <= 1200 * max(flips.size - at, 0)
 
   flip = flips.get(at) else return 0
-  effort(flip) + effort_from(at + 1, flips)
+  cost(flip) + cost_from(at + 1, flips)
 }
 
 spec fn lined_up(flips: [Flip], joints: [Joint]) -> Int { lined_up_from(0, :as_cut, flips, joints) }
 
 spec fn total_score(flips: [Flip], joints: [Joint]) -> Int {
-  lined_up(flips, joints) - effort_from(0, flips)
+  lined_up(flips, joints) - cost_from(0, flips)
 }
 
 spec fn is_nearly_best(flips: [Flip], pins: [Flip?], joints: [Joint]) -> Bool {
@@ -102,7 +71,7 @@ spec fn is_earlier_from(at: Int, flips: [Flip], others: [Flip]) -> Bool {
 
 // The order that settles a tie: fewer and simpler flips, and then the topmost row that differs.
 spec fn is_preferred_from(at: Int, flips: [Flip], others: [Flip]) -> Bool {
-  saved = effort_from(at, others) - effort_from(at, flips)
+  saved = cost_from(at, others) - cost_from(at, flips)
   saved > 0 or (saved == 0 and is_earlier_from(at, flips, others))
 }
 
@@ -110,11 +79,11 @@ spec fn is_preferred_from(at: Int, flips: [Flip], others: [Flip]) -> Bool {
 data Choice {
   flip: Flip = :as_cut,
   score: Int = 0,
-  effort: Int = 0,
+  cost: Int = 0,
   best: Int = 0,  // the most that any way could have scored
 }
 
-// Of the ways that come within `slack` of the best, takes the one with the least effort, and then
+// Of the ways that come within `slack` of the best, takes the one that costs least, and then
 // the first. `below` has the next slice's choice, for each way that this one can lie.
 fn choose(pin: Flip?, above: Flip, joint: Joint, below: [Choice; 4], slack: Int) -> Choice {
   claim is_right(result, pin, above, joint, below, slack)
@@ -122,11 +91,11 @@ fn choose(pin: Flip?, above: Flip, joint: Joint, below: [Choice; 4], slack: Int)
   var options = below, best = Int.min_value()
   for flip in Flip.all {
     edit option = options[Int(flip)]
-    gained = joint.matched(above, flip) - effort(flip)
+    gained = joint.matched(above, flip) - cost(flip)
     option = Choice {
       flip,
       score: option.score + gained,
-      effort: option.effort + effort(flip),
+      cost: option.cost + cost(flip),
       best: option.best + gained,
     }
 
@@ -138,7 +107,7 @@ fn choose(pin: Flip?, above: Flip, joint: Joint, below: [Choice; 4], slack: Int)
   var chosen: Choice? = none
   for option in options {
     if option.score < best - slack { continue }
-    if chosen is some(earlier) and earlier.effort <= option.effort { continue }
+    if chosen is some(earlier) and earlier.cost <= option.cost { continue }
     chosen = Choice { ..option, best }
   }
 
@@ -165,7 +134,7 @@ pub fn suggest(pins: [Flip?], joints: [Joint]) -> List<Flip> {
     }
   }
 
-  // So efforts and ties together give up next to nothing of what could line up.
+  // So costs and ties together give up next to nothing of what could line up.
   claim every other: List<Flip> {
     if keeps_pins(other, pins) {
       lined_up(other, joints) <= lined_up(result, joints) + 1300 * pins.size
@@ -192,7 +161,7 @@ pub fn suggest(pins: [Flip?], joints: [Joint]) -> List<Flip> {
   var chosen = List<Flip>()
   for at in 0..pins.size {
     // Each slice takes the choice that was made for the way that the one above it lies.
-    invariant chosen.size == at and follows(chosen, choices)
+    invariant chosen.size == at and takes_choices(chosen, choices)
 
     chosen.push(choices[at][Int(chosen.last() else Flip.as_cut)].flip)
   }

@@ -7,7 +7,7 @@ fn total_matched(flips: [Flip], joints: [Joint]) -> Int {
 }
 
 fn score(flips: [Flip], joints: [Joint]) -> Int {
-  total_matched(flips, joints) - flips.sum(flip => effort(flip))
+  total_matched(flips, joints) - flips.sum(flip => cost(flip))
 }
 
 // Every way of laying the slices that aren't pinned.

@@ -1,13 +1,13 @@
 // Why the suggested flips tie with the best, and come first among those that do.
 part of suggesting
 
-// The length that lines up above a slice, less the effort of laying it.
+// The length that lines up above a slice, less the cost of its flip.
 spec fn gain(at: Int, above: Flip, flip: Flip, joints: [Joint]) -> Int {
-  joint_above(at, joints).matched(above, flip) - effort(flip)
+  joint_above(at, joints).matched(above, flip) - cost(flip)
 }
 
 spec fn score_from(at: Int, above: Flip, flips: [Flip], joints: [Joint]) -> Int {
-  lined_up_from(at, above, flips, joints) - effort_from(at, flips)
+  lined_up_from(at, above, flips, joints) - cost_from(at, flips)
 }
 
 // The most that the slices can score from one of them down, if the one above it lies as `above`.
@@ -37,20 +37,20 @@ spec fn is_right(
 ) -> Bool {
   next = below[Int(choice.flip)]
   allows(pin, choice.flip)
-    and choice.score == joint.matched(above, choice.flip) - effort(choice.flip) + next.score
-    and choice.effort == effort(choice.flip) + next.effort
+    and choice.score == joint.matched(above, choice.flip) - cost(choice.flip) + next.score
+    and choice.cost == cost(choice.flip) + next.cost
     and (any flip: Flip {
       allows(pin, flip)
-        and choice.best == joint.matched(above, flip) - effort(flip) + below[Int(flip)].best
+        and choice.best == joint.matched(above, flip) - cost(flip) + below[Int(flip)].best
     })
     and if pin is none {
       choice.score >= choice.best - slack and every flip: Flip {
-        gained = joint.matched(above, flip) - effort(flip)
+        gained = joint.matched(above, flip) - cost(flip)
         rest = below[Int(flip)]
         gained + rest.best <= choice.best
           and if gained + rest.score >= choice.best - slack {
-            choice.effort < effort(flip) + rest.effort
-              or (choice.effort == effort(flip) + rest.effort and Int(choice.flip) <= Int(flip))
+            choice.cost < cost(flip) + rest.cost
+              or (choice.cost == cost(flip) + rest.cost and Int(choice.flip) <= Int(flip))
           }
       }
     }
@@ -85,7 +85,7 @@ spec fn is_chosen_from(at: Int, choices: [[Choice; 4]], pins: [Flip?], joints: [
 
 spec fn flip_above(at: Int, flips: [Flip]) -> Flip { flips.get(at - 1) else Flip.as_cut }
 
-spec fn follows(flips: [Flip], choices: [[Choice; 4]]) -> Bool {
+spec fn takes_choices(flips: [Flip], choices: [[Choice; 4]]) -> Bool {
   flips.size < choices.size
     and every at, flip in flips { flip == choices[at][Int(flip_above(at, flips))].flip }
 }
@@ -127,9 +127,9 @@ proof fn choices_add_up(
   joints: [Joint],
 ) {
   require 0 <= at <= pins.size, is_chosen_from(0, choices, pins, joints)
-  require flips.size == pins.size, follows(flips, choices)
+  require flips.size == pins.size, takes_choices(flips, choices)
   decreases pins.size - at
-  claim choices[at][Int(flip_above(at, flips))].effort == effort_from(at, flips)
+  claim choices[at][Int(flip_above(at, flips))].cost == cost_from(at, flips)
   claim choices[at][Int(flip_above(at, flips))].score
     == score_from(at, flip_above(at, flips), flips, joints)
 
@@ -156,7 +156,7 @@ proof fn idle_slice_stays(
   }
 }
 
-// A way that's nearly the best is among each choice's options, so no choice takes more effort.
+// A way that's nearly the best is among each choice's options, so no choice costs more.
 proof fn no_tie_is_simpler(
   at: Int,
   above: Flip,
@@ -168,8 +168,8 @@ proof fn no_tie_is_simpler(
   require 0 <= at <= pins.size, is_chosen_from(0, choices, pins, joints), keeps_pins(other, pins)
   require score_from(at, above, other, joints) >= best_from(at, above, pins, joints) - tie
   decreases pins.size - at
-  claim choices[at][Int(above)].effort <= effort_from(at, other)
-  claim if at < pins.size and choices[at][Int(above)].effort == effort_from(at, other) {
+  claim choices[at][Int(above)].cost <= cost_from(at, other)
+  claim if at < pins.size and choices[at][Int(above)].cost == cost_from(at, other) {
     Int(choices[at][Int(above)].flip) <= Int(other[at])
   }
 
@@ -190,7 +190,7 @@ proof fn no_tie_is_preferred(
   joints: [Joint],
 ) {
   require 0 <= at <= pins.size, is_chosen_from(0, choices, pins, joints), keeps_pins(other, pins)
-  require flips.size == pins.size, follows(flips, choices)
+  require flips.size == pins.size, takes_choices(flips, choices)
   require score_from(at, flip_above(at, flips), other, joints)
     >= best_from(at, flip_above(at, flips), pins, joints) - tie
   decreases pins.size - at
