@@ -18,7 +18,23 @@ table cost(flip: Flip) -> Int {
   :tumbled => 1200
 }
 
-claim every flip: Flip { 0 <= cost(flip) <= 1200 }
+// What README.md promises, in nanometers. The claims have their own copy of these figures, so that
+// they fail if `tie` or a `cost` is raised.
+spec fn promised_tie() -> Int { 100 }  // 0.0001 mm
+
+spec fn promised_cost(flip: Flip) -> Int {
+  match flip {
+    :as_cut => 0
+    :flipped => 1000  // 0.001 mm
+    :turned => 1100   // 0.0011 mm
+    :tumbled => 1200  // 0.0012 mm
+  }
+}
+
+// The most that's given up for each slice is 0.0013 mm, which is the highest cost plus a tie.
+spec fn promised_shortfall() -> Int { promised_cost(:tumbled) + promised_tie() }
+
+claim every flip: Flip { cost(flip) == promised_cost(flip) }
 
 spec fn allows(pin: Flip?, flip: Flip) -> Bool { pin is none or pin == flip }
 
@@ -43,7 +59,7 @@ spec fn lined_up_from(at: Int, above: Flip, flips: [Flip], joints: [Joint]) -> I
 
 spec fn cost_from(at: Int, flips: [Flip]) -> Int {
   decreases flips.size - at
-  claim 0 <= result <= 1200 * max(flips.size - at, 0)
+  claim 0 <= result <= promised_cost(:tumbled) * max(flips.size - at, 0)
 
   flip = flips.get(at) else return 0
   cost(flip) + cost_from(at + 1, flips)
@@ -57,7 +73,7 @@ spec fn total_score(flips: [Flip], joints: [Joint]) -> Int {
 
 spec fn is_nearly_best(flips: [Flip], pins: [Flip?], joints: [Joint]) -> Bool {
   keeps_pins(flips, pins)
-    and total_score(flips, joints) >= best_from(0, :as_cut, pins, joints) - 100
+    and total_score(flips, joints) >= best_from(0, :as_cut, pins, joints) - promised_tie()
 }
 
 // Whether `flips` has the earlier way in the topmost row, from `at` down, where the two differ.
@@ -130,14 +146,14 @@ pub fn suggest(pins: [Flip?], joints: [Joint]) -> List<Flip> {
   // No other way of laying the slices, among those that keep to the pins, scores more than a tie.
   claim every other: List<Flip> {
     if keeps_pins(other, pins) {
-      total_score(other, joints) <= total_score(result, joints) + tie * pins.size
+      total_score(other, joints) <= total_score(result, joints) + promised_tie() * pins.size
     }
   }
 
   // So costs and ties together give up next to nothing of what could line up.
   claim every other: List<Flip> {
     if keeps_pins(other, pins) {
-      lined_up(other, joints) <= lined_up(result, joints) + 1300 * pins.size
+      lined_up(other, joints) <= lined_up(result, joints) + promised_shortfall() * pins.size
     }
   }
 
