@@ -4,7 +4,7 @@ import vectors { vec2 }
 import unicode/wrapping
 import ./panels { Panel }
 import ./plan { Plan }
-import ./report
+import ./report { SummaryLine }
 import ./shapes
 import ./svg { Bounds, View }
 import ./workshop { Outcome, Sawing, Stage }
@@ -61,15 +61,21 @@ fn Sheet.caption(edit self, words: Str) {
 }
 
 // Breaks a long list only after a comma, since part of an entry could be misread as the whole.
-fn Sheet.list(edit self, entries: Str) {
-  var rest = entries
-  while rest.size > caption_chars {
-    comma = rest.first_bytes(caption_chars).find_last(',') else panic("an entry fits on a line")
-    @line(rest[..=comma])
-    rest = rest[comma + 1..].trim_start()
+fn Sheet.list(edit self, summary: SummaryLine) {
+  var line = "{summary.label}:"
+  for at, entry in summary.entries {
+    comma = if at + 1 < summary.entries.size { "," } else { "" }
+    if line.char_count() + 1 + entry.char_count() + comma.char_count() <= caption_chars {
+      line.add(" ")
+    } else {
+      @line(line)
+      line.clear()
+    }
+
+    line.add("{entry}{comma}")
   }
 
-  @line(rest)
+  @line(line)
 }
 
 fn Sheet.figure(edit self, bounds: Bounds) -> View {

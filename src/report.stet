@@ -119,54 +119,65 @@ fn slice_labels(sawing: Sawing) -> List<List<Text>> {
   })
 }
 
+// Such as "Offcuts: slice 2, slice 3", which has two entries.
+pub data SummaryLine { label: Text, entries: List<Text> }
+
+fn SummaryLine.joined(self) -> Text { "{@label}: {@entries.join(", ")}" }
+
 // What there is to say of a stage after its rows.
-pub fn summary(plan: Plan, stage: Stage) -> List<Text> {
-  var lines = List<Text>()
-  if stage.sawing is some(sawing) {
-    slid = slide_words(plan.ruler, sawing.sorting.used, sawing.stagger.slides)
-    if not slid.is_empty() { lines.push("Slide: {slid.join(", ")}") }
-  }
+pub fn summary(plan: Plan, stage: Stage) -> List<SummaryLine> {
+  var lines = List<SummaryLine>()
+  if stage.sawing is some(sawing) { lines.append(sawing_summary(plan.ruler, sawing)) }
 
-  if stage.sawing is some(sawing) and not sawing.sorting.offcuts.is_empty() {
-    lines.push("Offcuts: {sawing.sorting.offcuts.map(number => "slice {number}").join(", ")}")
-  }
-
-  if stage.sawing is some(sawing) and sawing.arrangement.joint_length > 0 {
-    lines.push(joints_line(sawing.arrangement))
-  }
-
+  panel = stage.trimmed.panel
   if stage.is_flattened {
-    before = plan.ruler.number(stage.glued.thickness)
-    lines.push("Flatten: {before} to {plan.ruler.show(stage.trimmed.panel.thickness)}")
+    change = "{plan.ruler.number(stage.glued.thickness)} to {plan.ruler.show(panel.thickness)}"
+    lines.push(SummaryLine { label: "Flatten", entries: [change] })
   }
 
-  lines.push("Panel: {panel_size(plan, stage.trimmed.panel)}")
+  lines.push(SummaryLine { label: "Panel", entries: [panel_size(plan, panel)] })
+  lines
+}
+
+// A line that has no entries is left out.
+fn sawing_summary(ruler: Ruler, sawing: Sawing) -> List<SummaryLine> {
+  slides = slide_entries(ruler, sawing.sorting.used, sawing.stagger.slides)
+  offcuts: List<Text> = sawing.sorting.offcuts.map(number => "slice {number}")
+  var lines: List<SummaryLine> = [
+    SummaryLine { label: "Slide", entries: slides },
+    SummaryLine { label: "Offcuts", entries: offcuts },
+    SummaryLine { label: "Joints", entries: joint_entries(sawing.arrangement) },
+  ]
+
+  lines.retain(line => not line.entries.is_empty())
   lines
 }
 
 // For each row that's slid, from the top down.
-fn slide_words(ruler: Ruler, used: [Number], slides: [i128]) -> List<Text> {
-  var words = List<Text>()
+fn slide_entries(ruler: Ruler, used: [Number], slides: [i128]) -> List<Text> {
+  var entries = List<Text>()
   for row, distance in slides {
     if distance == 0 { continue }
     side = if distance < 0 { "left" } else { "right" }
-    words.push("slice {used[row]} {side} {ruler.show(distance.abs())}")
+    entries.push("slice {used[row]} {side} {ruler.show(distance.abs())}")
   }
 
-  words
+  entries
 }
 
-fn joints_line(arrangement: Arrangement) -> Text {
+// There's one for all the joints together, if any is kept.
+fn joint_entries(arrangement: Arrangement) -> List<Text> {
+  if arrangement.joint_length == 0 { return [] }
   whole = F64(arrangement.joint_length)
-  line = "Joints: {percent(F64(arrangement.matched), whole)} lined up"
-  if not arrangement.placements.any(placement => placement.is_suggested()) { return line }
-  "{line}, or {percent(F64(arrangement.matched_unaided), whole)} without the suggested flips"
+  share = "{percent(F64(arrangement.matched), whole)} lined up"
+  if not arrangement.placements.any(placement => placement.is_suggested()) { return [share] }
+  ["{share}, or {percent(F64(arrangement.matched_unaided), whole)} without the suggested flips"]
 }
 
 fn stage_section(plan: Plan, number: Int, stage: Stage) -> Text {
   "Stage {number}: {heading(plan, stage)}\n"
     + indented_table(row_labels(plan, stage))
-    + summary(plan, stage).map(line => "  {line}\n").join("")
+    + summary(plan, stage).map(line => "  {line.joined()}\n").join("")
 }
 
 fn percent(part: F64, whole: F64) -> Text { "{(100.0 * part / whole).to_fixed(1)}%" }
