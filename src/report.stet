@@ -21,26 +21,29 @@ pub fn report(plan: Plan, outcome: Outcome) -> Text {
 }
 
 pub fn shortage_message(plan: Plan, stage: Int, shortage: Shortage) -> Text {
-  reason = match shortage.lack {
+  ruler = plan.ruler
+  runs_out = "stage {stage} runs out of wood"
+  match shortage.lack {
     :slices(needed, fit, room) => {
-      "it needs {needed.with_noun("slice")}, but has room for {fit} in the {plan.ruler.show(room)} "
-        + "that can be sawn, with {plan.ruler.show(plan.kerf)} for each cut"
+      "{runs_out}: it needs {needed.with_noun("slice")}, but has room for {fit} "
+        + "in the {ruler.show(room)} that can be sawn, with {ruler.show(plan.kerf)} for each cut"
     }
-    :space(rows, row_width) => {
-      return "stage {stage} is too wide: its {rows} standing rows of {plan.ruler.show(row_width)} "
+    :too_wide(rows, row_width) => {
+      "stage {stage} is too wide: its {rows} standing rows of {ruler.show(row_width)} "
         + "add up to over a kilometer"
     }
     :thickness(wanted, have) => {
-      "it's to be flattened to {plan.ruler.show(wanted)}, but is only {plan.ruler.show(have)} thick"
+      "{runs_out}: it's to be flattened to {ruler.show(wanted)}, "
+        + "but is only {ruler.show(have)} thick"
     }
     :trim(wanted, length, width) => {
-      most = plan.ruler.show_size(length, width)
-      "the trim is {plan.ruler.show_size(wanted.length, wanted.width)}, but there's only {most}"
+      "{runs_out}: the trim is {ruler.show_size(wanted.length, wanted.width)}, "
+        + "but there's only {ruler.show_size(length, width)}"
     }
-    :overlap => "nothing would be left of the glued slices once their ends were squared"
+    :overlap => {
+      "{runs_out}: nothing would be left of the glued slices once their ends were squared"
+    }
   }
-
-  "stage {stage} runs out of wood: {reason}"
 }
 
 fn indented_table(rows: [List<Text>]) -> Text {

@@ -29,7 +29,7 @@ pub data Shortage { line: Int, lack: Lack }
 
 pub type Lack =
   | slices(needed: Int, fit: Int, room: Size)
-  | space(rows: Size, row_width: Length)  // Standing rows are over a kilometer wide together.
+  | too_wide(rows: Size, row_width: Length)  // Standing rows are over a kilometer wide together.
   | thickness(wanted: Length, have: Length)
   | trim(wanted: Trim, most_length: Length, most_width: Length)
   | overlap  // Too little of the glue-up is solid to square its ends.
@@ -181,7 +181,7 @@ fn sort_slices(round: Round, count: Size) -> Sorting {
 // How wide the rows are together. Only standing them on end can make that more than was sawn.
 fn glued_width(round: Round, rows: Size, row_width: Length, ruler: Ruler) -> Length {
   if round.cut.is_on_end and i128(rows) * row_width > ruler.longest() {
-    fail Shortage { line: round.line, lack: :space(rows, row_width) }
+    fail Shortage { line: round.line, lack: :too_wide(rows, row_width) }
   }
 
   rows * row_width
