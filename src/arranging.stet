@@ -94,7 +94,8 @@ fn measure_joints(
   // For each slice, its sides in each way that it can lie, where it has been slid to.
   ways = List.filled_by(used.size, row => {
     sides = Sides.of(sawn.slices[used[row] - 1], ruler)
-    Flip.all.map(flip => sides.lying(flip).slid(stagger.offset(row)))
+    offset = stagger.offset(row)
+    Flip.all.map(flip => sides.lying(flip).slid(offset))
   })
 
   List.filled_by(is_kept.size, at => {

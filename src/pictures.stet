@@ -63,16 +63,18 @@ fn Sheet.caption(edit self, words: Str) {
 // Breaks a long list only after a comma, since part of an entry could be misread as the whole.
 fn Sheet.list(edit self, summary: SummaryLine) {
   var line = "{summary.label}:"
+  var chars = line.char_count()
   for at, entry in summary.entries {
     comma = if at + 1 < summary.entries.size { "," } else { "" }
-    if line.char_count() + 1 + entry.char_count() + comma.char_count() <= caption_chars {
-      line.add(" ")
+    needed = entry.char_count() + comma.char_count()
+    if chars + 1 + needed <= caption_chars {
+      line.add(" {entry}{comma}")
+      chars += 1 + needed
     } else {
       @line(line)
-      line.clear()
+      line = "{entry}{comma}"
+      chars = needed
     }
-
-    line.add("{entry}{comma}")
   }
 
   @line(line)

@@ -123,7 +123,7 @@ fn slice_labels(sawing: Sawing) -> List<List<Text>> {
 }
 
 // Such as "Offcuts: slice 2, slice 3", which has two entries.
-pub data SummaryLine { label: Text, entries: List<Text> }
+pub data SummaryLine { label: Str, entries: List<Text> }
 
 fn SummaryLine.joined(self) -> Text { "{@label}: {@entries.join(", ")}" }
 
