@@ -1,6 +1,6 @@
 // What the cut list says, and how it's laid out.
 import server/scenarios { run_command }
-import ../main { check_prints, picture, stripes, with_plan }
+import ../main { check_prints, picture, saved_pictures, stripes, with_plan }
 
 test "strips alone make a board" with scenarios {
   stdout = """
@@ -66,5 +66,21 @@ test "the lumber is listed by each wood's first strip, whenever its color was gi
         walnut  1 strip   24 x 3 x 1 in      0.50 board feet
 
       """)
+  })
+}
+
+const readme: [u8] = embed "../../README.md"
+const zigzag: [u8] = embed "../../examples/zigzag.plan"
+
+fn is_shown_in_readme(text: Str) -> Bool {
+  block: List<Text> = text.lines().map(line => if line == "" { "" } else { "    {line}" })
+  readme.contains(":\n\n{block.join("\n")}\n\n")
+}
+
+test "README.md shows its first plan, and the cut list that it gets" with scenarios {
+  text = zigzag.utf8() else panic("a plan is text")
+  with_plan(text, () => {
+    expect is_shown_in_readme(text) and is_shown_in_readme(run_command("plan out").stdout)
+    expect saved_pictures() == ["board.svg", "stage-0.svg", "stage-1.svg"]
   })
 }
