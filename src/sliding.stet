@@ -28,13 +28,14 @@ fn totals(slides: [Slide], count: Size) -> List<i128> {
   var moved = List.filled(count, i128(0))
   for done, slide in slides {
     invariant moved.size == count
+
+    // Each total is what the lines so far add up to.
     invariant every at, total in moved { total == slid(at + 1, slides[..done], count) }
 
     distance = if slide.side is :left { -slide.size } else { slide.size }
     named = Set.of(slide.slices.numbers(count))
     spec before = moved
     for slice in named {
-      invariant moved.size == count
       invariant every at, total in moved {
         total == before[at] + if named.has(at + 1) and not _rest.has(at + 1) { distance } else { 0 }
       }

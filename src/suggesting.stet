@@ -165,6 +165,7 @@ pub fn suggest(pins: [Flip?], joints: [Joint]) -> List<Flip> {
   // A choice for each slice, and for each way that the one above it can lie.
   var choices = List.filled(pins.size + 1, [Choice {}; 4])
   for at in reverse 0..pins.size {
+    // The choices are right from this slice down.
     invariant is_chosen_from(at, choices, pins, joints)
 
     joint = joints.get(at - 1) else Joint.blank()
